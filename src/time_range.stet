@@ -1,0 +1,42 @@
+// Ranges on the time axis.
+
+pub type Width = Duration where it > 0s
+
+// The times from the left of a chart to its right, including both.
+pub type TimeRange { pub readonly from: Moment, pub readonly to: Moment }
+  claim @from < @to
+
+TimeRange is Equal
+
+// Returns none unless from is before to.
+pub fn TimeRange.of(from: Moment, to: Moment) -> TimeRange? {
+  claim if result is some(range) { range.from == from and range.to == to } else { from >= to }
+
+  if from < to { TimeRange { from, to } } else { none }
+}
+
+// Returns the range of this width that ends at `to`, or as soon after as a Moment allows.
+pub fn TimeRange.ending_at(to: Moment, width: Width) -> TimeRange {
+  claim result.has(to)
+
+  // A Moment's arithmetic stops at its limits, so from + width isn't always `to`.
+  from = to - width
+  TimeRange { from, to: from + width }
+}
+
+pub fn TimeRange.has(self, time: Moment) -> Bool { @from <= time <= @to }
+
+pub fn TimeRange.width(self) -> Width { @to - @from }
+
+// Says where to draw a time, from 0 at the left to 1 at the right.
+pub fn TimeRange.fraction_of(self, time: Moment) -> F64 {
+  F64((time - @from).micros()) / F64(@width().micros())
+}
+
+// Returns the time that's drawn this far across, from 0 at the left to 1 at the right.
+pub fn TimeRange.at(self, fraction: F64) -> Moment { @from + scaled(@width(), fraction) }
+
+// Like a Duration's own arithmetic, this stops at the longest Duration.
+fn scaled(length: Duration, factor: F64) -> Duration {
+  (F64(length.micros()) * factor).round().to_int_clamped() * 1us
+}

@@ -1,0 +1,57 @@
+// Ranges on the vertical axis. Any finite F64 can be an edge, so the distance between two edges may
+// overflow, and the arithmetic here works on half of it.
+
+// A range is at least this tall relative to its edges, which leaves thousands of floats inside it
+// to draw with, and lets a small zoom or pan have an effect.
+const least_relative_height = 1e-12
+const least_height = 1e-300
+
+// The values from the bottom of a chart to its top, including both.
+pub type ValueRange { pub readonly low: F64, pub readonly high: F64 }
+  claim @low < @high and @low.is_finite() and @high.is_finite()
+
+ValueRange is Equal
+
+// Returns the range from low to high. It stops at the largest floats, and is made taller if it
+// would be too thin to draw.
+pub fn ValueRange.covering(low: F64, high: F64) -> ValueRange {
+  claim if low <= high and low.is_finite() and high.is_finite() {
+    result.low <= low and high <= result.high
+  }
+
+  bottom = nearest_finite(low)
+  top = max(nearest_finite(high), bottom)
+
+  // Growing toward zero can't overflow.
+  if top > 0.0 {
+    ValueRange { low: min(bottom, just_below(top)), high: top }
+  } else {
+    ValueRange { low: bottom, high: max(top, -just_below(-bottom)) }
+  }
+}
+
+fn nearest_finite(value: F64) -> F64 {
+  value.max_ignoring_nan(-F64.max_value()).min_ignoring_nan(F64.max_value())
+}
+
+fn just_below(edge: F64) -> F64 {
+  claim if edge >= 0.0 and edge.is_finite() { result < edge and result.is_finite() }
+
+  // nextafter shows that the result is below the edge however the subtraction rounds.
+  edge.nextafter(-1.0).min_ignoring_nan(edge - max(edge * least_relative_height, least_height))
+}
+
+pub fn ValueRange.has(self, value: F64) -> Bool { @low <= value <= @high }
+
+pub fn ValueRange.half_height(self) -> F64 { @high / 2.0 - @low / 2.0 }
+
+// Says where to draw a value, from 0 at the bottom to 1 at the top.
+pub fn ValueRange.fraction_of(self, value: F64) -> F64 {
+  (value / 2.0 - @low / 2.0) / @half_height()
+}
+
+// Returns the value that's drawn this far up, from 0 at the bottom to 1 at the top.
+pub fn ValueRange.at(self, fraction: F64) -> F64 {
+  half = @half_height() * fraction
+  @low + half + half
+}
