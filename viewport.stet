@@ -1,13 +1,64 @@
 // Steers the visible range of a streaming chart.
+//
+// Give a Viewport samples as they arrive, and call `frame` each time that you draw.
 
 pub module
 
 must only panic explicitly
 
+import ./src/series { Series, newest_time }
+import ./src/time_axis { TimeAxis }
 import ./src/time_range
 import ./src/value_range
 
-pub type Width = time_range.Width
-
+pub type Sample = series.Sample
 pub type TimeRange = time_range.TimeRange
 pub type ValueRange = value_range.ValueRange
+pub type Width = time_range.Width
+
+pub data Options {
+  // How much time is in view while the time axis is following.
+  window: Width = 60s,
+}
+
+// What to draw.
+pub data Frame { time: TimeRange }
+
+// Why a call was refused. A refused call changes nothing.
+pub type Problem = not_finite
+
+Problem is Shown {
+  fn text(self) -> Text {
+    match self {
+      :not_finite => "the number is infinite or NaN"
+    }
+  }
+}
+
+pub type Viewport { shown: Map<Text, Series>, time_axis: TimeAxis }
+
+pub fn Viewport.new(options: Options = Options {}) -> Viewport {
+  Viewport { shown: Map(), time_axis: TimeAxis(options.window) }
+}
+
+// Adds a sample to the named series, which is created if it's new. Samples may come in any order.
+pub fn Viewport.add(edit self, name: Str, time: Moment, value: F64) fails Problem {
+  claim fails == not value.is_finite()
+  claim if fails { identical(self, old self) }
+
+  if not value.is_finite() { fail :not_finite }
+  @shown.get_or_insert(name, Series()).add(Sample { time, value })
+}
+
+// Brings the axes up to date, and returns what to draw.
+pub fn Viewport.frame(edit self) -> Frame {
+  @time_axis.advance(newest_time(@shown))
+  Frame { time: @time_axis.range }
+}
+
+// Returns the samples to draw for a series, oldest first. They include the nearest one beyond each
+// side of the view, so that the line reaches the edges.
+pub fn Viewport.line(self, name: Str) -> [Sample] {
+  found = @shown.get(name) else return []
+  found.across(@time_axis.range)
+}

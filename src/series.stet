@@ -1,0 +1,58 @@
+// One line of the chart.
+
+import ./time_range { TimeRange }
+
+pub data Sample { time: Moment, value: F64 }
+
+pub type Series { pub readonly samples: List<Sample> = [] }
+  claim is_in_order(@samples)
+
+pub spec fn is_in_order(samples: [Sample]) -> Bool {
+  every j in 0..samples.size {
+    every i in 0..j { samples[i].time <= samples[j].time }
+  }
+}
+
+pub fn Series.new() -> Series { Series {} }
+
+// Adds a sample in its place by time, after any others that have the same time.
+pub fn Series.add(edit self, sample: Sample) {
+  claim is_permutation(@samples, old @samples + [sample])
+
+  @samples.insert(count_until(@samples, sample.time), sample)
+}
+
+pub fn Series.within(self, span: TimeRange) -> [Sample] {
+  claim every sample in result { span.has(sample.time) }
+
+  @samples[count_before(@samples, span.from)..count_until(@samples, span.to)]
+}
+
+// Returns the samples in the span and the nearest one on each side of it.
+pub fn Series.across(self, span: TimeRange) -> [Sample] {
+  first = max(count_before(@samples, span.from) - 1, 0)
+  @samples[first..min(count_until(@samples, span.to) + 1, @samples.size)]
+}
+
+// Returns the time of the latest sample in any of these series.
+pub fn newest_time(all: Map<Text, Series>) -> Moment? {
+  all.filter_map((_, series) => series.samples.last()?.time).max()
+}
+
+fn count_before(samples: [Sample], time: Moment) -> Size {
+  proved require is_in_order(samples)
+
+  claim result <= samples.size
+  claim every i, sample in samples { (i < result) == (sample.time < time) }
+
+  samples.partition_point(sample => sample.time < time)
+}
+
+fn count_until(samples: [Sample], time: Moment) -> Size {
+  proved require is_in_order(samples)
+
+  claim result <= samples.size
+  claim every i, sample in samples { (i < result) == (sample.time <= time) }
+
+  samples.partition_point(sample => sample.time <= time)
+}

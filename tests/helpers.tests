@@ -1,0 +1,8 @@
+import viewport { Viewport }
+
+pub fn second(n: Int) -> Moment { Moment.from_seconds(n) }
+
+// Adds the values one second apart.
+pub fn feed(edit chart: Viewport, name: Str, first_second: Int, values: [F64]) {
+  for i, value in values { chart.add(name, second(first_second + i), value) }
+}
