@@ -6,23 +6,28 @@ pub module
 
 must only panic explicitly
 
+import ./src/extent { extent_within }
+import ./src/options
 import ./src/series { Series, newest_time }
 import ./src/time_axis { TimeAxis }
 import ./src/time_range
+import ./src/value_axis { ValueAxis }
 import ./src/value_range
 
+pub type Finite = series.Finite
+
+pub type Amount = options.Amount
+
+pub type Margin = options.Margin
+
+pub type Options = options.Options
 pub type Sample = series.Sample
 pub type TimeRange = time_range.TimeRange
 pub type ValueRange = value_range.ValueRange
 pub type Width = time_range.Width
 
-pub data Options {
-  // How much time is in view while the time axis is following.
-  window: Width = 60s,
-}
-
 // What to draw.
-pub data Frame { time: TimeRange }
+pub data Frame { time: TimeRange, values: ValueRange }
 
 // Why a call was refused. A refused call changes nothing.
 pub type Problem = not_finite
@@ -35,10 +40,15 @@ Problem is Shown {
   }
 }
 
-pub type Viewport { shown: Map<Text, Series>, time_axis: TimeAxis }
+pub type Viewport {
+  options: Options,
+  shown: Map<Text, Series>,
+  time_axis: TimeAxis,
+  value_axis: ValueAxis,
+}
 
 pub fn Viewport.new(options: Options = Options {}) -> Viewport {
-  Viewport { shown: Map(), time_axis: TimeAxis(options.window) }
+  Viewport { options, shown: Map(), time_axis: TimeAxis(options.window), value_axis: ValueAxis() }
 }
 
 // Adds a sample to the named series, which is created if it's new. Samples may come in any order.
@@ -53,7 +63,8 @@ pub fn Viewport.add(edit self, name: Str, time: Moment, value: F64) fails Proble
 // Brings the axes up to date, and returns what to draw.
 pub fn Viewport.frame(edit self) -> Frame {
   @time_axis.advance(newest_time(@shown))
-  Frame { time: @time_axis.range }
+  @value_axis.advance(extent_within(@shown, @time_axis.range), @options)
+  Frame { time: @time_axis.range, values: @value_axis.range }
 }
 
 // Returns the samples to draw for a series, oldest first. They include the nearest one beyond each

@@ -2,7 +2,8 @@
 
 import ./time_range { TimeRange }
 
-pub data Sample { time: Moment, value: F64 }
+pub type Finite = F64 where it.is_finite()
+pub data Sample { time: Moment, value: Finite }
 
 pub type Series { pub readonly samples: List<Sample> = [] }
   claim is_in_order(@samples)

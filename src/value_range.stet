@@ -15,8 +15,8 @@ ValueRange is Equal
 // Returns the range from low to high. It stops at the largest floats, and is made taller if it
 // would be too thin to draw.
 pub fn ValueRange.covering(low: F64, high: F64) -> ValueRange {
-  claim if low <= high and low.is_finite() and high.is_finite() {
-    result.low <= low and high <= result.high
+  claim if low <= high {
+    result.low <= max(low, -F64.max_value()) and min(high, F64.max_value()) <= result.high
   }
 
   bottom = nearest_finite(low)
@@ -42,6 +42,8 @@ fn just_below(edge: F64) -> F64 {
 }
 
 pub fn ValueRange.has(self, value: F64) -> Bool { @low <= value <= @high }
+
+pub fn ValueRange.covers(self, other: ValueRange) -> Bool { @has(other.low) and @has(other.high) }
 
 pub fn ValueRange.half_height(self) -> F64 { @high / 2.0 - @low / 2.0 }
 

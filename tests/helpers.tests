@@ -1,4 +1,4 @@
-import viewport { Viewport }
+import viewport { Frame, Viewport }
 
 pub fn second(n: Int) -> Moment { Moment.from_seconds(n) }
 
@@ -6,3 +6,5 @@ pub fn second(n: Int) -> Moment { Moment.from_seconds(n) }
 pub fn feed(edit chart: Viewport, name: Str, first_second: Int, values: [F64]) {
   for i, value in values { chart.add(name, second(first_second + i), value) }
 }
+
+pub fn edges(frame: Frame) -> (F64, F64) { (frame.values.low, frame.values.high) }

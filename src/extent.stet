@@ -1,0 +1,65 @@
+// How much vertical room some samples need.
+
+import ./options { Options }
+import ./series { Finite, Series }
+import ./time_range { TimeRange }
+import ./value_range { ValueRange }
+
+// The lowest and highest of some values. Unlike a range, it may have no height.
+pub type Extent { pub readonly low: F64, pub readonly high: F64 }
+  claim @low <= @high and @low.is_finite() and @high.is_finite()
+
+pub fn Extent.of(value: Finite) -> Extent { Extent { low: value, high: value } }
+
+pub fn Extent.joined(self, other: Extent) -> Extent {
+  Extent { low: min(@low, other.low), high: max(@high, other.high) }
+}
+
+pub fn Extent.has(self, value: F64) -> Bool { @low <= value <= @high }
+
+pub fn Extent.is_inside(self, range: ValueRange) -> Bool { range.has(@low) and range.has(@high) }
+
+// Returns the range that shows this extent with a margin on each side.
+pub fn Extent.fitted(self, options: Options) -> ValueRange {
+  claim @is_inside(result)
+
+  room = if @low == @high and options.min_height == 0.0 {
+    // A flat line has no height to go by.
+    if @low == 0.0 { 1.0 } else { @low.abs() * options.margin }
+  } else {
+    half_height = @high / 2.0 - @low / 2.0
+    max(half_height * options.margin * 2.0, options.min_height / 2.0 - half_height)
+  }
+
+  ValueRange.covering(lowered(@low, room), raised(@high, room))
+}
+
+// Returns the range, with each edge that this extent has crossed moved out past it.
+pub fn Extent.stretching(self, range: ValueRange, margin: F64) -> ValueRange {
+  claim @is_inside(result) and result.covers(range)
+
+  // The margin is a share of the whole range, so a steady climb needs ever fewer expansions, and
+  // leaves time for a quiet spell.
+  room = (max(@high, range.high) / 2.0 - min(@low, range.low) / 2.0) * margin * 2.0
+  low = if @low < range.low { lowered(@low, room) } else { range.low }
+  high = if @high > range.high { raised(@high, room) } else { range.high }
+  ValueRange.covering(low, high)
+}
+
+fn lowered(edge: F64, room: F64) -> F64 { edge.min_ignoring_nan(edge - room) }
+fn raised(edge: F64, room: F64) -> F64 { edge.max_ignoring_nan(edge + room) }
+
+// Returns the extent of the samples in the span, or none if there aren't any.
+pub fn extent_within(all: Map<Text, Series>, span: TimeRange) -> Extent? {
+  var extent: Extent? = none
+  for _, series in all {
+    for sample in series.within(span) { include(edit extent, sample.value) }
+  }
+
+  extent
+}
+
+fn include(edit extent: Extent?, value: Finite) {
+  point = Extent.of(value)
+  extent = extent?.joined(point) else point
+}
