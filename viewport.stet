@@ -14,16 +14,17 @@ import ./src/time_range
 import ./src/value_axis { ValueAxis }
 import ./src/value_range
 
-pub type Finite = series.Finite
-
-pub type Amount = options.Amount
-
-pub type Margin = options.Margin
-
 pub type Options = options.Options
 pub type Sample = series.Sample
 pub type TimeRange = time_range.TimeRange
 pub type ValueRange = value_range.ValueRange
+
+// Numbers and durations with limits.
+pub type Amount = options.Amount
+pub type Finite = series.Finite
+pub type Margin = options.Margin
+pub type Period = options.Period
+pub type Share = options.Share
 pub type Width = time_range.Width
 
 // What to draw.
@@ -60,10 +61,10 @@ pub fn Viewport.add(edit self, name: Str, time: Moment, value: F64) fails Proble
   @shown.get_or_insert(name, Series()).add(Sample { time, value })
 }
 
-// Brings the axes up to date, and returns what to draw.
-pub fn Viewport.frame(edit self) -> Frame {
+// Brings the axes up to date, and returns what to draw. `elapsed` is the time since the last frame.
+pub fn Viewport.frame(edit self, elapsed: Period) -> Frame {
   @time_axis.advance(newest_time(@shown))
-  @value_axis.advance(extent_within(@shown, @time_axis.range), @options)
+  @value_axis.advance(extent_within(@shown, @time_axis.range), elapsed, @options)
   Frame { time: @time_axis.range, values: @value_axis.range }
 }
 

@@ -2,6 +2,8 @@ import ./time_range { Width }
 
 // Without some margin, every new high would move the range.
 pub type Margin = F64 where 0.01 <= it <= 1.0
+pub type Share = F64 where 0.0 <= it < 1.0
+pub type Period = Duration where it >= 0s
 pub type Amount = F64 where 0.0 <= it <= F64.max_value()
 
 pub data Options {
@@ -12,4 +14,8 @@ pub data Options {
   // Scaling never makes the range shorter than this, so that noise isn't blown up to fill the
   // chart.
   min_height: Amount = 0.0,
+  // The range shrinks once the data and its margins have needed at most `shrink_below` of its
+  // height for as long as `quiet_spell`.
+  shrink_below: Share = 0.5,
+  quiet_spell: Period = 3s,
 }

@@ -5,7 +5,7 @@ test "the view ends at the newest sample of any series" {
   var chart = Viewport(Options { window: 10s })
   chart.add("cpu", second(100), 1.0)
   chart.add("disk", second(104), 1.0)
-  frame = chart.frame()
+  frame = chart.frame(0s)
   expect frame.time.from == second(94) and frame.time.to == second(104)
 }
 
@@ -15,14 +15,14 @@ test "a late sample takes its place in the line, and doesn't pull the view back"
     chart.add("cpu", second(time), value)
   }
 
-  expect chart.frame().time.to == second(9)
+  expect chart.frame(0s).time.to == second(9)
   expect chart.line("cpu").map(sample => sample.value) == [4.0, 1.0, 3.0, 2.0]
 }
 
 test "a line starts one sample before the view" {
   var chart = Viewport(Options { window: 2s })
   feed(edit chart, "cpu", 0, [0.0, 1.0, 2.0, 3.0, 4.0, 5.0])
-  _ = chart.frame()
+  _ = chart.frame(0s)
   expect chart.line("cpu").map(sample => sample.value) == [2.0, 3.0, 4.0, 5.0]
   expect chart.line("unknown").is_empty()
 }

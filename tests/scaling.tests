@@ -3,39 +3,39 @@ import ./helpers { edges, feed, second }
 
 test "the range is 0 to 1 until the first data replaces it" {
   var chart = Viewport()
-  expect edges(chart.frame()) == (0.0, 1.0)
+  expect edges(chart.frame(0s)) == (0.0, 1.0)
   feed(edit chart, "cpu", 0, [100.0, 150.0])
   feed(edit chart, "disk", 0, [200.0])
-  expect edges(chart.frame()) == (90.0, 210.0)
+  expect edges(chart.frame(0s)) == (90.0, 210.0)
 }
 
 test "samples outside the time span aren't fitted" {
   var chart = Viewport(Options { window: 1s })
   feed(edit chart, "cpu", 0, [9000.0, 100.0, 200.0])
-  expect edges(chart.frame()) == (90.0, 210.0)
+  expect edges(chart.frame(0s)) == (90.0, 210.0)
 }
 
 test "data that stays inside the range doesn't move it" {
   var chart = Viewport()
   feed(edit chart, "cpu", 0, [100.0, 200.0])
-  _ = chart.frame()
+  _ = chart.frame(0s)
   feed(edit chart, "cpu", 2, [90.0, 210.0])
-  expect edges(chart.frame()) == (90.0, 210.0)
+  expect edges(chart.frame(0s)) == (90.0, 210.0)
 }
 
 test "only the edge that was crossed moves out" {
   (value, expected) = each((290.0, (90.0, 310.0)), (10.0, (-10.0, 210.0)))
   var chart = Viewport()
   feed(edit chart, "cpu", 0, [100.0, 200.0])
-  _ = chart.frame()
+  _ = chart.frame(0s)
   chart.add("cpu", second(2), value)
-  expect edges(chart.frame()) == expected
+  expect edges(chart.frame(0s)) == expected
 }
 
 fn fit(values: [F64], options: Options = Options {}) -> (F64, F64) {
   var chart = Viewport(options)
   feed(edit chart, "cpu", 0, values) catch _ { panic("the values are finite") }
-  edges(chart.frame())
+  edges(chart.frame(0s))
 }
 
 test "a flat line is drawn across the middle" {
