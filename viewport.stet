@@ -8,6 +8,7 @@ must only panic explicitly
 
 import ./src/extent { extent_within }
 import ./src/options
+import ./src/overflow { accounts_for, overflow_within }
 import ./src/series { Series, newest_time }
 import ./src/time_axis { TimeAxis }
 import ./src/time_range
@@ -15,7 +16,9 @@ import ./src/value_axis { ValueAxis }
 import ./src/value_range
 
 pub type Options = options.Options
+pub type Overflow = overflow.Overflow
 pub type Sample = series.Sample
+pub type Side = overflow.Side
 pub type TimeRange = time_range.TimeRange
 pub type ValueRange = value_range.ValueRange
 
@@ -28,7 +31,7 @@ pub type Share = options.Share
 pub type Width = time_range.Width
 
 // What to draw.
-pub data Frame { time: TimeRange, values: ValueRange }
+pub data Frame { time: TimeRange, values: ValueRange, overflow: List<Overflow> }
 
 // Why a call was refused. A refused call changes nothing.
 pub type Problem = not_finite
@@ -63,9 +66,15 @@ pub fn Viewport.add(edit self, name: Str, time: Moment, value: F64) fails Proble
 
 // Brings the axes up to date, and returns what to draw. `elapsed` is the time since the last frame.
 pub fn Viewport.frame(edit self, elapsed: Period) -> Frame {
+  claim every name, line in @shown {
+    accounts_for(result.overflow, name, line.samples, result.time, result.values)
+  }
+
   @time_axis.advance(newest_time(@shown))
   @value_axis.advance(extent_within(@shown, @time_axis.range), elapsed, @options)
-  Frame { time: @time_axis.range, values: @value_axis.range }
+  time = @time_axis.range
+  values = @value_axis.range
+  Frame { time, values, overflow: overflow_within(@shown, time, values) }
 }
 
 // Returns the samples to draw for a series, oldest first. They include the nearest one beyond each

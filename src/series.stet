@@ -24,7 +24,13 @@ pub fn Series.add(edit self, sample: Sample) {
 }
 
 pub fn Series.within(self, span: TimeRange) -> [Sample] {
+  claim is_in_order(result)
   claim every sample in result { span.has(sample.time) }
+  claim every sample in @samples {
+    if span.has(sample.time) {
+      any found in result { identical(found, sample) }
+    }
+  }
 
   @samples[count_before(@samples, span.from)..count_until(@samples, span.to)]
 }
