@@ -31,7 +31,14 @@ pub type Share = options.Share
 pub type Width = time_range.Width
 
 // What to draw.
-pub data Frame { time: TimeRange, values: ValueRange, overflow: List<Overflow> }
+pub data Frame {
+  time: TimeRange,
+  values: ValueRange,
+  // The samples in `time` that are outside `values`.
+  overflow: List<Overflow>,
+  // Whether later frames will be the same as this one, until the next sample or gesture.
+  is_settled: Bool,
+}
 
 // Why a call was refused. A refused call changes nothing.
 pub type Problem = not_finite
@@ -70,11 +77,19 @@ pub fn Viewport.frame(edit self, elapsed: Period) -> Frame {
     accounts_for(result.overflow, name, line.samples, result.time, result.values)
   }
 
-  @time_axis.advance(newest_time(@shown))
-  @value_axis.advance(extent_within(@shown, @time_axis.range), elapsed, @options)
+  @time_axis.advance(newest_time(@shown), elapsed, @options.ease)
+
+  // Scaling for where the view is heading makes room for a sample as it scrolls in, and ignores
+  // whatever flies past on a long move.
+  @value_axis.advance(extent_within(@shown, @time_axis.goal), elapsed, @options)
   time = @time_axis.range
   values = @value_axis.range
-  Frame { time, values, overflow: overflow_within(@shown, time, values) }
+  Frame {
+    time,
+    values,
+    overflow: overflow_within(@shown, time, values),
+    is_settled: @time_axis.is_settled() and @value_axis.is_settled(),
+  }
 }
 
 // Returns the samples to draw for a series, oldest first. They include the nearest one beyond each

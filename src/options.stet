@@ -14,8 +14,10 @@ pub data Options {
   // Scaling never makes the range shorter than this, so that noise isn't blown up to fill the
   // chart.
   min_height: Amount = 0.0,
-  // The range shrinks once the data and its margins have needed at most `shrink_below` of its
+  // The range shrinks once the data and its margins have needed less than `shrink_below` of its
   // height for as long as `quiet_spell`.
   shrink_below: Share = 0.5,
   quiet_spell: Period = 3s,
+  // How long an axis takes to reach a new range.
+  ease: Period = 250ms,
 }

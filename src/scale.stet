@@ -10,6 +10,7 @@ pub data Spell { length: Period, needed: Extent }
 
 // The goal is none until there has been some data.
 pub type Scale { pub readonly goal: ValueRange? = none, pub readonly quiet: Spell? = none }
+  claim @goal is not none or @quiet is none
 
 pub fn Scale.new() -> Scale { Scale {} }
 
@@ -17,44 +18,44 @@ pub fn Scale.update(edit self, in_view: Extent?, elapsed: Period, options: Optio
   // There's room for the data at once.
   claim if in_view is some(needed) { @goal is some(goal) and needed.is_inside(goal) }
 
-  // Room is only given up at the end of a quiet spell.
-  spec longest_spell = if old @quiet is some(spell) { spell.length + elapsed } else { 0s }
-
+  // Room is only given up at the end of a quiet spell, and never when the data has left the range.
   claim if old @goal is some(before) {
-    @goal is some(goal) and (goal.covers(before) or longest_spell >= options.quiet_spell)
+    @goal is some(goal)
+      and (goal.covers(before)
+        or (old @quiet is some(spell)
+          and spell.length + elapsed >= options.quiet_spell
+          and in_view is some(needed)
+          and needed.is_inside(before)))
   }
 
-  // A spell grows no faster than time passes, and ends if the data leaves the range.
-  claim if @quiet is some(spell) { spell.length == 0s or spell.length == longest_spell }
-  claim if in_view is some(needed) and old @goal is some(before) and not needed.is_inside(before) {
-    @quiet is none and @goal is some(goal) and goal.covers(before)
+  // A spell grows only as time passes, and only while the range stays as it is.
+  claim if @quiet is some(spell) and spell.length > 0s {
+    old @quiet is some(earlier)
+      and spell.length == earlier.length + elapsed
+      and identical(@goal, old @goal)
   }
 
   spell_so_far = @quiet.take()
   needed = in_view else return
-  goal = @goal else {
-    @goal = needed.fitted(options)
-    return
-  }
-
+  var goal = @goal else needed.fitted(options)
   if not needed.is_inside(goal) {
-    @goal = needed.stretching(goal, options.margin)
-    return
-  }
-
-  if not is_dwarfed(needed, goal, options) { return }
-  var spell = Spell { length: 0s, needed }
-  if spell_so_far is some(earlier) and is_dwarfed(earlier.needed.joined(needed), goal, options) {
+    goal = needed.stretching(goal, options.margin)
+  } else if spell_so_far is some(earlier) {
     spell = Spell { length: earlier.length + elapsed, needed: earlier.needed.joined(needed) }
+    if is_dwarfed(spell.needed, goal, options) {
+      if spell.length < options.quiet_spell {
+        @quiet = spell
+        return
+      }
+
+      goal = spell.needed.fitted(options)
+    }
   }
 
-  if spell.length >= options.quiet_spell {
-    @goal = spell.needed.fitted(options)
-  } else {
-    @quiet = spell
-  }
+  @goal = goal
+  if is_dwarfed(needed, goal, options) { @quiet = Spell { length: 0s, needed } }
 }
 
 fn is_dwarfed(needed: Extent, range: ValueRange, options: Options) -> Bool {
-  needed.fitted(options).half_height() <= range.half_height() * options.shrink_below
+  needed.fitted(options).half_height() < range.half_height() * options.shrink_below
 }

@@ -36,6 +36,16 @@ pub fn TimeRange.fraction_of(self, time: Moment) -> F64 {
 // Returns the time that's drawn this far across, from 0 at the left to 1 at the right.
 pub fn TimeRange.at(self, fraction: F64) -> Moment { @from + scaled(@width(), fraction) }
 
+// Returns the range on the way to the goal that has this share of the distance still to go.
+pub fn TimeRange.toward(self, goal: TimeRange, share_left: F64) -> TimeRange {
+  if share_left == 0.0 { return goal }
+  if share_left == 1.0 { return self }
+
+  // Moving each edge by itself would let rounding change the width of a scrolling view.
+  width = goal.width() + scaled(@width() - goal.width(), share_left)
+  TimeRange.ending_at(goal.to + scaled(@to - goal.to, share_left), max(width, 1us))
+}
+
 // Like a Duration's own arithmetic, this stops at the longest Duration.
 fn scaled(length: Duration, factor: F64) -> Duration {
   (F64(length.micros()) * factor).round().to_int_clamped() * 1us

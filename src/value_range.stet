@@ -53,7 +53,16 @@ pub fn ValueRange.fraction_of(self, value: F64) -> F64 {
 }
 
 // Returns the value that's drawn this far up, from 0 at the bottom to 1 at the top.
-pub fn ValueRange.at(self, fraction: F64) -> F64 {
-  half = @half_height() * fraction
-  @low + half + half
+pub fn ValueRange.at(self, fraction: F64) -> F64 { between(@low, @high, fraction) }
+
+// Returns the range on the way to the goal that has this share of the distance still to go.
+pub fn ValueRange.toward(self, goal: ValueRange, share_left: F64) -> ValueRange {
+  if share_left == 0.0 { return goal }
+  if share_left == 1.0 { return self }
+  ValueRange.covering(between(goal.low, @low, share_left), between(goal.high, @high, share_left))
+}
+
+fn between(from: F64, to: F64, fraction: F64) -> F64 {
+  half = (to / 2.0 - from / 2.0) * fraction
+  from + half + half
 }

@@ -16,7 +16,7 @@ test "samples outside the time span aren't fitted" {
 }
 
 test "data that stays inside the range doesn't move it" {
-  var chart = Viewport()
+  var chart = Viewport(Options { ease: 0s })
   feed(edit chart, "cpu", 0, [100.0, 200.0])
   _ = chart.frame(0s)
   feed(edit chart, "cpu", 2, [90.0, 210.0])
@@ -25,7 +25,7 @@ test "data that stays inside the range doesn't move it" {
 
 test "only the edge that was crossed moves out" {
   (value, expected) = each((290.0, (90.0, 310.0)), (10.0, (-10.0, 210.0)))
-  var chart = Viewport()
+  var chart = Viewport(Options { ease: 0s })
   feed(edit chart, "cpu", 0, [100.0, 200.0])
   _ = chart.frame(0s)
   chart.add("cpu", second(2), value)

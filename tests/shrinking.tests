@@ -3,7 +3,7 @@ import ./helpers { edges, feed, second }
 
 // A chart of two samples at a time, whose range is -100 to 1100.
 fn after_a_burst() -> Viewport {
-  var chart = Viewport(Options { window: 1s })
+  var chart = Viewport(Options { window: 1s, ease: 0s })
   feed(edit chart, "cpu", 0, [0.0, 1000.0])
   _ = chart.frame(0s)
   chart
