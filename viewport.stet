@@ -7,6 +7,7 @@ pub module
 must only panic explicitly
 
 import ./src/extent { extent_within }
+import ./src/mode
 import ./src/options
 import ./src/overflow { accounts_for, overflow_within }
 import ./src/series { Series, newest_time }
@@ -15,6 +16,7 @@ import ./src/time_range
 import ./src/value_axis { ValueAxis }
 import ./src/value_range
 
+pub type Mode = mode.Mode
 pub type Options = options.Options
 pub type Overflow = overflow.Overflow
 pub type Sample = series.Sample
@@ -30,10 +32,14 @@ pub type Period = options.Period
 pub type Share = options.Share
 pub type Width = time_range.Width
 
+pub type Axis = time | value
+
 // What to draw.
 pub data Frame {
   time: TimeRange,
   values: ValueRange,
+  time_mode: Mode,
+  value_mode: Mode,
   // The samples in `time` that are outside `values`.
   overflow: List<Overflow>,
   // Whether later frames will be the same as this one, until the next sample or gesture.
@@ -41,12 +47,14 @@ pub data Frame {
 }
 
 // Why a call was refused. A refused call changes nothing.
-pub type Problem = not_finite
+pub type Problem = not_finite | zoom_not_positive | empty_range
 
 Problem is Shown {
   fn text(self) -> Text {
     match self {
       :not_finite => "the number is infinite or NaN"
+      :zoom_not_positive => "a zoom factor has to be more than 0"
+      :empty_range => "a range has to end after it starts"
     }
   }
 }
@@ -56,6 +64,20 @@ pub type Viewport {
   shown: Map<Text, Series>,
   time_axis: TimeAxis,
   value_axis: ValueAxis,
+}
+  // Only the person's own gestures move or release an axis that they've set.
+  claim every pub method except [pan, zoom, set_time_range, set_value_range, follow] {
+    keeps_held(:time, old self, self) and keeps_held(:value, old self, self)
+  }
+
+spec fn keeps_held(axis: Axis, before: Viewport, after: Viewport) -> Bool {
+  match axis {
+    :time => before.time_axis.mode is :following
+      or (after.time_axis.mode is :inspecting and after.time_axis.range == before.time_axis.range)
+    :value => before.value_axis.mode is :following
+      or (after.value_axis.mode is :inspecting
+        and after.value_axis.range == before.value_axis.range)
+  }
 }
 
 pub fn Viewport.new(options: Options = Options {}) -> Viewport {
@@ -77,6 +99,8 @@ pub fn Viewport.frame(edit self, elapsed: Period) -> Frame {
     accounts_for(result.overflow, name, line.samples, result.time, result.values)
   }
 
+  claim result.time == @time_axis.range and result.values == @value_axis.range
+
   @time_axis.advance(newest_time(@shown), elapsed, @options.ease)
 
   // Scaling for where the view is heading makes room for a sample as it scrolls in, and ignores
@@ -87,6 +111,8 @@ pub fn Viewport.frame(edit self, elapsed: Period) -> Frame {
   Frame {
     time,
     values,
+    time_mode: @time_axis.mode,
+    value_mode: @value_axis.mode,
     overflow: overflow_within(@shown, time, values),
     is_settled: @time_axis.is_settled() and @value_axis.is_settled(),
   }
@@ -98,3 +124,65 @@ pub fn Viewport.line(self, name: Str) -> [Sample] {
   found = @shown.get(name) else return []
   found.across(@time_axis.range)
 }
+
+// Gestures act at once, on the ranges of the last frame, and leave their axis inspecting.
+
+// Moves an axis later or higher by a fraction of its length. A fraction of 0 does nothing, so a
+// sideways drag can be passed to both axes.
+pub fn Viewport.pan(edit self, axis: Axis, fraction: F64) fails Problem {
+  claim if fails { identical(self, old self) }
+
+  if not fraction.is_finite() { fail :not_finite }
+  if fraction == 0.0 { return }
+  match axis {
+    :time => @time_axis.hold(@time_axis.range.panned(fraction))
+    :value => @value_axis.hold(@value_axis.range.panned(fraction))
+  }
+}
+
+// Zooms in if the factor is more than 1, and out if it's less. The anchor is the point that stays
+// still, from 0 at the left or bottom to 1 at the right or top. A factor of 1 does nothing.
+pub fn Viewport.zoom(edit self, axis: Axis, factor: F64, anchor: F64 = 0.5) fails Problem {
+  claim if fails { identical(self, old self) }
+
+  if not factor.is_finite() or not anchor.is_finite() { fail :not_finite }
+  if factor <= 0.0 { fail :zoom_not_positive }
+  if factor == 1.0 { return }
+  match axis {
+    :time => @time_axis.hold(@time_axis.range.zoomed(factor, anchor))
+    :value => @value_axis.hold(@value_axis.range.zoomed(factor, anchor))
+  }
+}
+
+pub fn Viewport.set_time_range(edit self, from: Moment, to: Moment) fails Problem {
+  claim if fails { identical(self, old self) }
+
+  @time_axis.hold(TimeRange.of(from, to) else fail :empty_range)
+}
+
+pub fn Viewport.set_value_range(edit self, low: F64, high: F64) fails Problem {
+  claim if fails { identical(self, old self) }
+
+  if not low.is_finite() or not high.is_finite() { fail :not_finite }
+  if low >= high { fail :empty_range }
+  @value_axis.hold(ValueRange.covering(low, high))
+}
+
+// Stops an axis where it is, as a pause button does.
+pub fn Viewport.hold(edit self, axis: Axis) {
+  match axis {
+    :time => @time_axis.hold(@time_axis.range)
+    :value => @value_axis.hold(@value_axis.range)
+  }
+}
+
+// Hands an axis back to the data. It eases there over the next frames.
+pub fn Viewport.follow(edit self, axis: Axis) {
+  match axis {
+    :time => @time_axis.follow()
+    :value => @value_axis.follow()
+  }
+}
+
+// Changes how much time is in view while the time axis is following.
+pub fn Viewport.set_window(edit self, window: Width) { @time_axis.set_window(window) }

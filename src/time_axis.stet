@@ -1,16 +1,19 @@
-// The horizontal axis, which keeps the newest sample at its right edge.
+// The horizontal axis. While it's following, it keeps the newest sample at its right edge.
 
 import ./glide { Glide }
+import ./mode { Mode }
 import ./options { Period }
 import ./time_range { TimeRange, Width }
 
 pub type TimeAxis {
+  pub readonly mode: Mode = :following,
   // What's on screen, and where it's heading.
   pub readonly range: TimeRange,
   pub readonly goal: TimeRange,
   glide: Glide = Glide {},
   window: Width,
-  has_had_data: Bool = false,
+  // False while the range is only a placeholder, which isn't worth easing from.
+  is_placed: Bool = false,
 }
 
 pub fn TimeAxis.new(window: Width) -> TimeAxis {
@@ -19,13 +22,20 @@ pub fn TimeAxis.new(window: Width) -> TimeAxis {
 }
 
 pub fn TimeAxis.advance(edit self, newest: Moment?, elapsed: Period, ease: Period) {
+  if @mode is :inspecting { return }
   goal = TimeRange.ending_at(newest else @goal.to, @window)
-
-  // The first data is shown at once, and not by scrolling from 1970.
-  if goal != @goal and @has_had_data { @glide.left = ease }
-  if newest is not none { @has_had_data = true }
+  if goal != @goal and @is_placed { @glide.left = ease }
+  if newest is not none { @is_placed = true }
   @goal = goal
   @range = @range.toward(goal, @glide.step(elapsed))
 }
+
+pub fn TimeAxis.hold(edit self, range: TimeRange) {
+  self = TimeAxis { mode: :inspecting, range, goal: range, window: @window, is_placed: true }
+}
+
+pub fn TimeAxis.follow(edit self) { @mode = :following }
+
+pub fn TimeAxis.set_window(edit self, window: Width) { @window = window }
 
 pub fn TimeAxis.is_settled(self) -> Bool { @glide.is_done() }

@@ -36,6 +36,21 @@ pub fn TimeRange.fraction_of(self, time: Moment) -> F64 {
 // Returns the time that's drawn this far across, from 0 at the left to 1 at the right.
 pub fn TimeRange.at(self, fraction: F64) -> Moment { @from + scaled(@width(), fraction) }
 
+// Returns the range moved later by a fraction of its width.
+pub fn TimeRange.panned(self, fraction: F64) -> TimeRange {
+  claim result.width() == @width()
+
+  TimeRange.ending_at(@to + scaled(@width(), fraction), @width())
+}
+
+// Returns the range magnified by a factor, with the time at the anchor staying where it's drawn.
+pub fn TimeRange.zoomed(self, factor: F64, anchor: F64) -> TimeRange {
+  // Rounding up on the way out lets a small factor escape from a range of a few microseconds.
+  exact = F64(@width().micros()) / factor
+  width = (if factor < 1.0 { exact.ceil() } else { exact.round() }).to_int_clamped(1) * 1us
+  TimeRange.ending_at(@to + scaled(width - @width(), 1.0 - anchor), width)
+}
+
 // Returns the range on the way to the goal that has this share of the distance still to go.
 pub fn TimeRange.toward(self, goal: TimeRange, share_left: F64) -> TimeRange {
   if share_left == 0.0 { return goal }

@@ -1,12 +1,20 @@
-// The vertical axis, which eases to the range that its Scale asks for.
+// The vertical axis. While it's following, it eases to the range that its Scale asks for.
 
 import ./extent { Extent }
 import ./glide { Glide }
+import ./mode { Mode }
 import ./options { Options, Period }
 import ./scale { Scale }
 import ./value_range { ValueRange }
 
-pub type ValueAxis { pub readonly range: ValueRange, scale: Scale, glide: Glide = Glide {} }
+pub type ValueAxis {
+  pub readonly mode: Mode = :following,
+  pub readonly range: ValueRange,
+  scale: Scale,
+  glide: Glide = Glide {},
+  // False while the range is only a placeholder, which isn't worth easing from.
+  is_placed: Bool = false,
+}
 
 pub fn ValueAxis.new() -> ValueAxis {
   ValueAxis { range: ValueRange.covering(0.0, 1.0), scale: Scale() }
@@ -14,17 +22,28 @@ pub fn ValueAxis.new() -> ValueAxis {
 
 pub fn ValueAxis.advance(edit self, in_view: Extent?, elapsed: Period, options: Options) {
   // The data has its room within the easing time.
-  claim if in_view is some(needed) and elapsed >= options.ease and old @glide.left <= options.ease {
+  claim if @mode is :following and in_view is some(needed) and @glide.is_done() {
     needed.is_inside(@range)
   }
 
+  claim if @mode is :following and in_view is not none {
+    @glide.left <= max(max(old @glide.left, options.ease) - elapsed, 0s)
+  }
+
+  if @mode is :inspecting { return }
   before = @scale.goal
   @scale.update(in_view, elapsed, options)
   goal = @scale.goal else return
-
-  // The first data is shown at once.
-  if before is some(earlier) and earlier != goal { @glide.left = options.ease }
+  if before != goal and @is_placed { @glide.left = options.ease }
+  @is_placed = true
   @range = @range.toward(goal, @glide.step(elapsed))
 }
+
+// This forgets the Scale's history, so the range is fitted afresh when the axis follows again.
+pub fn ValueAxis.hold(edit self, range: ValueRange) {
+  self = ValueAxis { mode: :inspecting, range, scale: Scale(), is_placed: true }
+}
+
+pub fn ValueAxis.follow(edit self) { @mode = :following }
 
 pub fn ValueAxis.is_settled(self) -> Bool { @glide.is_done() and @scale.quiet is none }

@@ -55,6 +55,16 @@ pub fn ValueRange.fraction_of(self, value: F64) -> F64 {
 // Returns the value that's drawn this far up, from 0 at the bottom to 1 at the top.
 pub fn ValueRange.at(self, fraction: F64) -> F64 { between(@low, @high, fraction) }
 
+// Returns the range moved up by a fraction of its height.
+pub fn ValueRange.panned(self, fraction: F64) -> ValueRange {
+  ValueRange.covering(@at(fraction), @at(1.0 + fraction))
+}
+
+// Returns the range magnified by a factor, with the value at the anchor staying where it's drawn.
+pub fn ValueRange.zoomed(self, factor: F64, anchor: F64) -> ValueRange {
+  ValueRange.covering(@at(anchor - anchor / factor), @at(anchor + (1.0 - anchor) / factor))
+}
+
 // Returns the range on the way to the goal that has this share of the distance still to go.
 pub fn ValueRange.toward(self, goal: ValueRange, share_left: F64) -> ValueRange {
   if share_left == 0.0 { return goal }
