@@ -61,10 +61,14 @@ Problem is Shown {
 
 pub type Viewport {
   options: Options,
+  // Hidden series are kept apart, so that the code which steers the axes is never given them.
   shown: Map<Text, Series>,
+  hidden: Map<Text, Series>,
   time_axis: TimeAxis,
   value_axis: ValueAxis,
 }
+  claim every name, _ in @hidden { not @shown.has(name) }
+
   // Only the person's own gestures move or release an axis that they've set.
   claim every pub method except [pan, zoom, set_time_range, set_value_range, follow] {
     keeps_held(:time, old self, self) and keeps_held(:value, old self, self)
@@ -80,17 +84,33 @@ spec fn keeps_held(axis: Axis, before: Viewport, after: Viewport) -> Bool {
   }
 }
 
+// Whether two viewports are the same apart from what their hidden series hold.
+pub spec fn differ_only_in_hidden(a: Viewport, b: Viewport) -> Bool {
+  identical(a.options, b.options)
+    and identical(a.shown, b.shown)
+    and identical(a.time_axis, b.time_axis)
+    and identical(a.value_axis, b.value_axis)
+}
+
 pub fn Viewport.new(options: Options = Options {}) -> Viewport {
-  Viewport { options, shown: Map(), time_axis: TimeAxis(options.window), value_axis: ValueAxis() }
+  Viewport {
+    options,
+    shown: Map(),
+    hidden: Map(),
+    time_axis: TimeAxis(options.window),
+    value_axis: ValueAxis(),
+  }
 }
 
 // Adds a sample to the named series, which is created if it's new. Samples may come in any order.
 pub fn Viewport.add(edit self, name: Str, time: Moment, value: F64) fails Problem {
   claim fails == not value.is_finite()
   claim if fails { identical(self, old self) }
+  claim if not (old self).is_shown(name) { differ_only_in_hidden(self, old self) }
 
   if not value.is_finite() { fail :not_finite }
-  @shown.get_or_insert(name, Series()).add(Sample { time, value })
+  edit home = if @is_shown(name) { @shown } else { @hidden }
+  home.get_or_insert(name, Series()).add(Sample { time, value })
 }
 
 // Brings the axes up to date, and returns what to draw. `elapsed` is the time since the last frame.
@@ -119,10 +139,40 @@ pub fn Viewport.frame(edit self, elapsed: Period) -> Frame {
 }
 
 // Returns the samples to draw for a series, oldest first. They include the nearest one beyond each
-// side of the view, so that the line reaches the edges.
+// side of the view, so that the line reaches the edges. A hidden series has none.
 pub fn Viewport.line(self, name: Str) -> [Sample] {
   found = @shown.get(name) else return []
   found.across(@time_axis.range)
+}
+
+// A series is shown unless it has been hidden, which can be done before its first sample.
+pub fn Viewport.is_shown(self, name: Str) -> Bool { not @hidden.has(name) }
+
+// Hides a series, which goes on collecting samples. The vertical range doesn't wait for a quiet
+// spell to give up the room that the series took.
+pub fn Viewport.hide(edit self, name: Str) {
+  claim not @is_shown(name)
+  claim if (old @shown).has(name) { @value_axis.scale.goal is none }
+
+  if @shown.swap_remove(name) is some(found) {
+    @hidden[name] = found
+    @value_axis.refit()
+  } else if @is_shown(name) {
+    @hidden[name] = Series()
+  }
+}
+
+pub fn Viewport.show(edit self, name: Str) {
+  claim @is_shown(name)
+
+  if @hidden.swap_remove(name) is some(found) { @shown[name] = found }
+}
+
+// Does what a click on the legend does.
+pub fn Viewport.toggle(edit self, name: Str) {
+  claim @is_shown(name) != (old self).is_shown(name)
+
+  if @is_shown(name) { @hide(name) } else { @show(name) }
 }
 
 // Gestures act at once, on the ranges of the last frame, and leave their axis inspecting.

@@ -10,7 +10,7 @@ import ./value_range { ValueRange }
 pub type ValueAxis {
   pub readonly mode: Mode = :following,
   pub readonly range: ValueRange,
-  scale: Scale,
+  pub readonly scale: Scale,
   glide: Glide = Glide {},
   // False while the range is only a placeholder, which isn't worth easing from.
   is_placed: Bool = false,
@@ -42,6 +42,12 @@ pub fn ValueAxis.advance(edit self, in_view: Extent?, elapsed: Period, options: 
 // This forgets the Scale's history, so the range is fitted afresh when the axis follows again.
 pub fn ValueAxis.hold(edit self, range: ValueRange) {
   self = ValueAxis { mode: :inspecting, range, scale: Scale(), is_placed: true }
+}
+
+// Forgets the data that the range was chosen for, so that the next frame fits it afresh.
+pub fn ValueAxis.refit(edit self) {
+  @scale = Scale()
+  @glide = Glide {}
 }
 
 pub fn ValueAxis.follow(edit self) { @mode = :following }
