@@ -10,7 +10,7 @@ import ./src/extent { extent_within }
 import ./src/mode
 import ./src/options
 import ./src/overflow { accounts_for, overflow_within }
-import ./src/series { Series, newest_time }
+import ./src/series { Series, count_unseen, mark_all_seen, newest_time }
 import ./src/time_axis { TimeAxis }
 import ./src/time_range
 import ./src/value_axis { ValueAxis }
@@ -42,6 +42,9 @@ pub data Frame {
   value_mode: Mode,
   // The samples in `time` that are outside `values`.
   overflow: List<Overflow>,
+  // How many samples have arrived to the right of the view, and haven't been reached since. It's 0
+  // while the time axis is following.
+  unseen: Int,
   // Whether later frames will be the same as this one, until the next sample or gesture.
   is_settled: Bool,
 }
@@ -126,6 +129,9 @@ pub fn Viewport.frame(edit self, elapsed: Period) -> Frame {
   // Scaling for where the view is heading makes room for a sample as it scrolls in, and ignores
   // whatever flies past on a long move.
   @value_axis.advance(extent_within(@shown, @time_axis.goal), elapsed, @options)
+  mark_all_seen(edit @shown, @time_axis.goal.to)
+  mark_all_seen(edit @hidden, @time_axis.goal.to)
+
   time = @time_axis.range
   values = @value_axis.range
   Frame {
@@ -134,6 +140,7 @@ pub fn Viewport.frame(edit self, elapsed: Period) -> Frame {
     time_mode: @time_axis.mode,
     value_mode: @value_axis.mode,
     overflow: overflow_within(@shown, time, values),
+    unseen: count_unseen(@shown),
     is_settled: @time_axis.is_settled() and @value_axis.is_settled(),
   }
 }

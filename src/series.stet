@@ -5,8 +5,12 @@ import ./time_range { TimeRange }
 pub type Finite = F64 where it.is_finite()
 pub data Sample { time: Moment, value: Finite }
 
-pub type Series { pub readonly samples: List<Sample> = [] }
-  claim is_in_order(@samples)
+pub type Series {
+  pub readonly samples: List<Sample> = [],
+  // The samples that the right edge of the view hasn't reached since they arrived.
+  pub readonly unseen: List<Sample> = [],
+}
+  claim is_in_order(@samples) and is_in_order(@unseen)
 
 pub spec fn is_in_order(samples: [Sample]) -> Bool {
   every j in 0..samples.size {
@@ -21,6 +25,14 @@ pub fn Series.add(edit self, sample: Sample) {
   claim is_permutation(@samples, old @samples + [sample])
 
   @samples.insert(count_until(@samples, sample.time), sample)
+  @unseen.insert(count_until(@unseen, sample.time), sample)
+}
+
+pub fn Series.mark_seen(edit self, until: Moment) {
+  claim identical(@samples, old @samples)
+
+  seen = count_until(@unseen, until)
+  if seen > 0 { @unseen = @unseen.split_off(seen) }
 }
 
 pub fn Series.within(self, span: TimeRange) -> [Sample] {
@@ -44,6 +56,19 @@ pub fn Series.across(self, span: TimeRange) -> [Sample] {
 // Returns the time of the latest sample in any of these series.
 pub fn newest_time(all: Map<Text, Series>) -> Moment? {
   all.filter_map((_, series) => series.samples.last()?.time).max()
+}
+
+pub fn mark_all_seen(edit all: Map<Text, Series>, until: Moment) {
+  for _, edit series in all { series.mark_seen(until) }
+}
+
+pub fn count_unseen(all: Map<Text, Series>) -> Int {
+  var total = 0
+  for _, series in all {
+    total = total.checked_add(series.unseen.size) else panic("the samples all fit in memory")
+  }
+
+  total
 }
 
 fn count_before(samples: [Sample], time: Moment) -> Size {
