@@ -6,11 +6,12 @@ pub module
 
 must only panic explicitly
 
-import ./src/extent { extent_within }
+import ./src/extent { Extent, extent_within }
 import ./src/mode
 import ./src/options
 import ./src/overflow { accounts_for, overflow_within }
 import ./src/series { Series, count_unseen, mark_all_seen, newest_time }
+import ./src/spikes { extent_without_spikes }
 import ./src/time_axis { TimeAxis }
 import ./src/time_range
 import ./src/value_axis { ValueAxis }
@@ -21,6 +22,7 @@ pub type Options = options.Options
 pub type Overflow = overflow.Overflow
 pub type Sample = series.Sample
 pub type Side = overflow.Side
+pub type Spikes = options.Spikes
 pub type TimeRange = time_range.TimeRange
 pub type ValueRange = value_range.ValueRange
 
@@ -128,7 +130,7 @@ pub fn Viewport.frame(edit self, elapsed: Period) -> Frame {
 
   // Scaling for where the view is heading makes room for a sample as it scrolls in, and ignores
   // whatever flies past on a long move.
-  @value_axis.advance(extent_within(@shown, @time_axis.goal), elapsed, @options)
+  @value_axis.advance(room_needed(@shown, @time_axis.goal, @options), elapsed, @options)
   mark_all_seen(edit @shown, @time_axis.goal.to)
   mark_all_seen(edit @hidden, @time_axis.goal.to)
 
@@ -142,6 +144,13 @@ pub fn Viewport.frame(edit self, elapsed: Period) -> Frame {
     overflow: overflow_within(@shown, time, values),
     unseen: count_unseen(@shown),
     is_settled: @time_axis.is_settled() and @value_axis.is_settled(),
+  }
+}
+
+fn room_needed(shown: Map<Text, Series>, span: TimeRange, settings: Options) -> Extent? {
+  match settings.spikes {
+    :fit => extent_within(shown, span)
+    :overflow => extent_without_spikes(shown, span, settings.spike_distance)
   }
 }
 

@@ -17,6 +17,8 @@ pub fn Extent.joined(self, other: Extent) -> Extent {
 
 pub fn Extent.has(self, value: F64) -> Bool { @low <= value <= @high }
 
+pub fn Extent.half_height(self) -> F64 { @high / 2.0 - @low / 2.0 }
+
 pub fn Extent.is_inside(self, range: ValueRange) -> Bool { range.has(@low) and range.has(@high) }
 
 // Returns the range that shows this extent with a margin on each side.
@@ -27,8 +29,7 @@ pub fn Extent.fitted(self, options: Options) -> ValueRange {
     // A flat line has no height to go by.
     if @low == 0.0 { 1.0 } else { @low.abs() * options.margin }
   } else {
-    half_height = @high / 2.0 - @low / 2.0
-    max(half_height * options.margin * 2.0, options.min_height / 2.0 - half_height)
+    max(@half_height() * options.margin * 2.0, options.min_height / 2.0 - @half_height())
   }
 
   ValueRange.covering(lowered(@low, room), raised(@high, room))
@@ -51,6 +52,10 @@ fn raised(edge: F64, room: F64) -> F64 { edge.max_ignoring_nan(edge + room) }
 
 // Returns the extent of the samples in the span, or none if there aren't any.
 pub fn extent_within(all: Map<Text, Series>, span: TimeRange) -> Extent? {
+  claim every _, series in all {
+    every sample in series.within(span) { result is some(extent) and extent.has(sample.value) }
+  }
+
   var extent: Extent? = none
   for _, series in all {
     for sample in series.within(span) { include(edit extent, sample.value) }
@@ -59,7 +64,7 @@ pub fn extent_within(all: Map<Text, Series>, span: TimeRange) -> Extent? {
   extent
 }
 
-fn include(edit extent: Extent?, value: Finite) {
+pub fn include(edit extent: Extent?, value: Finite) {
   point = Extent.of(value)
   extent = extent?.joined(point) else point
 }

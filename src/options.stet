@@ -6,6 +6,9 @@ pub type Share = F64 where 0.0 <= it < 1.0
 pub type Period = Duration where it >= 0s
 pub type Amount = F64 where 0.0 <= it <= F64.max_value()
 
+// What to do about a lone sample that's far from the rest.
+pub type Spikes = fit | overflow
+
 pub data Options {
   // How much time is in view while the time axis is following.
   window: Width = 60s,
@@ -20,4 +23,7 @@ pub data Options {
   quiet_spell: Period = 3s,
   // How long an axis takes to reach a new range.
   ease: Period = 250ms,
+  spikes: Spikes = :fit,
+  // A lone sample is a spike if it's more than this many times the height of the rest beyond them.
+  spike_distance: Amount = 1.0,
 }

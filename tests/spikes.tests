@@ -1,0 +1,61 @@
+import viewport { Frame, Options, Viewport }
+import ./helpers { edges, feed, second }
+
+const calm: List<F64> = [0.0, 0.0, 10.0, 10.0, 0.0, 0.0]
+const marking = Options { spikes: :overflow, ease: 0s }
+
+fn frame_of(values: [F64], options: Options = marking) -> Frame {
+  var chart = Viewport(options)
+  feed(edit chart, "cpu", 0, values)
+  chart.frame(0s)
+}
+
+fn peaks(frame: Frame) -> List<F64> { frame.overflow.map(marker => marker.peak.value) }
+
+test "spikes are fitted unless the caller asks" {
+  frame = frame_of(calm + [1000.0] + calm, Options {})
+  expect edges(frame) == (-100.0, 1100.0) and frame.overflow.is_empty()
+}
+
+test "a lone spike is overflow, wherever it is and whichever way it points" {
+  spike = each(1000.0, -1000.0)
+  var values = copy calm
+  values.extend(calm)
+  values.insert(each(0, 6, 12), spike)
+  frame = frame_of(values)
+  expect edges(frame) == (-1.0, 11.0) and peaks(frame) == [spike]
+}
+
+test "a spike up beside a spike down is two lone spikes" {
+  expect peaks(frame_of(calm + [1000.0, -1000.0] + calm)) == [1000.0, -1000.0]
+}
+
+test "a jump is overflow until a second sample confirms it" {
+  var chart = Viewport(marking)
+  feed(edit chart, "cpu", 0, calm + [999.0])
+  expect peaks(chart.frame(0s)) == [999.0]
+  chart.add("cpu", second(7), 999.0)
+  frame = chart.frame(0s)
+  expect edges(frame) == (-1.0, 1099.0) and frame.overflow.is_empty()
+}
+
+test "a lone sample within spike_distance is fitted" {
+  expect edges(frame_of(calm + [20.0] + calm)) == (-2.0, 22.0)
+  expect peaks(frame_of(calm + [20.5] + calm)) == [20.5]
+  expect peaks(frame_of(calm + [40.0] + calm, Options { ..marking, spike_distance: 3.0 }))
+    .is_empty()
+}
+
+test "a short series and a steady ramp have no spikes" {
+  expect peaks(frame_of([0.0, 0.0, 1000.0, 0.0])).is_empty()
+  expect peaks(frame_of([0.0, 10.0, 20.0, 30.0, 40.0])).is_empty()
+}
+
+test "a spike is judged against all the shown series" {
+  var chart = Viewport(marking)
+  feed(edit chart, "cpu", 0, calm + [150.0] + calm)
+  feed(edit chart, "disk", 0, List.filled(13, 100.0))
+  expect peaks(chart.frame(0s)).is_empty()
+  chart.hide("disk")
+  expect peaks(chart.frame(0s)) == [150.0]
+}
