@@ -118,6 +118,42 @@ pub fn Viewport.add(edit self, name: Str, time: Moment, value: F64) fails Proble
   home.get_or_insert(name, Series()).add(Sample { time, value })
 }
 
+// Adds a batch of times and values, or none of them if any value is refused. For history that's
+// older than what the series holds, this is much faster than adding one sample at a time.
+pub fn Viewport.add_all(edit self, name: Str, batch: [(Moment, F64)]) fails Problem {
+  claim fails == batch.any(((_, value)) => not value.is_finite())
+  claim if fails { identical(self, old self) }
+  claim if not (old self).is_shown(name) { differ_only_in_hidden(self, old self) }
+
+  samples = batch.map(((time, value)) => Sample {
+    time,
+    value: Finite.of(value) else fail Problem.not_finite,
+  })
+
+  edit home = if @is_shown(name) { @shown } else { @hidden }
+  home.get_or_insert(name, Series()).add_all(samples)
+}
+
+// Frees the samples before a time. It keeps whatever the view has reached back to, so that nothing
+// vanishes while someone is studying it.
+pub fn Viewport.forget_before(edit self, cutoff: Moment) {
+  view_start = min(@time_axis.range.from, @time_axis.goal.from)
+  for _, edit each_series in @shown { each_series.forget_before(cutoff, view_start) }
+  for _, edit each_series in @hidden { each_series.forget_before(cutoff, view_start) }
+}
+
+// Drops the samples after a time, to rewind a replay or to undo a timestamp that was far too late.
+pub fn Viewport.forget_after(edit self, cutoff: Moment) {
+  for _, edit each_series in @shown { each_series.forget_after(cutoff) }
+  for _, edit each_series in @hidden { each_series.forget_after(cutoff) }
+}
+
+// Drops a series with its samples, and forgets whether it was hidden.
+pub fn Viewport.remove(edit self, name: Str) {
+  @hide(name)
+  @hidden.swap_remove(name)
+}
+
 // Brings the axes up to date, and returns what to draw. `elapsed` is the time since the last frame.
 pub fn Viewport.frame(edit self, elapsed: Period) -> Frame {
   claim every name, line in @shown {

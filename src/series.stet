@@ -28,6 +28,33 @@ pub fn Series.add(edit self, sample: Sample) {
   @unseen.insert(count_until(@unseen, sample.time), sample)
 }
 
+// Does what adding each in turn would, but moves the later samples only once.
+pub fn Series.add_all(edit self, batch: [Sample]) {
+  claim is_permutation(@samples, old @samples + batch)
+
+  merge(edit @samples, batch)
+  merge(edit @unseen, batch)
+}
+
+// Drops the samples before the cutoff, apart from those that `across` needs for a view that starts
+// at view_start or later.
+pub fn Series.forget_before(edit self, cutoff: Moment, view_start: Moment) {
+  claim every sample in old @samples {
+    if sample.time >= min(cutoff, view_start) {
+      any kept in @samples { identical(kept, sample) }
+    }
+  }
+
+  before_line = max(count_before(@samples, view_start) - 1, 0)
+  @samples.remove_range(0, min(count_before(@samples, cutoff), before_line))
+  @unseen.remove_range(0, count_before(@unseen, min(cutoff, view_start)))
+}
+
+pub fn Series.forget_after(edit self, cutoff: Moment) {
+  @samples.truncate(count_until(@samples, cutoff))
+  @unseen.truncate(count_until(@unseen, cutoff))
+}
+
 pub fn Series.mark_seen(edit self, until: Moment) {
   claim identical(@samples, old @samples)
 
@@ -69,6 +96,18 @@ pub fn count_unseen(all: Map<Text, Series>) -> Int {
   }
 
   total
+}
+
+fn merge(edit samples: List<Sample>, batch: [Sample]) {
+  proved require is_in_order(samples)
+
+  claim is_in_order(samples) and is_permutation(samples, old samples + batch)
+
+  earliest = batch.min_by(sample => sample.time) else return
+  var tail = samples.split_off(count_until(samples, earliest.time))
+  tail.extend(batch)
+  tail.sort_by(sample => sample.time)
+  samples.append(tail)
 }
 
 fn count_before(samples: [Sample], time: Moment) -> Size {

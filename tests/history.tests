@@ -1,0 +1,65 @@
+import viewport { Options, Viewport }
+import ./helpers { feed, second }
+
+// Each second from 0 to 9 has its own number as its value, and the view starts at 7s.
+fn ten_seconds() -> Viewport {
+  var chart = Viewport(Options { window: 2s, ease: 0s })
+  feed(edit chart, "cpu", 0, List.filled_by(10, i => F64(i)))
+  _ = chart.frame(0s)
+  chart
+}
+
+fn stored(take chart: Viewport) -> List<F64> {
+  chart.show("cpu")
+  chart.set_time_range(second(-1000), second(1000))
+  chart.line("cpu").map(sample => sample.value)
+}
+
+test "a batch is the same as its samples one at a time" (batch: List<(i8, u8)>) {
+  var together = ten_seconds(), singly = ten_seconds()
+  together.hold(:time)
+  singly.hold(:time)
+  samples = batch.map(((time, value)) => (second(time % 16), F64(value)))
+  together.add_all("cpu", samples)
+  for (time, value) in samples { singly.add("cpu", time, value) }
+  expect together.frame(0s) == singly.frame(0s) and stored(together) == stored(singly)
+}
+
+test "a batch with a bad value adds nothing" {
+  var chart = ten_seconds()
+  expect chart.add_all("cpu", [(second(10), 1.0), (second(11), F64.nan())]) fails :not_finite
+  expect stored(chart).size == 10
+}
+
+test "old samples are forgotten, whether or not they're hidden" {
+  var chart = ten_seconds()
+  if each(false, true) { chart.hide("cpu") }
+  chart.forget_before(second(5))
+  expect stored(chart) == [5.0, 6.0, 7.0, 8.0, 9.0]
+}
+
+test "what someone is studying isn't forgotten" {
+  var chart = ten_seconds()
+  chart.set_time_range(second(3), second(4))
+  before = chart.frame(0s)
+  chart.forget_before(second(8))
+  expect chart.line("cpu").map(sample => sample.value) == [2.0, 3.0, 4.0, 5.0]
+  expect chart.frame(0s) == before and stored(chart)[0] == 2.0
+}
+
+test "the view comes back from a timestamp far in the future" {
+  var chart = ten_seconds()
+  chart.add("cpu", second(4_000_000_000), 8.0)
+  expect chart.frame(0s).time.to == second(4_000_000_000)
+  chart.forget_after(second(9))
+  expect chart.frame(0s).time.to == second(9) and stored(chart).size == 10
+}
+
+test "a removed series leaves nothing behind" {
+  var chart = ten_seconds()
+  before = chart.frame(0s)
+  chart.add("disk", second(10), 1000.0)
+  _ = chart.frame(0s)
+  chart.remove("disk")
+  expect chart.frame(0s) == before and chart.is_shown("disk") and chart.line("disk").is_empty()
+}
