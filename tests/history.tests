@@ -63,3 +63,10 @@ test "a removed series leaves nothing behind" {
   chart.remove("disk")
   expect chart.frame(0s) == before and chart.is_shown("disk") and chart.line("disk").is_empty()
 }
+
+test "a rewind reaches hidden series too" {
+  var chart = ten_seconds()
+  chart.hide("cpu")
+  chart.forget_after(second(2))
+  expect stored(chart) == [0.0, 1.0, 2.0]
+}

@@ -1,0 +1,218 @@
+// Runs generated sessions, and checks the rules in NOTES.md at every frame against a plain list of
+// what was added.
+
+import random
+import viewport { Axis, Frame, Options, Overflow, Side, Viewport }
+import ./helpers { second }
+
+type Name = a | b | c
+
+type Step =
+  | add(Name, i8, F64)
+  | toggle(Name)
+  | pan(Axis, F64)
+  | zoom(Axis, F64, F64)
+  | hold(Axis)
+  | follow(Axis)
+  | draw(u16)
+
+data Point { name: Name, time: Moment, value: F64, is_seen: Bool = false }
+
+type Session {
+  options: Options,
+  chart: Viewport,
+  // This gets the same steps, and extra samples for a series that's always hidden.
+  twin: Viewport,
+  last: Frame,
+  points: List<Point> = [],
+  hidden: Set<Name> = Set(),
+  held: Set<Axis> = Set(),
+  // Sample times are offsets from this, which moves on a second with each one.
+  clock: Int = 0,
+}
+
+fn Session.new(options: Options) -> Session {
+  var chart = Viewport(options), twin = Viewport(options)
+  twin.hide("ghost")
+  last = chart.frame(0s)
+  Session { options, chart, twin, last }
+}
+
+fn apply(edit chart: Viewport, step: Step, clock: Int) {
+  match step {
+    :add(name, offset, value) => chart.add(name.name, second(clock + offset), value)
+    :toggle(name) => chart.toggle(name.name)
+    :pan(axis, fraction) => chart.pan(axis, fraction)
+    :zoom(axis, factor, anchor) => chart.zoom(axis, factor, anchor)
+    :hold(axis) => chart.hold(axis)
+    :follow(axis) => chart.follow(axis)
+    :draw(_) => {}
+  }
+}
+
+fn is_valid(step: Step) -> Bool {
+  match step {
+    :add(_, _, number) | :pan(_, number) => number.is_finite()
+    :zoom(_, factor, anchor) => factor.is_finite() and factor > 0.0 and anchor.is_finite()
+    else => true
+  }
+}
+
+fn Session.run(edit self, step: Step) {
+  if not is_valid(step) {
+    expect apply(edit @chart, step, @clock) fails _
+    return
+  }
+
+  apply(edit @chart, step, @clock)
+  apply(edit @twin, step, @clock)
+  @twin.add("ghost", second(@clock + 500), F64(@clock) * 1e6)
+  match step {
+    :add(name, offset, value) => {
+      @points.push(Point { name, time: second(@clock + offset), value })
+      @clock += 1
+    }
+    :toggle(name) => if not @hidden.swap_remove(name) { @hidden.add(name) }
+    :pan(axis, fraction) => if fraction != 0.0 { @moved_by_hand(axis) }
+    :zoom(axis, factor, _) => if factor != 1.0 { @moved_by_hand(axis) }
+    :hold(axis) => @held.add(axis)
+    :follow(axis) => _ = @held.swap_remove(axis)
+    :draw(ms) => @draw(Int(ms) * 1ms)
+  }
+}
+
+// Notes where a gesture left its axis, without drawing a frame.
+fn Session.moved_by_hand(edit self, axis: Axis) {
+  @held.add(axis)
+  var scratch = copy @chart
+  frame = scratch.frame(0s)
+  match axis {
+    :time => @last.time = frame.time
+    :value => @last.values = frame.values
+  }
+}
+
+fn Session.draw(edit self, elapsed: Duration) {
+  frame = @chart.frame(elapsed)
+  expect @twin.frame(elapsed) == frame
+  expect frame.time.from < frame.time.to and frame.values.low < frame.values.high
+
+  expect (frame.time_mode == :inspecting) == @held.has(:time)
+  expect (frame.value_mode == :inspecting) == @held.has(:value)
+  if @held.has(:time) { expect frame.time == @last.time }
+  if @held.has(:value) { expect frame.values == @last.values }
+
+  for name in Name.all {
+    expect frame.overflow.filter(it => it.series == name.name) == @overflow_of(name, frame)
+  }
+
+  @check_unseen(frame)
+  if elapsed >= @options.ease { @check_arrived(frame) }
+  if frame.is_settled {
+    var scratch = copy @chart
+    expect scratch.frame(1h) == frame and scratch.frame(1h) == frame
+  }
+
+  @last = frame
+}
+
+fn Session.shown_points(self) -> List<Point> { @points.filter(it => not @hidden.has(it.name)) }
+
+fn Session.in_view(self, name: Name, frame: Frame) -> List<Point> {
+  @shown_points()
+    .filter(it => it.name == name and frame.time.from <= it.time <= frame.time.to)
+    .sorted_by(it => it.time)
+}
+
+fn side_of(point: Point, frame: Frame) -> Side? {
+  if point.value < frame.values.low { return :below }
+  if point.value > frame.values.high { :above } else { none }
+}
+
+fn Session.overflow_of(self, name: Name, frame: Frame) -> List<Overflow> {
+  points = @in_view(name, frame)
+  points.chunks_by(it => side_of(it, frame)).filter_map(run => {
+    side = try side_of(run[0], frame)
+    peak = run.sorted_by(it => if side == :above { -it.value } else { it.value })[0]
+    Overflow {
+      series: name.name,
+      side,
+      from: run[0].time,
+      to: run[run.size - 1].time,
+      count: run.size,
+      peak: viewport.Sample { time: peak.time, value: peak.value },
+    }
+  })
+}
+
+fn Session.check_unseen(edit self, frame: Frame) {
+  newest = @shown_points().map(it => it.time).max()
+  var scratch = copy @chart
+  edge = if @held.has(:time) { frame.time.to } else { newest else scratch.frame(1h).time.to }
+  for edit point in @points {
+    if point.time <= edge { point.is_seen = true }
+  }
+
+  expect frame.unseen == @shown_points().count(it => not it.is_seen)
+}
+
+// Once the easing is over, a following axis shows the newest sample, and all but lone spikes.
+fn Session.check_arrived(self, frame: Frame) {
+  if not @held.has(:time) and @shown_points().map(it => it.time).max() is some(newest) {
+    expect frame.time.to == newest and frame.time.width() == @options.window
+  }
+
+  if @held.has(:value) { return }
+  if @options.spikes == :fit { expect frame.overflow.is_empty() }
+  expect frame.overflow.all(marker => marker.count == 1)
+}
+
+fn options_for(marks_spikes: Bool, is_eased: Bool) -> Options {
+  Options {
+    window: 20s,
+    spikes: if marks_spikes { :overflow } else { :fit },
+    ease: if is_eased { 250ms } else { 0s },
+  }
+}
+
+test "the rules hold for any steps" (steps: List<Step>, marks_spikes: Bool, is_eased: Bool) {
+  var session = Session(options_for(marks_spikes, is_eased))
+  for step in steps { session.run(step) }
+  session.run(:draw(16))
+  session.run(:draw(1000))
+}
+
+// Mostly samples and frames, as in real use, so that there's enough in view for spikes and spells.
+fn likely_step(edit rng: random.Rng) -> Step {
+  name = Name.all[rng.below(3)]
+  axis = Axis.all[rng.below(2)]
+  match rng.below(40) {
+    0 => :toggle(name)
+    1 => :pan(axis, rng.float() * 2.0 - 1.2)
+    2 => :zoom(axis, 0.5 + rng.float(), rng.float())
+    3 => :hold(axis)
+    4..=6 => :follow(axis)
+    7..=8 => :add(name, i8(rng.below(30) - 25), (rng.float() - 0.5) * 2000.0)
+    9..=27 => :add(name, i8(-rng.below(2)), rng.float() * 10.0)
+    else => :draw(u16([0, 16, 100, 1000][rng.below(4)]))
+  }
+}
+
+test "the rules hold through a long session" (seed: u64, marks_spikes: Bool, is_eased: Bool) {
+  var session = Session(options_for(marks_spikes, is_eased)), rng = random.new(seed)
+  for _ in 0..200 { session.run(likely_step(edit rng)) }
+}
+
+test "no edge moves in until a quiet spell after the last expansion" (seed: u64) {
+  var chart = Viewport(Options { window: 2s, ease: 0s }), rng = random.new(seed)
+  var last = chart.frame(0s).values, calm_for = 0s, loudness = 1.0
+  for n in 0..400 {
+    if rng.below(50) == 0 { loudness = (rng.float() * 8.0).exp() }
+    chart.add("cpu", Moment.from_ms(n * 100), (rng.float() - 0.3) * loudness)
+    values = chart.frame(100ms).values
+    calm_for += 100ms
+    if n > 0 and (values.low > last.low or values.high < last.high) { expect calm_for >= 3s }
+    if values != last { calm_for = 0s }
+    last = values
+  }
+}
