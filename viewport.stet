@@ -89,6 +89,20 @@ spec fn keeps_held(axis: Axis, before: Viewport, after: Viewport) -> Bool {
   }
 }
 
+// All that a series holds, whether it's shown or hidden.
+spec fn Viewport.samples_of(self, name: Str) -> [Sample] {
+  if @shown.get(name) is some(found) { return found.samples }
+  if @hidden.get(name) is some(found) { found.samples } else { [] }
+}
+
+// Whether a gesture has left its own axis inspecting, and the other axis as it was.
+spec fn holds_only(axis: Axis, before: Viewport, after: Viewport) -> Bool {
+  match axis {
+    :time => after.time_axis.mode is :inspecting and identical(after.value_axis, before.value_axis)
+    :value => after.value_axis.mode is :inspecting and identical(after.time_axis, before.time_axis)
+  }
+}
+
 // Whether two viewports are the same apart from what their hidden series hold.
 pub spec fn differ_only_in_hidden(a: Viewport, b: Viewport) -> Bool {
   identical(a.options, b.options)
@@ -110,6 +124,10 @@ pub fn Viewport.new(options: Options = Options {}) -> Viewport {
 // Adds a sample to the named series, which is created if it's new. Samples may come in any order.
 pub fn Viewport.add(edit self, name: Str, time: Moment, value: F64) fails Problem {
   claim fails == not value.is_finite()
+  claim if succeeds {
+    is_permutation(@samples_of(name), (old self).samples_of(name) + [Sample { time, value }])
+  }
+
   claim if fails { identical(self, old self) }
   claim if not (old self).is_shown(name) { differ_only_in_hidden(self, old self) }
 
@@ -160,6 +178,8 @@ pub fn Viewport.frame(edit self, elapsed: Period) -> Frame {
     accounts_for(result.overflow, name, line.samples, result.time, result.values)
   }
 
+  claim every name: Text { identical(@samples_of(name), (old self).samples_of(name)) }
+  claim every name: Text { @is_shown(name) == (old self).is_shown(name) }
   claim result.time == @time_axis.range and result.values == @value_axis.range
 
   @time_axis.advance(newest_time(@shown), elapsed, @options.ease)
@@ -232,6 +252,8 @@ pub fn Viewport.toggle(edit self, name: Str) {
 // Moves an axis later or higher by a fraction of its length. A fraction of 0 does nothing, so a
 // sideways drag can be passed to both axes.
 pub fn Viewport.pan(edit self, axis: Axis, fraction: F64) fails Problem {
+  claim fails == not fraction.is_finite()
+  claim if succeeds and fraction != 0.0 { holds_only(axis, old self, self) }
   claim if fails { identical(self, old self) }
 
   if not fraction.is_finite() { fail :not_finite }
@@ -245,6 +267,8 @@ pub fn Viewport.pan(edit self, axis: Axis, fraction: F64) fails Problem {
 // Zooms in if the factor is more than 1, and out if it's less. The anchor is the point that stays
 // still, from 0 at the left or bottom to 1 at the right or top. A factor of 1 does nothing.
 pub fn Viewport.zoom(edit self, axis: Axis, factor: F64, anchor: F64 = 0.5) fails Problem {
+  claim succeeds == (factor.is_finite() and factor > 0.0 and anchor.is_finite())
+  claim if succeeds and factor != 1.0 { holds_only(axis, old self, self) }
   claim if fails { identical(self, old self) }
 
   if not factor.is_finite() or not anchor.is_finite() { fail :not_finite }
@@ -257,12 +281,16 @@ pub fn Viewport.zoom(edit self, axis: Axis, factor: F64, anchor: F64 = 0.5) fail
 }
 
 pub fn Viewport.set_time_range(edit self, from: Moment, to: Moment) fails Problem {
+  claim succeeds == (from < to)
+  claim if succeeds { holds_only(:time, old self, self) }
   claim if fails { identical(self, old self) }
 
   @time_axis.hold(TimeRange.of(from, to) else fail :empty_range)
 }
 
 pub fn Viewport.set_value_range(edit self, low: F64, high: F64) fails Problem {
+  claim succeeds == (low < high and low.is_finite() and high.is_finite())
+  claim if succeeds { holds_only(:value, old self, self) }
   claim if fails { identical(self, old self) }
 
   if not low.is_finite() or not high.is_finite() { fail :not_finite }
@@ -272,6 +300,8 @@ pub fn Viewport.set_value_range(edit self, low: F64, high: F64) fails Problem {
 
 // Stops an axis where it is, as a pause button does.
 pub fn Viewport.hold(edit self, axis: Axis) {
+  claim holds_only(axis, old self, self)
+
   match axis {
     :time => @time_axis.hold(@time_axis.range)
     :value => @value_axis.hold(@value_axis.range)
@@ -280,6 +310,8 @@ pub fn Viewport.hold(edit self, axis: Axis) {
 
 // Hands an axis back to the data. It eases there over the next frames.
 pub fn Viewport.follow(edit self, axis: Axis) {
+  claim keeps_held(if axis is :time { :value } else { :time }, old self, self)
+
   match axis {
     :time => @time_axis.follow()
     :value => @value_axis.follow()

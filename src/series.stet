@@ -86,6 +86,13 @@ pub fn newest_time(all: Map<Text, Series>) -> Moment? {
 }
 
 pub fn mark_all_seen(edit all: Map<Text, Series>, until: Moment) {
+  claim every name: Text {
+    all.has(name) == (old all).has(name)
+      and if all.get(name) is some(now) and (old all).get(name) is some(before) {
+        identical(now.samples, before.samples)
+      }
+  }
+
   for _, edit series in all { series.mark_seen(until) }
 }
 
