@@ -9,7 +9,7 @@ must only panic explicitly
 import ./src/extent { Extent, extent_within }
 import ./src/mode
 import ./src/options
-import ./src/overflow { accounts_for, overflow_within }
+import ./src/overflow { accounts_for, fits, overflow_within }
 import ./src/series { Series, count_unseen, mark_all_seen, newest_time }
 import ./src/spikes { extent_without_spikes }
 import ./src/time_axis { TimeAxis }
@@ -73,6 +73,7 @@ pub type Viewport {
   value_axis: ValueAxis,
 }
   claim every name, _ in @hidden { not @shown.has(name) }
+  claim @time_axis.glide.left <= @options.ease and @value_axis.glide.left <= @options.ease
 
   // Only the person's own gestures move or release an axis that they've set.
   claim every pub method except [pan, zoom, set_time_range, set_value_range, follow] {
@@ -178,20 +179,31 @@ pub fn Viewport.frame(edit self, elapsed: Period) -> Frame {
     accounts_for(result.overflow, name, line.samples, result.time, result.values)
   }
 
+  // Once the easing has had its time, only spikes or a range set by hand can leave anything out.
+  claim if elapsed >= @options.ease
+      and @options.spikes is :fit
+      and result.value_mode is :following {
+    result.overflow.is_empty()
+  }
+
   claim every name: Text { identical(@samples_of(name), (old self).samples_of(name)) }
   claim every name: Text { @is_shown(name) == (old self).is_shown(name) }
   claim result.time == @time_axis.range and result.values == @value_axis.range
 
   @time_axis.advance(newest_time(@shown), elapsed, @options.ease)
+  mark_all_seen(edit @shown, @time_axis.goal.to)
+  mark_all_seen(edit @hidden, @time_axis.goal.to)
 
   // Scaling for where the view is heading makes room for a sample as it scrolls in, and ignores
   // whatever flies past on a long move.
   @value_axis.advance(room_needed(@shown, @time_axis.goal, @options), elapsed, @options)
-  mark_all_seen(edit @shown, @time_axis.goal.to)
-  mark_all_seen(edit @hidden, @time_axis.goal.to)
 
   time = @time_axis.range
   values = @value_axis.range
+  prove if elapsed >= @options.ease and @options.spikes is :fit and @value_axis.mode is :following {
+    time == @time_axis.goal and fits(@shown, time, values)
+  }
+
   Frame {
     time,
     values,

@@ -33,6 +33,12 @@ pub spec fn accounts_for(
   }
 }
 
+pub spec fn fits(all: Map<Text, Series>, span: TimeRange, range: ValueRange) -> Bool {
+  every _, series in all {
+    every sample in series.within(span) { range.has(sample.value) }
+  }
+}
+
 pub fn overflow_within(
   all: Map<Text, Series>,
   span: TimeRange,
@@ -42,6 +48,8 @@ pub fn overflow_within(
   claim every marker in result {
     span.has(marker.peak.time) and not range.has(marker.peak.value)
   }
+
+  claim if fits(all, span, range) { result.is_empty() }
 
   var markers = List<Overflow>()
   for name, series in all {

@@ -10,11 +10,12 @@ pub type TimeAxis {
   // What's on screen, and where it's heading.
   pub readonly range: TimeRange,
   pub readonly goal: TimeRange,
-  glide: Glide = Glide {},
+  pub readonly glide: Glide = Glide {},
   window: Width,
   // False while the range is only a placeholder, which isn't worth easing from.
   is_placed: Bool = false,
 }
+  claim @mode is :following or @range == @goal
 
 pub fn TimeAxis.new(window: Width) -> TimeAxis {
   range = TimeRange.ending_at(Moment.epoch(), window)
@@ -22,6 +23,9 @@ pub fn TimeAxis.new(window: Width) -> TimeAxis {
 }
 
 pub fn TimeAxis.advance(edit self, newest: Moment?, elapsed: Period, ease: Period) {
+  claim @glide.left <= max(max(old @glide.left, ease) - elapsed, 0s) or @mode is :inspecting
+  claim if @glide.is_done() { @range == @goal }
+
   if @mode is :inspecting { return }
   goal = TimeRange.ending_at(newest else @goal.to, @window)
   if goal != @goal and @is_placed { @glide.left = ease }

@@ -11,7 +11,7 @@ pub type ValueAxis {
   pub readonly mode: Mode = :following,
   pub readonly range: ValueRange,
   pub readonly scale: Scale,
-  glide: Glide = Glide {},
+  pub readonly glide: Glide = Glide {},
   // False while the range is only a placeholder, which isn't worth easing from.
   is_placed: Bool = false,
 }
