@@ -132,5 +132,7 @@ fn count_until(samples: [Sample], time: Moment) -> Size {
   claim result <= samples.size
   claim every i, sample in samples { (i < result) == (sample.time <= time) }
 
+  // A stream's samples nearly always belong at the end.
+  if samples.last() is some(last) and last.time <= time { return samples.size }
   samples.partition_point(sample => sample.time <= time)
 }
