@@ -1,14 +1,29 @@
 # Notes
 
 ## Open questions
-- **Does the vertical range still scale while only time is held?** Taken as yes, since each axis has its own mode. It fits the samples in the held span, so data that arrives outside that span never moves it.
-- **Does hiding a series wait for the quiet spell?** The spec says both that the range shrinks only after one and that hidden series have no effect. Taken as no: a legend click refits at once.
-- **Does the chart follow the data or the clock?** Taken as the data: the right edge is the newest shown sample. So the chart stops when the stream does, and a sample that's dated far in the future takes the view with it.
+- **Does the vertical range still scale while only time is held?** Taken as yes, since each axis has its own mode. It fits the samples in the held span, with the usual quiet spell, so data that arrives outside that span never moves it. A caller who wants both still can hold both.
+- **Does hiding a series wait for the quiet spell?** The spec says both that the range shrinks only after one and that hidden series have no effect. Taken as no: hiding or removing a series refits at once, and so does handing the vertical axis back to the data.
+- **Does the chart follow the data or the clock?** Taken as the data: the right edge is the newest shown sample. So the chart stops when the stream does, and a sample that's dated far in the future takes the view with it until `forget_after` drops it.
 
 ## Rules that must always hold
 1. No sample goes missing from my chart. Each one of a shown series in the visible time span is inside the vertical range or reported as overflow, even while the range is moving.
 2. New data never moves an axis that I set by hand.
 3. A series that I hid has no effect on the scaling.
 4. A range never has zero height or width.
-5. The vertical range makes room for new data promptly, and only gives room up after a quiet spell.
+5. The vertical range makes room for new data promptly, and unless I ask, only gives room up after a quiet spell.
 6. The count of unseen samples tells me how many have arrived beyond the part that I'm studying.
+
+## Other rules
+- Both ends of a range are inside it.
+- Before any data, the view is the window that ends in 1970, from 0 to 1. The first data replaces it with no easing.
+- With nothing in view, the vertical range stays where it was heading. With no shown samples at all, so does time.
+- A flat line gets the margin as a share of its value on each side, or 1 if it's at 0, unless `min_height` is set.
+- An expansion moves only the edge that was crossed. A shrink fits all that was in view during the quiet spell.
+- A range is at least a trillionth as tall as its edges are large, even if it's set by hand, and at least a microsecond wide.
+- Gestures aren't eased, and start from what the last frame showed. A pan of 0 or a zoom of 1 leaves the axis following.
+- Zooming time stops it following, and panning back to the newest sample doesn't start it again.
+- Two far samples in a row on the same side, or with one sample between them, aren't lone. So a real jump is overflow until the next sample confirms it.
+- A series with fewer than five samples in view has no spikes. Spikes are judged against all the shown series together.
+- A sample is unseen from its arrival until the right edge reaches its time, so a late one to the left of the view never counts. A hidden series' samples count once it's shown.
+- `forget_before` keeps everything from the sample just before the view onward.
+- Samples with the same time are all kept, in the order that they came.
