@@ -1,4 +1,4 @@
-import viewport { Options, Viewport }
+import viewport { Frame, Options, Viewport }
 import ./helpers { feed, second }
 
 // It was following up to 9s, and has been panned back to end at 4s.
@@ -48,4 +48,110 @@ test "following clears the count before the view has caught up" {
   chart.follow(:time)
   frame = chart.frame(1ms)
   expect frame.unseen == 0 and frame.time.to < second(10)
+}
+
+fn edge_and_count(frame: Frame) -> (Int, Int) { (frame.time.to.ms(), frame.unseen) }
+
+// It's following, and has drawn one frame on its way from 100s to a sample at 101s.
+fn scrolling_for(elapsed: Duration) -> (Viewport, Frame) {
+  var chart = Viewport()
+  chart.add("cpu", second(100), 1.0)
+  _ = chart.frame(16ms)
+  chart.add("cpu", second(101), 1.0)
+  frame = chart.frame(elapsed)
+  (chart, frame)
+}
+
+test "a pause counts the sample that the view was still scrolling to" {
+  var (chart, frame) = scrolling_for(125ms)
+  expect edge_and_count(frame) == (100_875, 0)
+  chart.hold(:time)
+  expect edge_and_count(chart.frame(16ms)) == (100_875, 1)
+}
+
+test "reaching a sample's exact time is enough" {
+  var (chart, _) = scrolling_for(250ms)
+  chart.hold(:time)
+  expect edge_and_count(chart.frame(16ms)) == (101_000, 0)
+}
+
+test "any gesture that stops short of a sample counts it" {
+  var (chart, _) = scrolling_for(125ms)
+  match each(0..3) {
+    0 => chart.pan(:time, -0.5)
+    1 => chart.zoom(:time, 2.0)
+    else => chart.set_time_range(second(10), second(20))
+  }
+
+  expect chart.frame(16ms).unseen == 1
+}
+
+test "a gesture that brings the sample into view doesn't count it" {
+  var (chart, _) = scrolling_for(125ms)
+  chart.zoom(:time, 0.5)
+  expect edge_and_count(chart.frame(16ms)) == (130_875, 0)
+}
+
+// Holds time while 600 samples arrive, follows it for half of the easing time, and holds it again.
+fn interrupt_catching_up(edit chart: Viewport) {
+  chart.add("cpu", second(0), 1.0)
+  _ = chart.frame(16ms)
+  chart.hold(:time)
+  feed(edit chart, "cpu", 1, List.filled(600, 1.0))
+  expect chart.frame(16ms).unseen == 600
+  chart.follow(:time)
+  expect edge_and_count(chart.frame(125ms)) == (525_000, 0)
+  chart.hold(:time)
+}
+
+test "what the view didn't catch up with counts until a frame reaches it, and never again" {
+  var chart = Viewport()
+  interrupt_catching_up(edit chart)
+  expect chart.frame(16ms).unseen == 75
+
+  chart.pan(:time, 0.5)
+  expect edge_and_count(chart.frame(16ms)) == (555_000, 45)
+  chart.pan(:time, -1.0)
+  expect edge_and_count(chart.frame(16ms)) == (495_000, 45)
+
+  chart.follow(:time)
+  _ = chart.frame(250ms)
+  chart.pan(:time, -0.5)
+  expect edge_and_count(chart.frame(16ms)) == (570_000, 0)
+}
+
+test "the view reaches a hidden series' samples when it reaches the others" {
+  var chart = Viewport()
+  chart.hide("disk")
+  feed(edit chart, "disk", 1, List.filled(600, 1.0))
+  interrupt_catching_up(edit chart)
+  expect chart.frame(16ms).unseen == 75
+  chart.show("disk")
+  expect chart.frame(16ms).unseen == 150
+}
+
+test "a sample that the view passes on its way back is seen" {
+  var chart = Viewport()
+  chart.add("cpu", second(100), 1.0)
+  chart.add("disk", second(200), 1.0)
+  _ = chart.frame(16ms)
+  chart.hide("disk")
+  chart.add("disk", second(110), 1.0)
+  expect edge_and_count(chart.frame(125ms)) == (112_500, 0)
+  chart.set_time_range(second(10), second(20))
+  chart.show("disk")
+  expect chart.frame(16ms).unseen == 0
+}
+
+test "a pause counts how far the view was behind a steady stream" {
+  var chart = Viewport(), edge = second(0)
+  times = List.filled_by(500, n => Moment.from_ms(n * 10))
+  for time in times {
+    for name in ["cpu", "disk", "net"] { chart.add(name, time, 1.0) }
+    edge = chart.frame(10ms).time.to
+  }
+
+  chart.hold(:time)
+  behind = times.count(time => time > edge)
+  expect behind > 0 and chart.frame(16ms).unseen == 3 * behind
 }
