@@ -10,7 +10,7 @@ import ./src/extent { Extent, extent_within }
 import ./src/mode
 import ./src/options
 import ./src/overflow { accounts_for, fits, overflow_within }
-import ./src/series { Series, count_unseen, mark_all_seen, newest_time }
+import ./src/series { Series, beyond, count_unseen, mark_all_seen, newest_time }
 import ./src/spikes { extent_without_spikes }
 import ./src/time_axis { TimeAxis }
 import ./src/time_range
@@ -80,6 +80,11 @@ pub type Viewport {
     keeps_held(:time, old self, self) and keeps_held(:value, old self, self)
   }
 
+  // Only a frame sees a sample, so no gesture or legend click changes which ones are unseen.
+  claim every pub method except [frame, add, add_all, forget_before, forget_after, remove] {
+    every name: Text { identical(@unseen_of(name), (old self).unseen_of(name)) }
+  }
+
 spec fn keeps_held(axis: Axis, before: Viewport, after: Viewport) -> Bool {
   match axis {
     :time => before.time_axis.mode is :following
@@ -94,6 +99,12 @@ spec fn keeps_held(axis: Axis, before: Viewport, after: Viewport) -> Bool {
 spec fn Viewport.samples_of(self, name: Str) -> [Sample] {
   if @shown.get(name) is some(found) { return found.samples }
   if @hidden.get(name) is some(found) { found.samples } else { [] }
+}
+
+// The samples of a series that are still unseen, whether it's shown or hidden.
+spec fn Viewport.unseen_of(self, name: Str) -> [Sample] {
+  if @shown.get(name) is some(found) { return found.unseen }
+  if @hidden.get(name) is some(found) { found.unseen } else { [] }
 }
 
 // Whether a gesture has left its own axis inspecting, and the other axis as it was.
@@ -127,6 +138,11 @@ pub fn Viewport.add(edit self, name: Str, time: Moment, value: F64) fails Proble
   claim fails == not value.is_finite()
   claim if succeeds {
     is_permutation(@samples_of(name), (old self).samples_of(name) + [Sample { time, value }])
+      and is_permutation(@unseen_of(name), (old self).unseen_of(name) + [Sample { time, value }])
+  }
+
+  claim every other: Text {
+    other == name or identical(@unseen_of(other), (old self).unseen_of(other))
   }
 
   claim if fails { identical(self, old self) }
@@ -141,6 +157,11 @@ pub fn Viewport.add(edit self, name: Str, time: Moment, value: F64) fails Proble
 // older than what the series holds, this is much faster than adding one sample at a time.
 pub fn Viewport.add_all(edit self, name: Str, batch: [(Moment, F64)]) fails Problem {
   claim fails == batch.any(((_, value)) => not value.is_finite())
+  claim if succeeds { @unseen_of(name).size == (old self).unseen_of(name).size + batch.size }
+  claim every other: Text {
+    other == name or identical(@unseen_of(other), (old self).unseen_of(other))
+  }
+
   claim if fails { identical(self, old self) }
   claim if not (old self).is_shown(name) { differ_only_in_hidden(self, old self) }
 
@@ -184,6 +205,16 @@ pub fn Viewport.frame(edit self, elapsed: Period) -> Frame {
       and @options.spikes is :fit
       and result.value_mode is :following {
     result.overflow.is_empty()
+  }
+
+  // A sample stays unseen just when it's beyond the right edge that's returned.
+  claim every name: Text {
+    identical(@unseen_of(name), beyond((old self).unseen_of(name), result.time.to))
+  }
+
+  claim result.unseen == match result.time_mode {
+    :following => 0
+    :inspecting => @shown.values().sum(line => line.unseen.size)
   }
 
   claim every name: Text { identical(@samples_of(name), (old self).samples_of(name)) }

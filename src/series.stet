@@ -18,11 +18,16 @@ pub spec fn is_in_order(samples: [Sample]) -> Bool {
   }
 }
 
+pub spec fn beyond(samples: [Sample], edge: Moment) -> [Sample] {
+  samples.filter(sample => sample.time > edge)
+}
+
 pub fn Series.new() -> Series { Series {} }
 
 // Adds a sample in its place by time, after any others that have the same time.
 pub fn Series.add(edit self, sample: Sample) {
   claim is_permutation(@samples, old @samples + [sample])
+  claim is_permutation(@unseen, old @unseen + [sample])
 
   @samples.insert(count_until(@samples, sample.time), sample)
   @unseen.insert(count_until(@unseen, sample.time), sample)
@@ -31,6 +36,7 @@ pub fn Series.add(edit self, sample: Sample) {
 // Does what adding each in turn would, but moves the later samples only once.
 pub fn Series.add_all(edit self, batch: [Sample]) {
   claim is_permutation(@samples, old @samples + batch)
+  claim is_permutation(@unseen, old @unseen + batch)
 
   merge(edit @samples, batch)
   merge(edit @unseen, batch)
@@ -57,6 +63,7 @@ pub fn Series.forget_after(edit self, cutoff: Moment) {
 
 pub fn Series.mark_seen(edit self, until: Moment) {
   claim identical(@samples, old @samples)
+  claim identical(@unseen, beyond(old @unseen, until))
 
   seen = count_until(@unseen, until)
   if seen > 0 { @unseen = @unseen.split_off(seen) }
@@ -89,7 +96,7 @@ pub fn mark_all_seen(edit all: Map<Text, Series>, until: Moment) {
   claim every name: Text {
     all.has(name) == (old all).has(name)
       and if all.get(name) is some(now) and (old all).get(name) is some(before) {
-        identical(now.samples, before.samples)
+        identical(now.samples, before.samples) and identical(now.unseen, beyond(before.unseen, until))
       }
   }
 
@@ -97,6 +104,8 @@ pub fn mark_all_seen(edit all: Map<Text, Series>, until: Moment) {
 }
 
 pub fn count_unseen(all: Map<Text, Series>) -> Int {
+  claim result == all.values().sum(series => series.unseen.size)
+
   var total = 0
   for _, series in all {
     total = total.checked_add(series.unseen.size) else panic("the samples all fit in memory")

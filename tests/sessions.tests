@@ -146,14 +146,17 @@ fn Session.overflow_of(self, name: Name, frame: Frame) -> List<Overflow> {
 }
 
 fn Session.check_unseen(edit self, frame: Frame) {
-  newest = @shown_points().map(it => it.time).max()
-  var scratch = copy @chart
-  edge = if @held.has(:time) { frame.time.to } else { newest else scratch.frame(1h).time.to }
   for edit point in @points {
-    if point.time <= edge { point.is_seen = true }
+    if point.time <= frame.time.to { point.is_seen = true }
   }
 
-  expect frame.unseen == @shown_points().count(it => not it.is_seen)
+  waiting = @shown_points().count(it => not it.is_seen)
+  expect frame.unseen == if @held.has(:time) { waiting } else { 0 }
+
+  // Few steps stop time in the middle of a move, so this tries a pause after every frame.
+  var paused = copy @chart
+  paused.hold(:time)
+  expect paused.frame(0s).unseen == waiting
 }
 
 // Once the easing is over, a following axis shows the newest sample, and all but lone spikes.
