@@ -11,7 +11,8 @@
 3. A series that I hid has no effect on the scaling.
 4. A range never has zero height or width.
 5. The vertical range makes room for new data promptly, and unless I ask, only gives room up after a quiet spell.
-6. The count of unseen samples tells me how many have arrived beyond the part that I'm studying.
+6. While I'm studying the chart, the unseen count includes every sample of a shown series that the view hasn't reached since it arrived.
+7. A sample that the view has reached never counts again.
 
 ## Other rules
 - Both ends of a range are inside it.
@@ -24,6 +25,8 @@
 - Zooming time stops it following, and panning back to the newest sample doesn't start it again.
 - Two far samples in a row on the same side, or with one sample between them, aren't lone. So a real jump is overflow until the next sample confirms it.
 - A series with fewer than five samples in view has no spikes. Spikes are judged against all the shown series together.
-- A sample is unseen from its arrival until the right edge reaches its time, so a late one to the left of the view never counts. A hidden series' samples count once it's shown.
+- A sample is unseen from its arrival until the right edge of a returned frame is at or past its time. So a late one to the left of the view is seen at the next frame, and a gesture sees nothing until a frame shows where it went.
+- While time is following, the unseen count is 0. While it's inspecting, the count includes what arrived while it was still following, whichever gesture stopped it.
+- The right edge reaches a hidden series' samples too. Those that it hasn't reached count once the series is shown.
 - `forget_before` keeps everything from the sample just before the view onward.
 - Samples with the same time are all kept, in the order that they came.

@@ -44,8 +44,8 @@ pub data Frame {
   value_mode: Mode,
   // The samples in `time` that are outside `values`.
   overflow: List<Overflow>,
-  // How many samples have arrived to the right of the view, and haven't been reached since. It's 0
-  // while the time axis is following.
+  // How many of the shown series' samples no frame's right edge has reached since they arrived.
+  // It's 0 while the time axis is following.
   unseen: Int,
   // Whether later frames will be the same as this one, until the next sample or gesture.
   is_settled: Bool,
@@ -157,7 +157,10 @@ pub fn Viewport.add(edit self, name: Str, time: Moment, value: F64) fails Proble
 // older than what the series holds, this is much faster than adding one sample at a time.
 pub fn Viewport.add_all(edit self, name: Str, batch: [(Moment, F64)]) fails Problem {
   claim fails == batch.any(((_, value)) => not value.is_finite())
-  claim if succeeds { @unseen_of(name).size == (old self).unseen_of(name).size + batch.size }
+  claim if succeeds {
+    @unseen_of(name).size == (old self).unseen_of(name).size + batch.size
+  }
+
   claim every other: Text {
     other == name or identical(@unseen_of(other), (old self).unseen_of(other))
   }
@@ -222,14 +225,14 @@ pub fn Viewport.frame(edit self, elapsed: Period) -> Frame {
   claim result.time == @time_axis.range and result.values == @value_axis.range
 
   @time_axis.advance(newest_time(@shown), elapsed, @options.ease)
-  mark_all_seen(edit @shown, @time_axis.goal.to)
-  mark_all_seen(edit @hidden, @time_axis.goal.to)
+  time = @time_axis.range
+  mark_all_seen(edit @shown, time.to)
+  mark_all_seen(edit @hidden, time.to)
 
   // Scaling for where the view is heading makes room for a sample as it scrolls in, and ignores
   // whatever flies past on a long move.
   @value_axis.advance(room_needed(@shown, @time_axis.goal, @options), elapsed, @options)
 
-  time = @time_axis.range
   values = @value_axis.range
   prove if elapsed >= @options.ease and @options.spikes is :fit and @value_axis.mode is :following {
     time == @time_axis.goal and fits(@shown, time, values)
@@ -241,7 +244,7 @@ pub fn Viewport.frame(edit self, elapsed: Period) -> Frame {
     time_mode: @time_axis.mode,
     value_mode: @value_axis.mode,
     overflow: overflow_within(@shown, time, values),
-    unseen: count_unseen(@shown),
+    unseen: if @time_axis.mode is :inspecting { count_unseen(@shown) } else { 0 },
     is_settled: @time_axis.is_settled() and @value_axis.is_settled(),
   }
 }

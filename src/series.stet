@@ -7,7 +7,7 @@ pub data Sample { time: Moment, value: Finite }
 
 pub type Series {
   pub readonly samples: List<Sample> = [],
-  // The samples that the right edge of the view hasn't reached since they arrived.
+  // The samples that no frame's right edge has reached since they arrived.
   pub readonly unseen: List<Sample> = [],
 }
   claim is_in_order(@samples) and is_in_order(@unseen)
@@ -96,7 +96,8 @@ pub fn mark_all_seen(edit all: Map<Text, Series>, until: Moment) {
   claim every name: Text {
     all.has(name) == (old all).has(name)
       and if all.get(name) is some(now) and (old all).get(name) is some(before) {
-        identical(now.samples, before.samples) and identical(now.unseen, beyond(before.unseen, until))
+        identical(now.samples, before.samples)
+          and identical(now.unseen, beyond(before.unseen, until))
       }
   }
 

@@ -42,7 +42,7 @@ test "a hidden series' samples count only once it's shown" {
   expect chart.frame(0s).unseen == 2
 }
 
-test "following clears the count before the view has caught up" {
+test "the count is 0 while following, even before the view has caught up" {
   var chart = studying_the_past()
   feed(edit chart, "cpu", 10, [1.0, 2.0, 3.0])
   chart.follow(:time)
