@@ -70,3 +70,22 @@ test "a rewind reaches hidden series too" {
   chart.forget_after(second(2))
   expect stored(chart) == [0.0, 1.0, 2.0]
 }
+
+test "an unseen sample that forgetting keeps still counts" {
+  var chart = ten_seconds()
+  feed(edit chart, "cpu", 10, [10.0, 11.0, 12.0, 13.0])
+
+  // No frame shows this range. Its line would start at 11s, so that sample is kept.
+  chart.set_time_range(second(12), second(13))
+  chart.forget_before(second(12))
+  chart.set_time_range(second(8), second(9))
+  expect stored(copy chart) == [11.0, 12.0, 13.0] and chart.frame(0s).unseen == 3
+}
+
+test "of unseen samples with the same time, only the one that's kept counts" {
+  var chart = ten_seconds()
+  for value in [20.0, 21.0, 22.0] { chart.add("cpu", second(6), value) }
+  chart.forget_before(second(7))
+  chart.set_time_range(second(0), second(1))
+  expect stored(copy chart) == [22.0, 7.0, 8.0, 9.0] and chart.frame(0s).unseen == 1
+}
