@@ -12,6 +12,17 @@ pub type Series {
 }
   claim is_in_order(@samples) and is_in_order(@unseen)
 
+  // Short of being seen, a time leaves the unseen list only with the last sample that has it.
+  claim every pub method except [mark_seen] {
+    every sample in old @unseen {
+      if has_time(@samples, sample.time) { has_time(@unseen, sample.time) }
+    }
+  }
+
+spec fn has_time(samples: [Sample], time: Moment) -> Bool {
+  any sample in samples { sample.time == time }
+}
+
 pub spec fn is_in_order(samples: [Sample]) -> Bool {
   every j in 0..samples.size {
     every i in 0..j { samples[i].time <= samples[j].time }

@@ -9,6 +9,9 @@ type Name = a | b | c
 
 type Step =
   | add(Name, i8, F64)
+  | add_all(Name, List<i8>)
+  | forget_before(i8)
+  | forget_after(i8)
   | toggle(Name)
   | pan(Axis, F64)
   | zoom(Axis, F64, F64)
@@ -41,6 +44,10 @@ fn Session.new(options: Options) -> Session {
 fn apply(edit chart: Viewport, step: Step, clock: Int) {
   match step {
     :add(name, offset, value) => chart.add(name.name, second(clock + offset), value)
+    :add_all(name, offsets) =>
+      chart.add_all(name.name, offsets.map(it => (second(clock + it), 1.0)))
+    :forget_before(offset) => chart.forget_before(second(clock + offset))
+    :forget_after(offset) => chart.forget_after(second(clock + offset))
     :toggle(name) => chart.toggle(name.name)
     :pan(axis, fraction) => chart.pan(axis, fraction)
     :zoom(axis, factor, anchor) => chart.zoom(axis, factor, anchor)
@@ -72,6 +79,11 @@ fn Session.run(edit self, step: Step) {
       @points.push(Point { name, time: second(@clock + offset), value })
       @clock += 1
     }
+    :add_all(name, offsets) => {
+      @points.append(offsets.map(it => Point { name, time: second(@clock + it), value: 1.0 }))
+    }
+    :forget_before(_) => @points = Name.all.flat_map(name => @still_stored(name))
+    :forget_after(offset) => @points.retain(it => it.time <= second(@clock + offset))
     :toggle(name) => if not @hidden.swap_remove(name) { @hidden.add(name) }
     :pan(axis, fraction) => if fraction != 0.0 { @moved_by_hand(axis) }
     :zoom(axis, factor, _) => if factor != 1.0 { @moved_by_hand(axis) }
@@ -79,6 +91,21 @@ fn Session.run(edit self, step: Step) {
     :follow(axis) => _ = @held.swap_remove(axis)
     :draw(ms) => @draw(Int(ms) * 1ms)
   }
+
+  // A view that's before every sample reaches none, so it shows whether a step has lost any.
+  var rewound = copy @chart
+  rewound.set_time_range(second(-1000), second(-999))
+  expect rewound.frame(0s).unseen == @waiting()
+}
+
+// Returns a series' latest points, as many as the chart holds. How many it should hold is left to
+// history.tests.
+fn Session.still_stored(self, name: Name) -> List<Point> {
+  var scratch = copy @chart
+  scratch.show(name.name)
+  scratch.set_time_range(second(-1000), second(@clock + 1000))
+  in_order = @points.filter(it => it.name == name).sorted_by(it => it.time)
+  copy in_order.last_items(scratch.line(name.name).size)
 }
 
 // Notes where a gesture left its axis, without drawing a frame.
@@ -118,6 +145,8 @@ fn Session.draw(edit self, elapsed: Duration) {
 
 fn Session.shown_points(self) -> List<Point> { @points.filter(it => not @hidden.has(it.name)) }
 
+fn Session.waiting(self) -> Int { @shown_points().count(it => not it.is_seen) }
+
 fn Session.in_view(self, name: Name, frame: Frame) -> List<Point> {
   @shown_points()
     .filter(it => it.name == name and frame.time.from <= it.time <= frame.time.to)
@@ -150,13 +179,12 @@ fn Session.check_unseen(edit self, frame: Frame) {
     if point.time <= frame.time.to { point.is_seen = true }
   }
 
-  waiting = @shown_points().count(it => not it.is_seen)
-  expect frame.unseen == if @held.has(:time) { waiting } else { 0 }
+  expect frame.unseen == if @held.has(:time) { @waiting() } else { 0 }
 
   // Few steps stop time in the middle of a move, so this tries a pause after every frame.
   var paused = copy @chart
   paused.hold(:time)
-  expect paused.frame(0s).unseen == waiting
+  expect paused.frame(0s).unseen == @waiting()
 }
 
 // Once the easing is over, a following axis shows the newest sample, and all but lone spikes.
@@ -189,7 +217,7 @@ test "the rules hold for any steps" (steps: List<Step>, marks_spikes: Bool, is_e
 fn likely_step(edit rng: random.Rng) -> Step {
   name = Name.all[rng.below(3)]
   axis = Axis.all[rng.below(2)]
-  match rng.below(40) {
+  match rng.below(43) {
     0 => :toggle(name)
     1 => :pan(axis, rng.float() * 2.0 - 1.2)
     2 => :zoom(axis, 0.5 + rng.float(), rng.float())
@@ -197,6 +225,9 @@ fn likely_step(edit rng: random.Rng) -> Step {
     4..=6 => :follow(axis)
     7..=8 => :add(name, i8(rng.below(30) - 25), (rng.float() - 0.5) * 2000.0)
     9..=27 => :add(name, i8(-rng.below(2)), rng.float() * 10.0)
+    28 => :add_all(name, List.filled_by(3, _ => i8(rng.below(30) - 25)))
+    29 => :forget_before(i8(-rng.below(30)))
+    30 => :forget_after(i8(-rng.below(4)))
     else => :draw(u16([0, 16, 100, 1000][rng.below(4)]))
   }
 }
