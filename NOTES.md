@@ -29,4 +29,5 @@
 - While time is following, the unseen count is 0. While it's inspecting, the count includes what arrived while it was still following, whichever gesture stopped it.
 - The right edge reaches a hidden series' samples too. Those that it hasn't reached count once the series is shown.
 - `forget_before` keeps everything from the sample just before the view onward.
+- An unseen sample that's forgotten or removed no longer counts, and one that's kept still does.
 - Samples with the same time are all kept, in the order that they came.

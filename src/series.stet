@@ -64,7 +64,12 @@ pub fn Series.forget_before(edit self, cutoff: Moment, view_start: Moment) {
 
   before_line = max(count_before(@samples, view_start) - 1, 0)
   @samples.remove_range(0, min(count_before(@samples, cutoff), before_line))
-  @unseen.remove_range(0, count_before(@unseen, min(cutoff, view_start)))
+
+  // The cut can fall among samples with the same time. The last of them to come are the ones that
+  // are kept, and also the ones that may be unseen.
+  oldest = @samples.first() else return
+  surplus = count_until(@unseen, oldest.time) - count_until(@samples, oldest.time)
+  @unseen.remove_range(0, max(count_before(@unseen, oldest.time), surplus))
 }
 
 pub fn Series.forget_after(edit self, cutoff: Moment) {
