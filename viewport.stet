@@ -103,8 +103,8 @@ spec fn Viewport.samples_of(self, name: Str) -> [Sample] {
 
 // The samples of a series that are still unseen, whether it's shown or hidden.
 spec fn Viewport.unseen_of(self, name: Str) -> [Sample] {
-  if @shown.get(name) is some(found) { return found.unseen }
-  if @hidden.get(name) is some(found) { found.unseen } else { [] }
+  if @shown.get(name) is some(found) { return found.unseen() }
+  if @hidden.get(name) is some(found) { found.unseen() } else { [] }
 }
 
 // Whether a gesture has left its own axis inspecting, and the other axis as it was.
@@ -217,7 +217,7 @@ pub fn Viewport.frame(edit self, elapsed: Period) -> Frame {
 
   claim result.unseen == match result.time_mode {
     :following => 0
-    :inspecting => @shown.values().sum(line => line.unseen.size)
+    :inspecting => @shown.values().sum(line => line.unseen().size)
   }
 
   claim every name: Text { identical(@samples_of(name), (old self).samples_of(name)) }

@@ -7,15 +7,17 @@ pub data Sample { time: Moment, value: Finite }
 
 pub type Series {
   pub readonly samples: List<Sample> = [],
-  // The samples that no frame's right edge has reached since they arrived.
-  pub readonly unseen: List<Sample> = [],
+  // The unseen samples, after `seen` others that are waiting to be dropped in bulk.
+  backlog: List<Sample> = [],
+  seen: Size = 0,
 }
-  claim is_in_order(@samples) and is_in_order(@unseen)
+  claim @seen <= @backlog.size
+  claim is_in_order(@samples) and is_in_order(@unseen())
 
   // Short of being seen, a time leaves the unseen list only with the last sample that has it.
   claim every pub method except [mark_seen] {
-    every sample in old @unseen {
-      if has_time(@samples, sample.time) { has_time(@unseen, sample.time) }
+    every sample in (old self).unseen() {
+      if has_time(@samples, sample.time) { has_time(@unseen(), sample.time) }
     }
   }
 
@@ -35,22 +37,25 @@ pub spec fn beyond(samples: [Sample], edge: Moment) -> [Sample] {
 
 pub fn Series.new() -> Series { Series {} }
 
+// Returns the samples that no frame's right edge has reached since they arrived.
+pub fn Series.unseen(self) -> [Sample] { @backlog[@seen..] }
+
 // Adds a sample in its place by time, after any others that have the same time.
 pub fn Series.add(edit self, sample: Sample) {
   claim is_permutation(@samples, old @samples + [sample])
-  claim is_permutation(@unseen, old @unseen + [sample])
+  claim is_permutation(@unseen(), (old self).unseen() + [sample])
 
   @samples.insert(count_until(@samples, sample.time), sample)
-  @unseen.insert(count_until(@unseen, sample.time), sample)
+  @backlog.insert(@seen + count_until(@unseen(), sample.time), sample)
 }
 
 // Does what adding each in turn would, but moves the later samples only once.
 pub fn Series.add_all(edit self, batch: [Sample]) {
   claim is_permutation(@samples, old @samples + batch)
-  claim is_permutation(@unseen, old @unseen + batch)
+  claim is_permutation(@unseen(), (old self).unseen() + batch)
 
-  merge(edit @samples, batch)
-  merge(edit @unseen, batch)
+  merge(edit @samples, 0, batch)
+  merge(edit @backlog, @seen, batch)
 }
 
 // Drops the samples before the cutoff, apart from those that `across` needs for a view that starts
@@ -68,21 +73,40 @@ pub fn Series.forget_before(edit self, cutoff: Moment, view_start: Moment) {
   // The cut can fall among samples with the same time. The last of them to come are the ones that
   // are kept, and also the ones that may be unseen.
   oldest = @samples.first() else return
-  surplus = count_until(@unseen, oldest.time) - count_until(@samples, oldest.time)
-  @unseen.remove_range(0, max(count_before(@unseen, oldest.time), surplus))
+  surplus = count_until(@unseen(), oldest.time) - count_until(@samples, oldest.time)
+  @drop_unseen(max(count_before(@unseen(), oldest.time), surplus))
 }
 
 pub fn Series.forget_after(edit self, cutoff: Moment) {
   @samples.truncate(count_until(@samples, cutoff))
-  @unseen.truncate(count_until(@unseen, cutoff))
+  @backlog.truncate(@seen + count_until(@unseen(), cutoff))
 }
 
 pub fn Series.mark_seen(edit self, until: Moment) {
   claim identical(@samples, old @samples)
-  claim identical(@unseen, beyond(old @unseen, until))
+  claim identical(@unseen(), beyond((old self).unseen(), until))
 
-  seen = count_until(@unseen, until)
-  if seen > 0 { @unseen = @unseen.split_off(seen) }
+  reached = count_until(@unseen(), until)
+  proof beyond_is_the_tail(@unseen(), reached, until)
+  @drop_unseen(reached)
+}
+
+proof fn beyond_is_the_tail(samples: [Sample], at: Int, edge: Moment) {
+  require 0 <= at <= samples.size
+  require every i, sample in samples { (i < at) == (sample.time <= edge) }
+
+  claim identical(beyond(samples, edge), samples[at..])
+}
+
+// Drops the earliest unseen samples. It moves the rest only once they're far outnumbered, so that
+// a view can scroll through a long backlog without copying it at every frame.
+fn Series.drop_unseen(edit self, count: Size) {
+  proved require count <= @unseen().size
+
+  claim identical(@samples, old @samples) and identical(@unseen(), (old self).unseen()[count..])
+
+  @seen += count
+  if @seen > 16 * (@backlog.size - @seen) { @backlog = @backlog.split_off(replace(edit @seen, 0)) }
 }
 
 pub fn Series.within(self, span: TimeRange) -> [Sample] {
@@ -113,7 +137,7 @@ pub fn mark_all_seen(edit all: Map<Text, Series>, until: Moment) {
     all.has(name) == (old all).has(name)
       and if all.get(name) is some(now) and (old all).get(name) is some(before) {
         identical(now.samples, before.samples)
-          and identical(now.unseen, beyond(before.unseen, until))
+          and identical(now.unseen(), beyond(before.unseen(), until))
       }
   }
 
@@ -121,23 +145,25 @@ pub fn mark_all_seen(edit all: Map<Text, Series>, until: Moment) {
 }
 
 pub fn count_unseen(all: Map<Text, Series>) -> Int {
-  claim result == all.values().sum(series => series.unseen.size)
+  claim result == all.values().sum(series => series.unseen().size)
 
   var total = 0
   for _, series in all {
-    total = total.checked_add(series.unseen.size) else panic("the samples all fit in memory")
+    total = total.checked_add(series.unseen().size) else panic("the samples all fit in memory")
   }
 
   total
 }
 
-fn merge(edit samples: List<Sample>, batch: [Sample]) {
-  proved require is_in_order(samples)
+// Merges a batch into the samples from `start` on.
+fn merge(edit samples: List<Sample>, start: Size, batch: [Sample]) {
+  proved require start <= samples.size and is_in_order(samples[start..])
 
-  claim is_in_order(samples) and is_permutation(samples, old samples + batch)
+  claim start <= samples.size and is_in_order(samples[start..])
+  claim is_permutation(samples[start..], (old samples)[start..] + batch)
 
   earliest = batch.min_by(sample => sample.time) else return
-  var tail = samples.split_off(count_until(samples, earliest.time))
+  var tail = samples.split_off(start + count_until(samples[start..], earliest.time))
   tail.extend(batch)
   tail.sort_by(sample => sample.time)
   samples.append(tail)

@@ -155,3 +155,20 @@ test "a pause counts how far the view was behind a steady stream" {
   behind = times.count(time => time > edge)
   expect behind > 0 and chart.frame(16ms).unseen == 3 * behind
 }
+
+test "partway through a backlog, the count follows what's added and dropped" {
+  var chart = Viewport()
+  interrupt_catching_up(edit chart)
+  chart.pan(:time, 0.5)
+  expect edge_and_count(chart.frame(16ms)) == (555_000, 45)
+
+  // These are among samples that have been seen, but no frame has reached them.
+  chart.set_time_range(second(10), second(20))
+  chart.add("cpu", second(530), 1.0)
+  chart.add_all("cpu", [(second(560), 1.0), (second(540), 1.0)])
+  expect chart.frame(16ms).unseen == 48
+  chart.forget_after(second(550))
+  expect chart.frame(16ms).unseen == 2
+  chart.remove("cpu")
+  expect chart.frame(16ms).unseen == 0
+}
