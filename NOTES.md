@@ -1,9 +1,7 @@
 # Notes
 
 ## Open questions
-- **Does the vertical range still scale while only time is held?** Taken as yes, since each axis has its own mode. It fits the samples in the held span, with the usual quiet spell, so data that arrives outside that span never moves it. A caller who wants both still can hold both.
-- **Does hiding a series wait for the quiet spell?** The spec says both that the range shrinks only after one and that hidden series have no effect. Taken as no: hiding or removing a series refits at once, and so does handing the vertical axis back to the data.
-- **Does the chart follow the data or the clock?** Taken as the data: the right edge is the newest shown sample. So the chart stops when the stream does, and a sample that's dated far in the future takes the view with it until `forget_after` drops it.
+None.
 
 ## Rules that must always hold
 1. No sample goes missing from my chart. Each one of a shown series in the visible time span is inside the vertical range or reported as overflow, even while the range is moving.
@@ -15,6 +13,9 @@
 7. A sample that the view has reached never counts again.
 
 ## Other rules
+- The vertical range still scales while only time is held. It fits the samples in the held span, with the usual quiet spell, so data that arrives outside that span never moves it.
+- Hiding or removing a series refits the vertical range at once, with no quiet spell, and so does handing that axis back to the data.
+- The chart follows the data and not a clock: the right edge heads for the newest shown sample. So the chart stops when the stream does, and a sample that's dated far in the future takes the view with it until `forget_after` drops it.
 - Both ends of a range are inside it.
 - Before any data, the view is the window that ends in 1970, from 0 to 1. The first data replaces it with no easing.
 - With nothing in view, the vertical range stays where it was heading. With no shown samples at all, so does time.
