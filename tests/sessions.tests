@@ -2,8 +2,8 @@
 // what was added.
 
 import random
-import viewport { Axis, Frame, Options, Overflow, Side, Viewport }
-import ./helpers { second }
+import viewport { Axis, Frame, Options, Overflow, Sample, Side, TimeRange, Viewport }
+import ./helpers { edges, second }
 
 type Name = a | b | c
 
@@ -12,9 +12,15 @@ type Step =
   | add_all(Name, List<i8>)
   | forget_before(i8)
   | forget_after(i8)
+  | remove(Name)
   | toggle(Name)
+  | hide(Name)
+  | show(Name)
   | pan(Axis, F64)
   | zoom(Axis, F64, F64)
+  | set_time_range(i8, i8)
+  | set_value_range(i8, i8)
+  | set_window(u8)
   | hold(Axis)
   | follow(Axis)
   | draw(u16)
@@ -27,6 +33,8 @@ type Session {
   // This gets the same steps, and extra samples for a series that's always hidden.
   twin: Viewport,
   last: Frame,
+  // The times that the view is on its way to.
+  heading: TimeRange,
   points: List<Point> = [],
   hidden: Set<Name> = Set(),
   held: Set<Axis> = Set(),
@@ -38,29 +46,42 @@ fn Session.new(options: Options) -> Session {
   var chart = Viewport(options), twin = Viewport(options)
   twin.hide("ghost")
   last = chart.frame(0s)
-  Session { options, chart, twin, last }
+  Session { options, chart, twin, last, heading: last.time }
 }
 
 fn apply(edit chart: Viewport, step: Step, clock: Int) {
   match step {
     :add(name, offset, value) => chart.add(name.name, second(clock + offset), value)
-    :add_all(name, offsets) =>
-      chart.add_all(name.name, offsets.map(it => (second(clock + it), 1.0)))
+    :add_all(name, offsets) => chart.add_all(name.name, batch_of(offsets, clock))
     :forget_before(offset) => chart.forget_before(second(clock + offset))
     :forget_after(offset) => chart.forget_after(second(clock + offset))
+    :remove(name) => chart.remove(name.name)
     :toggle(name) => chart.toggle(name.name)
+    :hide(name) => chart.hide(name.name)
+    :show(name) => chart.show(name.name)
     :pan(axis, fraction) => chart.pan(axis, fraction)
     :zoom(axis, factor, anchor) => chart.zoom(axis, factor, anchor)
+    :set_time_range(from, to) => chart.set_time_range(second(clock + from), second(clock + to))
+    :set_value_range(low, high) => chart.set_value_range(F64(low), F64(high))
+    :set_window(size) => chart.set_window(window_of(size))
     :hold(axis) => chart.hold(axis)
     :follow(axis) => chart.follow(axis)
     :draw(_) => {}
   }
 }
 
+// The values differ, so that the order of samples with the same time shows.
+fn batch_of(offsets: [i8], clock: Int) -> List<(Moment, F64)> {
+  List.filled_by(offsets.size, i => (second(clock + offsets[i]), F64(i)))
+}
+
+fn window_of(size: u8) -> Duration { (Int(size) + 1) * 1s }
+
 fn is_valid(step: Step) -> Bool {
   match step {
     :add(_, _, number) | :pan(_, number) => number.is_finite()
     :zoom(_, factor, anchor) => factor.is_finite() and factor > 0.0 and anchor.is_finite()
+    :set_time_range(start, end) | :set_value_range(start, end) => start < end
     else => true
   }
 }
@@ -80,17 +101,36 @@ fn Session.run(edit self, step: Step) {
       @clock += 1
     }
     :add_all(name, offsets) => {
-      @points.append(offsets.map(it => Point { name, time: second(@clock + it), value: 1.0 }))
+      for (time, value) in batch_of(offsets, @clock) { @points.push(Point { name, time, value }) }
     }
-    :forget_before(_) => @points = Name.all.flat_map(name => @still_stored(name))
+    :forget_before(offset) =>
+      @points = Name.all.flat_map(name => @kept_from(name, second(@clock + offset)))
     :forget_after(offset) => @points.retain(it => it.time <= second(@clock + offset))
+    :remove(name) => {
+      @points.retain(it => it.name != name)
+      @hidden.swap_remove(name)
+    }
+    :hide(name) => @hidden.add(name)
+    :show(name) => _ = @hidden.swap_remove(name)
     :toggle(name) => if not @hidden.swap_remove(name) { @hidden.add(name) }
     :pan(axis, fraction) => if fraction != 0.0 { @moved_by_hand(axis) }
     :zoom(axis, factor, _) => if factor != 1.0 { @moved_by_hand(axis) }
+    :set_time_range(from, to) => {
+      @moved_by_hand(:time)
+      expect @last.time.from == second(@clock + from) and @last.time.to == second(@clock + to)
+    }
+    :set_value_range(low, high) => {
+      @moved_by_hand(:value)
+      expect edges(@last) == (F64(low), F64(high))
+    }
+    :set_window(size) => @options.window = window_of(size)
     :hold(axis) => @held.add(axis)
     :follow(axis) => _ = @held.swap_remove(axis)
     :draw(ms) => @draw(Int(ms) * 1ms)
   }
+
+  if @held.has(:time) { @heading = @last.time }
+  for name in Name.all { @check_stored(name) }
 
   // A view that's before every sample reaches none, so it shows whether a step has lost any.
   var rewound = copy @chart
@@ -98,14 +138,35 @@ fn Session.run(edit self, step: Step) {
   expect rewound.frame(0s).unseen == @waiting()
 }
 
-// Returns a series' latest points, as many as the chart holds. How many it should hold is left to
-// history.tests.
-fn Session.still_stored(self, name: Name) -> List<Point> {
+// The sort is stable, so points with the same time stay in the order that they came.
+fn Session.points_of(self, name: Name) -> List<Point> {
+  @points.filter(it => it.name == name).sorted_by(it => it.time)
+}
+
+// Returns the points that outlast `forget_before`. One is only dropped if the next is also to the
+// left of the view, and of where the view is heading.
+fn Session.kept_from(self, name: Name, cutoff: Moment) -> List<Point> {
+  var kept = @points_of(name)
+  view_start = min(@last.time.from, @heading.from)
+  while kept.size > 1 and kept[0].time < cutoff and kept[1].time < view_start { kept.remove(0) }
+  kept
+}
+
+// The chart holds just the model's points, and draws those in view and one more on each side.
+fn Session.check_stored(self, name: Name) {
+  all = @points_of(name).map(it => Sample { time: it.time, value: it.value })
+  left = all.filter(it => it.time < @last.time.from)
+  right = all.filter(it => it.time > @last.time.to)
+  var line = copy left.last_items(1)
+  line.extend(all.filter(it => @last.time.from <= it.time <= @last.time.to))
+  line.extend(right.first_items(1))
+  if @hidden.has(name) { line.clear() }
+  expect @chart.is_shown(name.name) != @hidden.has(name) and @chart.line(name.name) == line
+
   var scratch = copy @chart
   scratch.show(name.name)
   scratch.set_time_range(second(-1000), second(@clock + 1000))
-  in_order = @points.filter(it => it.name == name).sorted_by(it => it.time)
-  copy in_order.last_items(scratch.line(name.name).size)
+  expect scratch.line(name.name) == all
 }
 
 // Notes where a gesture left its axis, without drawing a frame.
@@ -132,6 +193,9 @@ fn Session.draw(edit self, elapsed: Duration) {
   for name in Name.all {
     expect frame.overflow.filter(it => it.series == name.name) == @overflow_of(name, frame)
   }
+
+  newest = @shown_points().map(it => it.time).max()
+  @heading = TimeRange.ending_at(newest else @heading.to, @options.window)
 
   @check_unseen(frame)
   if elapsed >= @options.ease { @check_arrived(frame) }
@@ -169,7 +233,7 @@ fn Session.overflow_of(self, name: Name, frame: Frame) -> List<Overflow> {
       from: run[0].time,
       to: run[run.size - 1].time,
       count: run.size,
-      peak: viewport.Sample { time: peak.time, value: peak.value },
+      peak: Sample { time: peak.time, value: peak.value },
     }
   })
 }
@@ -217,7 +281,7 @@ test "the rules hold for any steps" (steps: List<Step>, marks_spikes: Bool, is_e
 fn likely_step(edit rng: random.Rng) -> Step {
   name = Name.all[rng.below(3)]
   axis = Axis.all[rng.below(2)]
-  match rng.below(43) {
+  match rng.below(47) {
     0 => :toggle(name)
     1 => :pan(axis, rng.float() * 2.0 - 1.2)
     2 => :zoom(axis, 0.5 + rng.float(), rng.float())
@@ -228,6 +292,10 @@ fn likely_step(edit rng: random.Rng) -> Step {
     28 => :add_all(name, List.filled_by(3, _ => i8(rng.below(30) - 25)))
     29 => :forget_before(i8(-rng.below(30)))
     30 => :forget_after(i8(-rng.below(4)))
+    31 => if rng.below(4) == 0 { :remove(name) } else { :show(name) }
+    32 => :set_time_range(i8(-rng.below(40)), i8(rng.below(10) - 5))
+    33 => :set_window(u8(rng.below(40)))
+    34 => if rng.below(2) == 0 { :set_value_range(2, 8) } else { :follow(axis) }
     else => :draw(u16([0, 16, 100, 1000][rng.below(4)]))
   }
 }
