@@ -80,6 +80,16 @@ pub type Viewport {
     keeps_held(:time, old self, self) and keeps_held(:value, old self, self)
   }
 
+  // No frame, gesture or legend click changes what any series holds.
+  claim every pub method except [add, add_all, forget_before, forget_after, remove] {
+    every name: Text { identical(@samples_of(name), (old self).samples_of(name)) }
+  }
+
+  // Only the legend and `remove` change which series are shown.
+  claim every pub method except [hide, show, toggle, remove] {
+    every name: Text { @is_shown(name) == (old self).is_shown(name) }
+  }
+
   // Only a frame sees a sample, so no gesture or legend click changes which ones are unseen.
   claim every pub method except [frame, add, add_all, forget_before, forget_after, remove] {
     every name: Text { identical(@unseen_of(name), (old self).unseen_of(name)) }
@@ -96,7 +106,7 @@ spec fn keeps_held(axis: Axis, before: Viewport, after: Viewport) -> Bool {
 }
 
 // All that a series holds, whether it's shown or hidden.
-spec fn Viewport.samples_of(self, name: Str) -> [Sample] {
+pub spec fn Viewport.samples_of(self, name: Str) -> [Sample] {
   if @shown.get(name) is some(found) { return found.samples }
   if @hidden.get(name) is some(found) { found.samples } else { [] }
 }
@@ -105,6 +115,16 @@ spec fn Viewport.samples_of(self, name: Str) -> [Sample] {
 spec fn Viewport.unseen_of(self, name: Str) -> [Sample] {
   if @shown.get(name) is some(found) { return found.unseen() }
   if @hidden.get(name) is some(found) { found.unseen() } else { [] }
+}
+
+// Whether every series but the named one is as it was.
+spec fn keeps_others(name: Str, before: Viewport, after: Viewport) -> Bool {
+  every other: Text {
+    other == name
+      or (identical(after.samples_of(other), before.samples_of(other))
+        and identical(after.unseen_of(other), before.unseen_of(other))
+        and after.is_shown(other) == before.is_shown(other))
+  }
 }
 
 // Whether a gesture has left its own axis inspecting, and the other axis as it was.
@@ -141,10 +161,7 @@ pub fn Viewport.add(edit self, name: Str, time: Moment, value: F64) fails Proble
       and is_permutation(@unseen_of(name), (old self).unseen_of(name) + [Sample { time, value }])
   }
 
-  claim every other: Text {
-    other == name or identical(@unseen_of(other), (old self).unseen_of(other))
-  }
-
+  claim keeps_others(name, old self, self)
   claim if fails { identical(self, old self) }
   claim if not (old self).is_shown(name) { differ_only_in_hidden(self, old self) }
 
@@ -158,13 +175,11 @@ pub fn Viewport.add(edit self, name: Str, time: Moment, value: F64) fails Proble
 pub fn Viewport.add_all(edit self, name: Str, batch: [(Moment, F64)]) fails Problem {
   claim fails == batch.any(((_, value)) => not value.is_finite())
   claim if succeeds {
-    @unseen_of(name).size == (old self).unseen_of(name).size + batch.size
+    is_permutation(@samples_of(name), (old self).samples_of(name) + samples_in(batch))
+      and is_permutation(@unseen_of(name), (old self).unseen_of(name) + samples_in(batch))
   }
 
-  claim every other: Text {
-    other == name or identical(@unseen_of(other), (old self).unseen_of(other))
-  }
-
+  claim keeps_others(name, old self, self)
   claim if fails { identical(self, old self) }
   claim if not (old self).is_shown(name) { differ_only_in_hidden(self, old self) }
 
@@ -173,8 +188,14 @@ pub fn Viewport.add_all(edit self, name: Str, batch: [(Moment, F64)]) fails Prob
     value: Finite.of(value) else fail Problem.not_finite,
   })
 
+  prove identical(samples, samples_in(batch))
   edit home = if @is_shown(name) { @shown } else { @hidden }
   home.get_or_insert(name, Series()).add_all(samples)
+}
+
+// The 0 is never used, since a batch with such a value is refused.
+spec fn samples_in(batch: [(Moment, F64)]) -> [Sample] {
+  batch.map(((time, value)) => Sample { time, value: Finite.of(value) else 0.0 })
 }
 
 // Frees the samples before a time. It keeps whatever the view has reached back to, so that nothing
@@ -193,6 +214,9 @@ pub fn Viewport.forget_after(edit self, cutoff: Moment) {
 
 // Drops a series with its samples, and forgets whether it was hidden.
 pub fn Viewport.remove(edit self, name: Str) {
+  claim @samples_of(name).is_empty() and @unseen_of(name).is_empty() and @is_shown(name)
+  claim keeps_others(name, old self, self)
+
   @hide(name)
   @hidden.swap_remove(name)
 }
@@ -220,8 +244,6 @@ pub fn Viewport.frame(edit self, elapsed: Period) -> Frame {
     :inspecting => @shown.values().sum(line => line.unseen().size)
   }
 
-  claim every name: Text { identical(@samples_of(name), (old self).samples_of(name)) }
-  claim every name: Text { @is_shown(name) == (old self).is_shown(name) }
   claim result.time == @time_axis.range and result.values == @value_axis.range
 
   @time_axis.advance(newest_time(@shown), elapsed, @options.ease)
@@ -269,7 +291,7 @@ pub fn Viewport.is_shown(self, name: Str) -> Bool { not @hidden.has(name) }
 // Hides a series, which goes on collecting samples. The vertical range doesn't wait for a quiet
 // spell to give up the room that the series took.
 pub fn Viewport.hide(edit self, name: Str) {
-  claim not @is_shown(name)
+  claim not @is_shown(name) and keeps_others(name, old self, self)
   claim if (old @shown).has(name) { @value_axis.scale.goal is none }
 
   if @shown.swap_remove(name) is some(found) {
@@ -281,14 +303,14 @@ pub fn Viewport.hide(edit self, name: Str) {
 }
 
 pub fn Viewport.show(edit self, name: Str) {
-  claim @is_shown(name)
+  claim @is_shown(name) and keeps_others(name, old self, self)
 
   if @hidden.swap_remove(name) is some(found) { @shown[name] = found }
 }
 
 // Does what a click on the legend does.
 pub fn Viewport.toggle(edit self, name: Str) {
-  claim @is_shown(name) != (old self).is_shown(name)
+  claim @is_shown(name) != (old self).is_shown(name) and keeps_others(name, old self, self)
 
   if @is_shown(name) { @hide(name) } else { @show(name) }
 }
