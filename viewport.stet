@@ -10,7 +10,9 @@ import ./src/extent { Extent, extent_within }
 import ./src/mode
 import ./src/options
 import ./src/overflow { accounts_for, fits, overflow_within }
-import ./src/series { Series, beyond, count_unseen, mark_all_seen, newest_time }
+import ./src/series {
+  Series, beyond, count_at, count_unseen, drops_only_before, mark_all_seen, newest_time, until,
+}
 import ./src/spikes { extent_without_spikes }
 import ./src/time_axis { TimeAxis }
 import ./src/time_range
@@ -88,6 +90,15 @@ pub type Viewport {
   // Only the legend and `remove` change which series are shown.
   claim every pub method except [hide, show, toggle, remove] {
     every name: Text { @is_shown(name) == (old self).is_shown(name) }
+  }
+
+  // Short of being added again, a sample that has been seen is never unseen.
+  claim every pub method except [add, add_all] {
+    every name: Text {
+      every sample: Sample {
+        @unseen_of(name).count_of(sample) <= (old self).unseen_of(name).count_of(sample)
+      }
+    }
   }
 
   // Only a frame sees a sample, so no gesture or legend click changes which ones are unseen.
@@ -201,6 +212,28 @@ spec fn samples_in(batch: [(Moment, F64)]) -> [Sample] {
 // Frees the samples before a time. It keeps whatever the view has reached back to, so that nothing
 // vanishes while someone is studying it.
 pub fn Viewport.forget_before(edit self, cutoff: Moment) {
+  spec limit = min(cutoff, min(old @time_axis.range.from, old @time_axis.goal.from))
+
+  // All that's drawn stays as it is, and so does all from the cutoff on.
+  claim every name: Text { identical(@line(name), (old self).line(name)) }
+  claim every name: Text {
+    drops_only_before((old self).samples_of(name), @samples_of(name), limit)
+      and drops_only_before((old self).unseen_of(name), @unseen_of(name), limit)
+  }
+
+  // An unseen sample stops counting just when it's dropped.
+  claim every name: Text {
+    every time: Moment {
+      count_at(@unseen_of(name), time)
+        == min(count_at((old self).unseen_of(name), time), count_at(@samples_of(name), time))
+    }
+  }
+
+  // The rest is freed, apart from the sample that a line starts at.
+  claim every name: Text {
+    every i in 1..@samples_of(name).size { @samples_of(name)[i].time >= limit }
+  }
+
   view_start = min(@time_axis.range.from, @time_axis.goal.from)
   for _, edit each_series in @shown { each_series.forget_before(cutoff, view_start) }
   for _, edit each_series in @hidden { each_series.forget_before(cutoff, view_start) }
@@ -208,6 +241,11 @@ pub fn Viewport.forget_before(edit self, cutoff: Moment) {
 
 // Drops the samples after a time, to rewind a replay or to undo a timestamp that was far too late.
 pub fn Viewport.forget_after(edit self, cutoff: Moment) {
+  claim every name: Text {
+    identical(@samples_of(name), until((old self).samples_of(name), cutoff))
+      and identical(@unseen_of(name), until((old self).unseen_of(name), cutoff))
+  }
+
   for _, edit each_series in @shown { each_series.forget_after(cutoff) }
   for _, edit each_series in @hidden { each_series.forget_after(cutoff) }
 }
@@ -281,6 +319,13 @@ fn room_needed(shown: Map<Text, Series>, span: TimeRange, settings: Options) -> 
 // Returns the samples to draw for a series, oldest first. They include the nearest one beyond each
 // side of the view, so that the line reaches the edges. A hidden series has none.
 pub fn Viewport.line(self, name: Str) -> [Sample] {
+  claim if not @is_shown(name) { result.is_empty() }
+  claim every sample in @samples_of(name) {
+    if @is_shown(name) and @time_axis.range.has(sample.time) {
+      any drawn in result { identical(drawn, sample) }
+    }
+  }
+
   found = @shown.get(name) else return []
   found.across(@time_axis.range)
 }

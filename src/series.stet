@@ -1,5 +1,7 @@
 // One line of the chart.
 
+part proofs/series
+
 import ./time_range { TimeRange }
 
 pub type Finite = F64 where it.is_finite()
@@ -14,6 +16,9 @@ pub type Series {
   claim @seen <= @backlog.size
   claim is_in_order(@samples) and is_in_order(@unseen())
 
+  // Only what's stored can be unseen.
+  claim every time: Moment { count_at(@unseen(), time) <= count_at(@samples, time) }
+
   // Short of being seen, a time leaves the unseen list only with the last sample that has it.
   claim every pub method except [mark_seen] {
     every sample in (old self).unseen() {
@@ -25,6 +30,10 @@ spec fn has_time(samples: [Sample], time: Moment) -> Bool {
   any sample in samples { sample.time == time }
 }
 
+pub spec fn count_at(samples: [Sample], time: Moment) -> Int {
+  samples.count(sample => sample.time == time)
+}
+
 pub spec fn is_in_order(samples: [Sample]) -> Bool {
   every j in 0..samples.size {
     every i in 0..j { samples[i].time <= samples[j].time }
@@ -33,6 +42,19 @@ pub spec fn is_in_order(samples: [Sample]) -> Bool {
 
 pub spec fn beyond(samples: [Sample], edge: Moment) -> [Sample] {
   samples.filter(sample => sample.time > edge)
+}
+
+pub spec fn until(samples: [Sample], edge: Moment) -> [Sample] {
+  samples.filter(sample => sample.time <= edge)
+}
+
+// Whether `after` is what's left of `before` once some samples before the limit have been dropped
+// from its start.
+pub spec fn drops_only_before(before: [Sample], after: [Sample], limit: Moment) -> Bool {
+  dropped = before.size - after.size
+  dropped >= 0
+    and identical(after, before[dropped..])
+    and every i in 0..dropped { before[i].time < limit }
 }
 
 pub fn Series.new() -> Series { Series {} }
@@ -67,35 +89,74 @@ pub fn Series.forget_before(edit self, cutoff: Moment, view_start: Moment) {
     }
   }
 
+  claim drops_only_before(old @samples, @samples, min(cutoff, view_start))
+  claim drops_only_before((old self).unseen(), @unseen(), min(cutoff, view_start))
+  claim every time: Moment {
+    count_at(@unseen(), time) == min(count_at((old self).unseen(), time), count_at(@samples, time))
+  }
+
+  claim every span: TimeRange {
+    if span.from >= view_start { identical(@across(span), (old self).across(span)) }
+  }
+
+  claim every i in 1..@samples.size { @samples[i].time >= min(cutoff, view_start) }
+
   before_line = max(count_before(@samples, view_start) - 1, 0)
-  @samples.remove_range(0, min(count_before(@samples, cutoff), before_line))
+  cut = min(count_before(@samples, cutoff), before_line)
+  if cut == 0 { return }
+
+  @drop_unseen(unseen_before_cut(@unseen(), @samples, cut))
+  @samples.remove_range(0, cut)
+}
+
+// Returns how many of the unseen samples are among the first `cut` samples.
+fn unseen_before_cut(unseen: [Sample], samples: [Sample], cut: Size) -> Size {
+  proved require is_in_order(unseen) and is_in_order(samples) and 0 < cut < samples.size
+  proved require every time: Moment { count_at(unseen, time) <= count_at(samples, time) }
+
+  claim result <= unseen.size
+  claim every i in 0..result { unseen[i].time <= samples[cut - 1].time }
+  claim every time: Moment {
+    count_at(unseen[result..], time) == min(count_at(unseen, time), count_at(samples[cut..], time))
+  }
 
   // The cut can fall among samples with the same time. The last of them to come are the ones that
   // are kept, and also the ones that may be unseen.
-  oldest = @samples.first() else return
-  surplus = count_until(@unseen(), oldest.time) - count_until(@samples, oldest.time)
-  @drop_unseen(max(count_before(@unseen(), oldest.time), surplus))
+  oldest = samples[cut].time
+  surplus = count_until(unseen, oldest) - (count_until(samples, oldest) - cut)
+  lost = max(count_before(unseen, oldest), surplus)
+  prove every time: Moment {
+    count_at(unseen[lost..], time) == min(count_at(unseen, time), count_at(samples[cut..], time))
+  } by {
+    count_in_tail(samples, cut, time)
+    count_in_tail(unseen, lost, time)
+  }
+
+  prove every i in 0..lost { unseen[i].time <= samples[cut - 1].time } by {
+    count_in_tail(samples, cut, unseen[i].time)
+    count_in_tail(unseen, lost, unseen[i].time)
+  }
+
+  lost
 }
 
 pub fn Series.forget_after(edit self, cutoff: Moment) {
-  @samples.truncate(count_until(@samples, cutoff))
+  claim identical(@samples, until(old @samples, cutoff))
+  claim identical(@unseen(), until((old self).unseen(), cutoff))
+
+  proof until_is_the_head(@samples, count_until(@samples, cutoff), cutoff)
+  proof until_is_the_head(@unseen(), count_until(@unseen(), cutoff), cutoff)
   @backlog.truncate(@seen + count_until(@unseen(), cutoff))
+  @samples.truncate(count_until(@samples, cutoff))
 }
 
-pub fn Series.mark_seen(edit self, until: Moment) {
+pub fn Series.mark_seen(edit self, edge: Moment) {
   claim identical(@samples, old @samples)
-  claim identical(@unseen(), beyond((old self).unseen(), until))
+  claim identical(@unseen(), beyond((old self).unseen(), edge))
 
-  reached = count_until(@unseen(), until)
-  proof beyond_is_the_tail(@unseen(), reached, until)
+  reached = count_until(@unseen(), edge)
+  proof beyond_is_the_tail(@unseen(), reached, edge)
   @drop_unseen(reached)
-}
-
-proof fn beyond_is_the_tail(samples: [Sample], at: Int, edge: Moment) {
-  require 0 <= at <= samples.size
-  require every i, sample in samples { (i < at) == (sample.time <= edge) }
-
-  claim identical(beyond(samples, edge), samples[at..])
 }
 
 // Drops the earliest unseen samples. It moves the rest only once they're far outnumbered, so that
@@ -132,16 +193,16 @@ pub fn newest_time(all: Map<Text, Series>) -> Moment? {
   all.filter_map((_, series) => series.samples.last()?.time).max()
 }
 
-pub fn mark_all_seen(edit all: Map<Text, Series>, until: Moment) {
+pub fn mark_all_seen(edit all: Map<Text, Series>, edge: Moment) {
   claim every name: Text {
     all.has(name) == (old all).has(name)
       and if all.get(name) is some(now) and (old all).get(name) is some(before) {
         identical(now.samples, before.samples)
-          and identical(now.unseen(), beyond(before.unseen(), until))
+          and identical(now.unseen(), beyond(before.unseen(), edge))
       }
   }
 
-  for _, edit series in all { series.mark_seen(until) }
+  for _, edit series in all { series.mark_seen(edge) }
 }
 
 pub fn count_unseen(all: Map<Text, Series>) -> Int {

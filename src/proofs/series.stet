@@ -1,0 +1,38 @@
+// Lemmas about samples that are in order of time.
+
+part of series
+
+// The samples that have one time are side by side, so two searches count them.
+proof fn count_in_tail(samples: [Sample], cut: Int, time: Moment) {
+  require is_in_order(samples) and 0 <= cut <= samples.size <= 1 << 48
+
+  spec first = count_before(samples, time)
+  spec end = count_until(samples, time)
+
+  claim count_at(samples, time) == end - first
+  claim count_at(samples[cut..], time) == max(end, cut) - max(first, cut)
+
+  count_in_run(samples, 0, time, first, end)
+  count_in_run(samples, cut, time, first, end)
+}
+
+proof fn count_in_run(samples: [Sample], cut: Int, time: Moment, first: Int, end: Int) {
+  require 0 <= cut <= samples.size and 0 <= first <= end <= samples.size
+  require every i, sample in samples { (first <= i < end) == (sample.time == time) }
+
+  claim count_at(samples[cut..], time) == max(end, cut) - max(first, cut)
+}
+
+proof fn beyond_is_the_tail(samples: [Sample], at: Int, edge: Moment) {
+  require 0 <= at <= samples.size
+  require every i, sample in samples { (i < at) == (sample.time <= edge) }
+
+  claim identical(beyond(samples, edge), samples[at..])
+}
+
+proof fn until_is_the_head(samples: [Sample], at: Int, edge: Moment) {
+  require 0 <= at <= samples.size
+  require every i, sample in samples { (i < at) == (sample.time <= edge) }
+
+  claim identical(until(samples, edge), samples[..at])
+}
