@@ -23,7 +23,7 @@ pub type Call =
   | set_window(Width)
 
 // Makes a call, and carries on if it's refused.
-fn make(edit chart: Viewport, call: Call) {
+inline fn make(edit chart: Viewport, call: Call) {
   claim every name: Text {
     every sample: Sample {
       if stores(old chart, name, sample) and not may_drop(call, name, sample.time) {
@@ -94,11 +94,30 @@ pub fn no_sample_goes_missing(
   chart.frame(elapsed)
 }
 
-// Whatever their hidden series hold, two viewports give the same frame, and go on being alike.
+// Whatever their hidden series hold, two viewports give the same frame, with the same markers and
+// unseen count, and go on being alike.
 pub fn hidden_series_change_no_frame(edit a: Viewport, edit b: Viewport, elapsed: Period) -> Bool {
   claim if differ_only_in_hidden(old a, old b) { result and differ_only_in_hidden(a, b) }
 
   first = a.frame(elapsed)
   second = b.frame(elapsed)
-  first.time == second.time and first.values == second.values
+  first == second
+}
+
+// They go on being alike through any other calls too, until a hidden series is shown.
+pub fn hidden_series_change_no_call(edit a: Viewport, edit b: Viewport, call: Call) {
+  claim if differ_only_in_hidden(old a, old b)
+      and (every name: Text { (old a).is_shown(name) == (old b).is_shown(name) })
+      and not shows_hidden(call, old a) {
+    differ_only_in_hidden(a, b) and every name: Text { a.is_shown(name) == b.is_shown(name) }
+  } by {
+    cases call
+  }
+
+  make(edit a, call)
+  make(edit b, call)
+}
+
+spec fn shows_hidden(call: Call, chart: Viewport) -> Bool {
+  call is :show(name) | :toggle(name) and not chart.is_shown(name)
 }

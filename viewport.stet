@@ -11,7 +11,8 @@ import ./src/mode
 import ./src/options
 import ./src/overflow { accounts_for, fits, overflow_within }
 import ./src/series {
-  Series, beyond, count_at, count_unseen, drops_only_before, mark_all_seen, newest_time, until,
+  Series, beyond, count_at, count_unseen, drops_only_before, forget_all_after, forget_all_before,
+  mark_all_seen, newest_time, until,
 }
 import ./src/spikes { extent_without_spikes }
 import ./src/time_axis { TimeAxis }
@@ -235,8 +236,8 @@ pub fn Viewport.forget_before(edit self, cutoff: Moment) {
   }
 
   view_start = min(@time_axis.range.from, @time_axis.goal.from)
-  for _, edit each_series in @shown { each_series.forget_before(cutoff, view_start) }
-  for _, edit each_series in @hidden { each_series.forget_before(cutoff, view_start) }
+  forget_all_before(edit @shown, cutoff, view_start)
+  forget_all_before(edit @hidden, cutoff, view_start)
 }
 
 // Drops the samples after a time, to rewind a replay or to undo a timestamp that was far too late.
@@ -246,14 +247,15 @@ pub fn Viewport.forget_after(edit self, cutoff: Moment) {
       and identical(@unseen_of(name), until((old self).unseen_of(name), cutoff))
   }
 
-  for _, edit each_series in @shown { each_series.forget_after(cutoff) }
-  for _, edit each_series in @hidden { each_series.forget_after(cutoff) }
+  forget_all_after(edit @shown, cutoff)
+  forget_all_after(edit @hidden, cutoff)
 }
 
 // Drops a series with its samples, and forgets whether it was hidden.
 pub fn Viewport.remove(edit self, name: Str) {
   claim @samples_of(name).is_empty() and @unseen_of(name).is_empty() and @is_shown(name)
   claim keeps_others(name, old self, self)
+  claim if not (old self).is_shown(name) { differ_only_in_hidden(self, old self) }
 
   @hide(name)
   @hidden.swap_remove(name)
@@ -337,6 +339,7 @@ pub fn Viewport.is_shown(self, name: Str) -> Bool { not @hidden.has(name) }
 // spell to give up the room that the series took.
 pub fn Viewport.hide(edit self, name: Str) {
   claim not @is_shown(name) and keeps_others(name, old self, self)
+  claim if not (old self).is_shown(name) { identical(self, old self) }
   claim if (old @shown).has(name) { @value_axis.scale.goal is none }
 
   if @shown.swap_remove(name) is some(found) {

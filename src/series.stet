@@ -193,6 +193,22 @@ pub fn newest_time(all: Map<Text, Series>) -> Moment? {
   all.filter_map((_, series) => series.samples.last()?.time).max()
 }
 
+pub fn forget_all_before(edit all: Map<Text, Series>, cutoff: Moment, view_start: Moment) {
+  for _, edit series in all { series.forget_before(cutoff, view_start) }
+}
+
+pub fn forget_all_after(edit all: Map<Text, Series>, cutoff: Moment) {
+  claim every name: Text {
+    all.has(name) == (old all).has(name)
+      and if all.get(name) is some(now) and (old all).get(name) is some(before) {
+        identical(now.samples, until(before.samples, cutoff))
+          and identical(now.unseen(), until(before.unseen(), cutoff))
+      }
+  }
+
+  for _, edit series in all { series.forget_after(cutoff) }
+}
+
 pub fn mark_all_seen(edit all: Map<Text, Series>, edge: Moment) {
   claim every name: Text {
     all.has(name) == (old all).has(name)
