@@ -1,7 +1,10 @@
 // Laws about more than one call. This file is only here for its proofs.
 
 import ./src/overflow { reports }
-import ./viewport { Axis, Finite, Frame, Period, Sample, Viewport, Width, differ_only_in_hidden }
+import ./src/value_range { is_tall_enough }
+import ./viewport {
+  Axis, Finite, Frame, Period, Sample, Viewport, Width, differ_only_in_hidden, stays,
+}
 
 // Each call that can change a viewport.
 pub type Call =
@@ -31,6 +34,8 @@ inline fn make(edit chart: Viewport, call: Call) {
       }
     }
   }
+
+  claim every axis: Axis { steers(call, axis) or stays(axis, old chart, chart) }
 
   match call {
     :add(name, time, value) => chart.add(name, time, value) catch _ {}
@@ -120,4 +125,100 @@ pub fn hidden_series_change_no_call(edit a: Viewport, edit b: Viewport, call: Ca
 
 spec fn shows_hidden(call: Call, chart: Viewport) -> Bool {
   call is :show(name) | :toggle(name) and not chart.is_shown(name)
+}
+
+// Whether a call is the person's own, on this axis.
+spec fn steers(call: Call, axis: Axis) -> Bool {
+  match call {
+    :pan(moved, _) | :zoom(moved, _, _) | :hold(moved) | :follow(moved) => moved == axis
+    :set_time_range(_, _) => axis is :time
+    :set_value_range(_, _) => axis is :value
+    else => false
+  }
+}
+
+// An axis stays as it is, held or following, until the person next steers it.
+fn make_all(edit chart: Viewport, calls: [Call]) {
+  claim every axis: Axis {
+    if every call in calls { not steers(call, axis) } { stays(axis, old chart, chart) }
+  }
+
+  for at, call in calls {
+    invariant every axis: Axis {
+      if every earlier in calls[..at] { not steers(earlier, axis) } {
+        stays(axis, old chart, chart)
+      }
+    }
+
+    make(edit chart, call)
+  }
+}
+
+// A range that's set by hand is returned as it was given, until the person next steers that axis.
+pub fn a_time_range_is_the_one_asked_for(
+  edit chart: Viewport,
+  from: Moment,
+  to: Moment,
+  calls: [Call],
+  elapsed: Period,
+) -> Frame {
+  claim if from < to and every call in calls { not steers(call, :time) } {
+    succeeds and result.time.from == from and result.time.to == to
+  }
+
+  chart.set_time_range(from, to)
+  make_all(edit chart, calls)
+  chart.frame(elapsed)
+}
+
+// So is a vertical one, unless it's too thin to draw.
+pub fn a_value_range_is_the_one_asked_for(
+  edit chart: Viewport,
+  low: F64,
+  high: F64,
+  calls: [Call],
+  elapsed: Period,
+) -> Frame {
+  claim if is_tall_enough(low, high) and every call in calls { not steers(call, :value) } {
+    succeeds and result.values.low == low and result.values.high == high
+  }
+
+  chart.set_value_range(low, high)
+  make_all(edit chart, calls)
+  chart.frame(elapsed)
+}
+
+// Returns the frame before the axis is held, and a later one.
+pub fn a_held_axis_stays_where_it_was(
+  edit chart: Viewport,
+  axis: Axis,
+  calls: [Call],
+  elapsed: (Period, Period),
+) -> (Frame, Frame) {
+  claim if every call in calls { not steers(call, axis) } {
+    match axis {
+      :time => result.1.time == result.0.time
+      :value => result.1.values == result.0.values
+    }
+  }
+
+  before = chart.frame(elapsed.0)
+  chart.hold(axis)
+  make_all(edit chart, calls)
+  (before, chart.frame(elapsed.1))
+}
+
+// The frame's own claims say that the same is true once the easing time has passed.
+pub fn time_that_is_handed_back_follows_the_newest_sample(
+  edit chart: Viewport,
+  calls: [Call],
+  elapsed: Period,
+) -> Frame {
+  claim if every call in calls { not steers(call, :time) } {
+    result.time_mode is :following and if result.is_settled { chart.is_at_newest(result.time) }
+  }
+
+  chart.follow(:time)
+  make_all(edit chart, calls)
+  chart.frame(elapsed)
 }

@@ -12,13 +12,13 @@ import ./src/options
 import ./src/overflow { accounts_for, fits, overflow_within }
 import ./src/series {
   Series, beyond, count_at, count_unseen, drops_only_before, forget_all_after, forget_all_before,
-  mark_all_seen, newest_time, until,
+  has_time, mark_all_seen, newest_time, until,
 }
 import ./src/spikes { extent_without_spikes }
 import ./src/time_axis { TimeAxis }
 import ./src/time_range
 import ./src/value_axis { ValueAxis }
-import ./src/value_range
+import ./src/value_range { is_tall_enough }
 
 pub type Mode = mode.Mode
 pub type Options = options.Options
@@ -83,6 +83,13 @@ pub type Viewport {
     keeps_held(:time, old self, self) and keeps_held(:value, old self, self)
   }
 
+  // Only a gesture stops an axis from following.
+  claim every pub method except [pan, zoom, set_time_range, set_value_range, hold, follow] {
+    stays(:time, old self, self) and stays(:value, old self, self)
+  }
+
+  claim every pub method except [set_window] { @time_axis.window == (old self).time_axis.window }
+
   // No frame, gesture or legend click changes what any series holds.
   claim every pub method except [add, add_all, forget_before, forget_after, remove] {
     every name: Text { identical(@samples_of(name), (old self).samples_of(name)) }
@@ -117,6 +124,14 @@ spec fn keeps_held(axis: Axis, before: Viewport, after: Viewport) -> Bool {
   }
 }
 
+// Whether an axis has the same mode, and the same range too if it's held.
+pub spec fn stays(axis: Axis, before: Viewport, after: Viewport) -> Bool {
+  keeps_held(axis, before, after) and match axis {
+    :time => after.time_axis.mode == before.time_axis.mode
+    :value => after.value_axis.mode == before.value_axis.mode
+  }
+}
+
 // All that a series holds, whether it's shown or hidden.
 pub spec fn Viewport.samples_of(self, name: Str) -> [Sample] {
   if @shown.get(name) is some(found) { return found.samples }
@@ -139,11 +154,28 @@ spec fn keeps_others(name: Str, before: Viewport, after: Viewport) -> Bool {
   }
 }
 
+spec fn keeps_ranges(before: Viewport, after: Viewport) -> Bool {
+  after.time_axis.range == before.time_axis.range
+    and after.value_axis.range == before.value_axis.range
+}
+
 // Whether a gesture has left its own axis inspecting, and the other axis as it was.
 spec fn holds_only(axis: Axis, before: Viewport, after: Viewport) -> Bool {
   match axis {
     :time => after.time_axis.mode is :inspecting and identical(after.value_axis, before.value_axis)
     :value => after.value_axis.mode is :inspecting and identical(after.time_axis, before.time_axis)
+  }
+}
+
+// Whether no shown sample is later than the span, and the span is the window that ends at one of
+// them, if there are any.
+pub spec fn Viewport.is_at_newest(self, span: TimeRange) -> Bool {
+  every _, line in @shown {
+    every sample in line.samples {
+      sample.time <= span.to and any _, other in @shown {
+        any newest in other.samples { span.ends_at(newest.time, @time_axis.window) }
+      }
+    }
   }
 }
 
@@ -156,6 +188,9 @@ pub spec fn differ_only_in_hidden(a: Viewport, b: Viewport) -> Bool {
 }
 
 pub fn Viewport.new(options: Options = Options {}) -> Viewport {
+  claim identical(result.options, options) and result.time_axis.window == options.window
+  claim result.time_axis.mode is :following and result.value_axis.mode is :following
+
   Viewport {
     options,
     shown: Map(),
@@ -274,6 +309,11 @@ pub fn Viewport.frame(edit self, elapsed: Period) -> Frame {
     result.overflow.is_empty()
   }
 
+  // By then, a time axis that's following has the newest shown sample at its right edge.
+  claim if result.time_mode is :following and (elapsed >= @options.ease or result.is_settled) {
+    @is_at_newest(result.time)
+  }
+
   // A sample stays unseen just when it's beyond the right edge that's returned.
   claim every name: Text {
     identical(@unseen_of(name), beyond((old self).unseen_of(name), result.time.to))
@@ -285,6 +325,7 @@ pub fn Viewport.frame(edit self, elapsed: Period) -> Frame {
   }
 
   claim result.time == @time_axis.range and result.values == @value_axis.range
+  claim result.time_mode == @time_axis.mode and result.value_mode == @value_axis.mode
 
   @time_axis.advance(newest_time(@shown), elapsed, @options.ease)
   time = @time_axis.range
@@ -370,7 +411,7 @@ pub fn Viewport.toggle(edit self, name: Str) {
 pub fn Viewport.pan(edit self, axis: Axis, fraction: F64) fails Problem {
   claim fails == not fraction.is_finite()
   claim if succeeds and fraction != 0.0 { holds_only(axis, old self, self) }
-  claim if fails { identical(self, old self) }
+  claim if fails or fraction == 0.0 { identical(self, old self) }
 
   if not fraction.is_finite() { fail :not_finite }
   if fraction == 0.0 { return }
@@ -385,7 +426,7 @@ pub fn Viewport.pan(edit self, axis: Axis, fraction: F64) fails Problem {
 pub fn Viewport.zoom(edit self, axis: Axis, factor: F64, anchor: F64 = 0.5) fails Problem {
   claim succeeds == (factor.is_finite() and factor > 0.0 and anchor.is_finite())
   claim if succeeds and factor != 1.0 { holds_only(axis, old self, self) }
-  claim if fails { identical(self, old self) }
+  claim if fails or factor == 1.0 { identical(self, old self) }
 
   if not factor.is_finite() or not anchor.is_finite() { fail :not_finite }
   if factor <= 0.0 { fail :zoom_not_positive }
@@ -399,6 +440,7 @@ pub fn Viewport.zoom(edit self, axis: Axis, factor: F64, anchor: F64 = 0.5) fail
 pub fn Viewport.set_time_range(edit self, from: Moment, to: Moment) fails Problem {
   claim succeeds == (from < to)
   claim if succeeds { holds_only(:time, old self, self) }
+  claim if succeeds { @time_axis.range.from == from and @time_axis.range.to == to }
   claim if fails { identical(self, old self) }
 
   @time_axis.hold(TimeRange.of(from, to) else fail :empty_range)
@@ -407,6 +449,11 @@ pub fn Viewport.set_time_range(edit self, from: Moment, to: Moment) fails Proble
 pub fn Viewport.set_value_range(edit self, low: F64, high: F64) fails Problem {
   claim succeeds == (low < high and low.is_finite() and high.is_finite())
   claim if succeeds { holds_only(:value, old self, self) }
+  claim if succeeds { @value_axis.range.has(low) and @value_axis.range.has(high) }
+  claim if is_tall_enough(low, high) {
+    @value_axis.range.low == low and @value_axis.range.high == high
+  }
+
   claim if fails { identical(self, old self) }
 
   if not low.is_finite() or not high.is_finite() { fail :not_finite }
@@ -416,7 +463,7 @@ pub fn Viewport.set_value_range(edit self, low: F64, high: F64) fails Problem {
 
 // Stops an axis where it is, as a pause button does.
 pub fn Viewport.hold(edit self, axis: Axis) {
-  claim holds_only(axis, old self, self)
+  claim holds_only(axis, old self, self) and keeps_ranges(old self, self)
 
   match axis {
     :time => @time_axis.hold(@time_axis.range)
@@ -426,7 +473,11 @@ pub fn Viewport.hold(edit self, axis: Axis) {
 
 // Hands an axis back to the data. It eases there over the next frames.
 pub fn Viewport.follow(edit self, axis: Axis) {
-  claim keeps_held(if axis is :time { :value } else { :time }, old self, self)
+  claim keeps_ranges(old self, self)
+  claim match axis {
+    :time => @time_axis.mode is :following and identical(@value_axis, old @value_axis)
+    :value => @value_axis.mode is :following and identical(@time_axis, old @time_axis)
+  }
 
   match axis {
     :time => @time_axis.follow()
@@ -435,4 +486,8 @@ pub fn Viewport.follow(edit self, axis: Axis) {
 }
 
 // Changes how much time is in view while the time axis is following.
-pub fn Viewport.set_window(edit self, window: Width) { @time_axis.set_window(window) }
+pub fn Viewport.set_window(edit self, window: Width) {
+  claim @time_axis.window == window
+
+  @time_axis.set_window(window)
+}

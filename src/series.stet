@@ -26,7 +26,7 @@ pub type Series {
     }
   }
 
-spec fn has_time(samples: [Sample], time: Moment) -> Bool {
+pub spec fn has_time(samples: [Sample], time: Moment) -> Bool {
   any sample in samples { sample.time == time }
 }
 
@@ -190,6 +190,14 @@ pub fn Series.across(self, span: TimeRange) -> [Sample] {
 
 // Returns the time of the latest sample in any of these series.
 pub fn newest_time(all: Map<Text, Series>) -> Moment? {
+  claim every _, series in all {
+    every sample in series.samples { result is some(newest) and sample.time <= newest }
+  }
+
+  claim if result is some(newest) {
+    any _, series in all { has_time(series.samples, newest) }
+  }
+
   all.filter_map((_, series) => series.samples.last()?.time).max()
 }
 

@@ -11,7 +11,7 @@ pub type TimeAxis {
   pub readonly range: TimeRange,
   pub readonly goal: TimeRange,
   pub readonly glide: Glide = Glide {},
-  window: Width,
+  pub readonly window: Width,
   // False while the range is only a placeholder, which isn't worth easing from.
   is_placed: Bool = false,
 }

@@ -17,11 +17,17 @@ pub fn TimeRange.of(from: Moment, to: Moment) -> TimeRange? {
 
 // Returns the range of this width that ends at `to`, or as soon after as a Moment allows.
 pub fn TimeRange.ending_at(to: Moment, width: Width) -> TimeRange {
-  claim result.has(to)
+  claim result.ends_at(to, width)
 
   // A Moment's arithmetic stops at its limits, so from + width isn't always `to`.
   from = to - width
   TimeRange { from, to: from + width }
+}
+
+// Whether the range has this end and width. One that would start before the first Moment only has
+// to include the end.
+pub spec fn TimeRange.ends_at(self, to: Moment, width: Width) -> Bool {
+  @has(to) and if to - (to - width) == width { @to == to and @width() == width }
 }
 
 pub fn TimeRange.has(self, time: Moment) -> Bool { @from <= time <= @to }

@@ -19,6 +19,8 @@ pub fn ValueRange.covering(low: F64, high: F64) -> ValueRange {
     result.low <= max(low, -F64.max_value()) and min(high, F64.max_value()) <= result.high
   }
 
+  claim if is_tall_enough(low, high) { result.low == low and result.high == high }
+
   bottom = nearest_finite(low)
   top = max(nearest_finite(high), bottom)
 
@@ -28,6 +30,18 @@ pub fn ValueRange.covering(low: F64, high: F64) -> ValueRange {
   } else {
     ValueRange { low: bottom, high: max(top, -just_below(-bottom)) }
   }
+}
+
+// Whether a range can have just these edges.
+pub spec fn is_tall_enough(low: F64, high: F64) -> Bool {
+  low.is_finite()
+    and high.is_finite()
+    and low < high
+    and if high > 0.0 {
+      low <= high - max(high * 1e-12, 1e-300)
+    } else {
+      -high <= -low - max(-low * 1e-12, 1e-300)
+    }
 }
 
 fn nearest_finite(value: F64) -> F64 {

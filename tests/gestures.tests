@@ -87,6 +87,14 @@ test "small steps can zoom back out from as far in as it goes" {
   expect frame.time.width() > 10s and frame.values.high - frame.values.low > 100.0
 }
 
+test "a range that's set too thin to draw is made just tall enough" {
+  var chart = live_chart()
+  chart.set_value_range(1e12 - 2.0, 1e12)
+  expect edges(chart.frame(0s)) == (1e12 - 2.0, 1e12)
+  chart.set_value_range(1e12 - 0.5, 1e12)
+  expect edges(chart.frame(0s)) == (1e12 - 1.0, 1e12)
+}
+
 test "a gesture that makes no sense is refused" {
   var chart = live_chart()
   before = chart.frame(0s)
