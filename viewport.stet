@@ -14,7 +14,7 @@ import ./src/series {
   Series, beyond, count_at, count_unseen, drops_only_before, forget_all_after, forget_all_before,
   has_time, mark_all_seen, newest_time, until,
 }
-import ./src/spikes { extent_without_spikes }
+import ./src/spikes { extent_without_spikes, only_spikes_overflow }
 import ./src/time_axis { TimeAxis }
 import ./src/time_range
 import ./src/value_axis { ValueAxis }
@@ -303,10 +303,11 @@ pub fn Viewport.frame(edit self, elapsed: Period) -> Frame {
   }
 
   // Once the easing has had its time, only spikes or a range set by hand can leave anything out.
-  claim if elapsed >= @options.ease
-      and @options.spikes is :fit
-      and result.value_mode is :following {
-    result.overflow.is_empty()
+  claim if result.value_mode is :following and (elapsed >= @options.ease or result.is_settled) {
+    match @options.spikes {
+      :fit => result.overflow.is_empty()
+      :overflow => only_spikes_overflow(@shown, result.time, result.values, @options.spike_distance)
+    }
   }
 
   // By then, a time axis that's following has the newest shown sample at its right edge.
@@ -337,8 +338,9 @@ pub fn Viewport.frame(edit self, elapsed: Period) -> Frame {
   @value_axis.advance(room_needed(@shown, @time_axis.goal, @options), elapsed, @options)
 
   values = @value_axis.range
-  prove if elapsed >= @options.ease and @options.spikes is :fit and @value_axis.mode is :following {
-    time == @time_axis.goal and fits(@shown, time, values)
+  prove if (elapsed >= @options.ease or (@time_axis.is_settled() and @value_axis.is_settled()))
+      and @value_axis.mode is :following {
+    time == @time_axis.goal and if @options.spikes is :fit { fits(@shown, time, values) }
   }
 
   Frame {

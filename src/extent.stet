@@ -17,6 +17,8 @@ pub fn Extent.joined(self, other: Extent) -> Extent {
 
 pub fn Extent.has(self, value: F64) -> Bool { @low <= value <= @high }
 
+pub spec fn Extent.covers(self, other: Extent) -> Bool { @has(other.low) and @has(other.high) }
+
 pub fn Extent.half_height(self) -> F64 { @high / 2.0 - @low / 2.0 }
 
 pub fn Extent.is_inside(self, range: ValueRange) -> Bool { range.has(@low) and range.has(@high) }
