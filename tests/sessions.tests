@@ -260,18 +260,57 @@ fn Session.check_arrived(self, frame: Frame) {
   if @held.has(:value) { return }
   if @options.spikes == :fit { expect frame.overflow.is_empty() }
   expect frame.overflow.all(marker => marker.count == 1)
+  ordinary = @ordinary_points(frame)
+  expect ordinary.all(it => side_of(it, frame) is none)
+
+  // Spikes take no room, so a fresh fit is that of a chart which never had them.
+  if ordinary.is_empty() { return }
+  var refitted = copy @chart, without_spikes = Viewport()
+  refitted.hold(:value)
+  refitted.follow(:value)
+  without_spikes.set_time_range(frame.time.from, frame.time.to)
+  for point in ordinary { without_spikes.add("all", point.time, point.value) }
+  expect refitted.frame(1h).values == without_spikes.frame(0s).values
 }
 
-fn options_for(marks_spikes: Bool, is_eased: Bool) -> Options {
+// Returns the points in view that aren't spikes. The rest of the data goes as high and as low as
+// any two neighbors both do, and in a short series a point is its own neighbor.
+fn Session.ordinary_points(self, frame: Frame) -> List<Point> {
+  lines = Name.all.map(name => @in_view(name, frame))
+  all = lines.flat_map(line => copy line)
+  if @options.spikes == :fit { return all }
+
+  var low = F64.infinity(), high = -F64.infinity()
+  for line in lines {
+    for i, a in line {
+      for j, b in line {
+        if line.size < 5 or 1 <= j - i <= 2 {
+          low = min(low, max(a.value, b.value))
+          high = max(high, min(a.value, b.value))
+        }
+      }
+    }
+  }
+
+  // The height itself may overflow.
+  reach = (high / 2.0 - low / 2.0) * @options.spike_distance * 2.0
+  all.filter(it => low - reach <= it.value <= high + reach)
+}
+
+type Distance = Int where 0 <= it <= 3
+data Setup { marks_spikes: Bool, spike_distance: Distance, is_eased: Bool }
+
+fn Setup.options(self) -> Options {
   Options {
     window: 20s,
-    spikes: if marks_spikes { :overflow } else { :fit },
-    ease: if is_eased { 250ms } else { 0s },
+    spikes: if @marks_spikes { :overflow } else { :fit },
+    spike_distance: F64(@spike_distance),
+    ease: if @is_eased { 250ms } else { 0s },
   }
 }
 
-test "the rules hold for any steps" (steps: List<Step>, marks_spikes: Bool, is_eased: Bool) {
-  var session = Session(options_for(marks_spikes, is_eased))
+test "the rules hold for any steps" (steps: List<Step>, setup: Setup) {
+  var session = Session(setup.options())
   for step in steps { session.run(step) }
   session.run(:draw(16))
   session.run(:draw(1000))
@@ -300,8 +339,8 @@ fn likely_step(edit rng: random.Rng) -> Step {
   }
 }
 
-test "the rules hold through a long session" (seed: u64, marks_spikes: Bool, is_eased: Bool) {
-  var session = Session(options_for(marks_spikes, is_eased)), rng = random.new(seed)
+test "the rules hold through a long session" (seed: u64, setup: Setup) {
+  var session = Session(setup.options()), rng = random.new(seed)
   for _ in 0..200 { session.run(likely_step(edit rng)) }
 }
 
