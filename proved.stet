@@ -3,7 +3,7 @@
 import ./src/overflow { reports }
 import ./src/value_range { is_tall_enough }
 import ./viewport {
-  Axis, Finite, Frame, Period, Sample, Viewport, Width, differ_only_in_hidden, stays,
+  Axis, Finite, Frame, Period, Sample, Viewport, Width, differ_only_in_hidden, keeps_room, stays,
 }
 
 // Each call that can change a viewport.
@@ -36,6 +36,12 @@ inline fn make(edit chart: Viewport, call: Call) {
   }
 
   claim every axis: Axis { steers(call, axis) or stays(axis, old chart, chart) }
+  claim identical(chart.settings(), (old chart).settings())
+  claim if not may_rescale(call) {
+    quiet = (old chart).quiet_for().micros() + micros_in(call)
+    chart.quiet_for().micros() <= quiet
+      and if quiet < chart.settings().quiet_spell.micros() { keeps_room(old chart, chart) }
+  }
 
   match call {
     :add(name, time, value) => chart.add(name, time, value) catch _ {}
@@ -221,4 +227,50 @@ pub fn time_that_is_handed_back_follows_the_newest_sample(
   chart.follow(:time)
   make_all(edit chart, calls)
   chart.frame(elapsed)
+}
+
+// Whether a call may ask for another vertical range.
+spec fn may_rescale(call: Call) -> Bool {
+  steers(call, :value) or call is :hide(_) | :toggle(_) | :remove(_)
+}
+
+spec fn micros_in(call: Call) -> Int {
+  if call is :frame(elapsed) { elapsed.micros() } else { 0 }
+}
+
+// Take a frame that's settled, has lively data or starts a move. Until a whole quiet spell has
+// passed, every later frame has each value that this one both showed and was heading for.
+pub fn room_is_kept_for_a_quiet_spell(
+  edit chart: Viewport,
+  calls: [Call],
+  elapsed: (Period, Period),
+  value: F64,
+) -> ProofOnly<Bool> {
+  claim result
+
+  spec earlier_target = chart.target()
+  first = chart.frame(elapsed.0)
+  spec start = chart
+  for at, call in calls {
+    invariant identical(chart.settings(), start.settings())
+    invariant if (every earlier in calls[..at] { not may_rescale(earlier) })
+        and start.quiet_for() == 0s
+        and calls[..at].sum(micros_in) < start.settings().quiet_spell.micros() {
+      keeps_room(start, chart) and chart.quiet_for().micros() <= calls[..at].sum(micros_in)
+    }
+
+    make(edit chart, call)
+  }
+
+  last = chart.frame(elapsed.1)
+  proof_only(
+    if start.target() is some(target)
+        and (first.is_settled or start.is_lively(target) or earlier_target != target)
+        and (every call in calls { not may_rescale(call) })
+        and calls.sum(micros_in) + elapsed.1.micros() < start.settings().quiet_spell.micros()
+        and first.values.has(value)
+        and target.has(value) {
+      last.values.has(value)
+    }
+  )
 }

@@ -14,7 +14,7 @@ import ./src/series {
   Series, beyond, count_at, count_unseen, drops_only_before, forget_all_after, forget_all_before,
   has_time, mark_all_seen, newest_time, until,
 }
-import ./src/spikes { extent_without_spikes, only_spikes_overflow }
+import ./src/spikes { extent_without_spikes, is_spike, only_spikes_overflow }
 import ./src/time_axis { TimeAxis }
 import ./src/time_range
 import ./src/value_axis { ValueAxis }
@@ -88,6 +88,7 @@ pub type Viewport {
     stays(:time, old self, self) and stays(:value, old self, self)
   }
 
+  claim every pub method { identical(@options, (old self).options) }
   claim every pub method except [set_window] { @time_axis.window == (old self).time_axis.window }
 
   // No frame, gesture or legend click changes what any series holds.
@@ -176,6 +177,45 @@ pub spec fn Viewport.is_at_newest(self, span: TimeRange) -> Bool {
         any newest in other.samples { span.ends_at(newest.time, @time_axis.window) }
       }
     }
+  }
+}
+
+// The vertical range that the chart is easing to, or has reached. There's none while that axis is
+// held, or is waiting for data to fit afresh.
+pub spec fn Viewport.target(self) -> ValueRange? { @value_axis.scale.goal }
+
+pub spec fn Viewport.quiet_for(self) -> Period { @value_axis.scale.quiet_for() }
+
+pub spec fn Viewport.settings(self) -> Options { @options }
+
+// Whether a shown sample that isn't a spike has this value, in the times that the view is heading
+// for.
+spec fn Viewport.needs_room_for(self, value: F64) -> Bool {
+  (any _, line in @shown {
+    any sample in line.within(@time_axis.goal) { identical(sample.value, value) }
+  })
+    and (@options.spikes is :fit
+      or not is_spike(value, @shown, @time_axis.goal, @options.spike_distance))
+}
+
+// Whether two such samples are at least `shrink_below` of the range's height apart.
+pub spec fn Viewport.is_lively(self, range: ValueRange) -> Bool {
+  any low: F64 {
+    any high: F64 {
+      @needs_room_for(low)
+        and @needs_room_for(high)
+        and range.is_filled(low, high, @options.shrink_below)
+    }
+  }
+}
+
+// Whether the vertical range has gone on including what it both showed and was heading for.
+pub spec fn keeps_room(before: Viewport, after: Viewport) -> Bool {
+  if before.target() is some(earlier) {
+    after.target() is some(later)
+      and later.covers(earlier)
+      and after.value_axis.range.low <= max(before.value_axis.range.low, earlier.low)
+      and after.value_axis.range.high >= min(before.value_axis.range.high, earlier.high)
   }
 }
 
@@ -313,6 +353,31 @@ pub fn Viewport.frame(edit self, elapsed: Period) -> Frame {
   // By then, a time axis that's following has the newest shown sample at its right edge.
   claim if result.time_mode is :following and (elapsed >= @options.ease or result.is_settled) {
     @is_at_newest(result.time)
+  }
+
+  // The target has room for new data at once.
+  claim every value: F64 {
+    if result.value_mode is :following and @needs_room_for(value) {
+      @target() is some(target) and target.has(value)
+    }
+  }
+
+  // Room is only given up when a quiet spell has lasted its time, and never while the data's
+  // lively.
+  claim if (old self).quiet_for() + elapsed < @options.quiet_spell
+      or ((old self).target() is some(target) and @is_lively(target)) {
+    keeps_room(old self, self)
+  }
+
+  // The spell grows only as time passes, and starts again with lively data or a new target.
+  claim @quiet_for() <= (old self).quiet_for() + elapsed
+  claim if @target() is some(target) and (@is_lively(target) or (old self).target() != target) {
+    @quiet_for() == 0s
+  }
+
+  claim if result.is_settled { @quiet_for() == 0s }
+  claim if @target() is some(target) and (result.is_settled or elapsed >= @options.ease) {
+    result.values == target
   }
 
   // A sample stays unseen just when it's beyond the right edge that's returned.

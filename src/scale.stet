@@ -10,9 +10,20 @@ pub data Spell { length: Period, needed: Extent }
 
 // The goal is none until there has been some data.
 pub type Scale { pub readonly goal: ValueRange? = none, pub readonly quiet: Spell? = none }
-  claim @goal is not none or @quiet is none
+  claim if @quiet is some(spell) { @goal is some(goal) and spell.needed.is_inside(goal) }
 
 pub fn Scale.new() -> Scale { Scale {} }
+
+pub spec fn Scale.quiet_for(self) -> Period { @quiet?.length else 0s }
+
+// Whether two of the values are far enough apart to keep the range, even with no margins.
+pub spec fn is_lively(needed: Extent, range: ValueRange, options: Options) -> Bool {
+  any low: F64 {
+    any high: F64 {
+      needed.has(low) and needed.has(high) and range.is_filled(low, high, options.shrink_below)
+    }
+  }
+}
 
 pub fn Scale.update(edit self, in_view: Extent?, elapsed: Period, options: Options) {
   // There's room for the data at once.
@@ -33,6 +44,25 @@ pub fn Scale.update(edit self, in_view: Extent?, elapsed: Period, options: Optio
     old @quiet is some(earlier)
       and spell.length == earlier.length + elapsed
       and identical(@goal, old @goal)
+  }
+
+  claim if @quiet is some(spell) { in_view is some(needed) and spell.needed.covers(needed) }
+
+  // A spell remembers all that was in view, and a shrink leaves room for it.
+  claim if old @quiet is some(earlier) {
+    (@goal is some(goal) and earlier.needed.is_inside(goal))
+      and if @quiet is some(spell) and spell.length > 0s { spell.needed.covers(earlier.needed) }
+  }
+
+  // Lively data keeps its room, and ends the spell.
+  claim if in_view is some(needed)
+      and old @goal is some(before)
+      and is_lively(needed, before, options) {
+    @goal is some(goal) and goal.covers(before)
+  }
+
+  claim if in_view is some(needed) and @goal is some(goal) and is_lively(needed, goal, options) {
+    @quiet_for() == 0s
   }
 
   spell_so_far = @quiet.take()
@@ -57,5 +87,7 @@ pub fn Scale.update(edit self, in_view: Extent?, elapsed: Period, options: Optio
 }
 
 fn is_dwarfed(needed: Extent, range: ValueRange, options: Options) -> Bool {
+  claim if is_lively(needed, range, options) { not result }
+
   needed.fitted(options).half_height() < range.half_height() * options.shrink_below
 }

@@ -15,6 +15,12 @@ pub type ValueAxis {
   // False while the range is only a placeholder, which isn't worth easing from.
   is_placed: Bool = false,
 }
+  claim @mode is :following or @scale.goal is none
+  claim if @scale.goal is some(goal) {
+    not @glide.is_done() or @range == goal
+  } else {
+    @glide.is_done()
+  }
 
 pub fn ValueAxis.new() -> ValueAxis {
   ValueAxis { range: ValueRange.covering(0.0, 1.0), scale: Scale() }

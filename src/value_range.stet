@@ -59,7 +59,28 @@ pub fn ValueRange.has(self, value: F64) -> Bool { @low <= value <= @high }
 
 pub fn ValueRange.covers(self, other: ValueRange) -> Bool { @has(other.low) and @has(other.high) }
 
-pub fn ValueRange.half_height(self) -> F64 { @high / 2.0 - @low / 2.0 }
+pub fn ValueRange.half_height(self) -> F64 {
+  claim every low: F64 {
+    every high: F64 {
+      if @has(low) and @has(high) { high / 2.0 - low / 2.0 <= result }
+    }
+  }
+
+  prove every low: F64 {
+    every high: F64 {
+      if @has(low) and @has(high) {
+        high / 2.0 - low / 2.0 <= @high / 2.0 - low / 2.0 <= @high / 2.0 - @low / 2.0
+      }
+    }
+  }
+
+  @high / 2.0 - @low / 2.0
+}
+
+// Whether two values are at least this share of the range's height apart.
+pub spec fn ValueRange.is_filled(self, low: F64, high: F64, share: F64) -> Bool {
+  high / 2.0 - low / 2.0 >= (@high / 2.0 - @low / 2.0) * share
+}
 
 // Says where to draw a value, from 0 at the bottom to 1 at the top.
 pub fn ValueRange.fraction_of(self, value: F64) -> F64 {
@@ -81,9 +102,17 @@ pub fn ValueRange.zoomed(self, factor: F64, anchor: F64) -> ValueRange {
 
 // Returns the range on the way to the goal that has this share of the distance still to go.
 pub fn ValueRange.toward(self, goal: ValueRange, share_left: F64) -> ValueRange {
+  // What's in both ranges is in view all the way.
+  claim result.low <= max(@low, goal.low) and result.high >= min(@high, goal.high)
+
   if share_left == 0.0 { return goal }
   if share_left == 1.0 { return self }
-  ValueRange.covering(between(goal.low, @low, share_left), between(goal.high, @high, share_left))
+
+  // Rounding could otherwise take an edge past both of them.
+  ValueRange.covering(
+    between(goal.low, @low, share_left).min_ignoring_nan(max(@low, goal.low)),
+    between(goal.high, @high, share_left).max_ignoring_nan(min(@high, goal.high)),
+  )
 }
 
 fn between(from: F64, to: F64, fraction: F64) -> F64 {

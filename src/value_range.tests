@@ -21,3 +21,8 @@ test "any two floats give a range that can be drawn" (low: F64, high: F64) {
   range = ValueRange.covering(low, high)
   expect range.fraction_of(range.low) == 0.0 and range.fraction_of(range.high) == 1.0
 }
+
+test "rounding doesn't take an edge in past both ends of its move" {
+  range = ValueRange.covering(1.5e-323, 1.0)
+  expect range.toward(ValueRange.covering(5e-324, 1.0), 0.9).covers(range)
+}
