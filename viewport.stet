@@ -6,10 +6,11 @@ pub module
 
 must only panic explicitly
 
-import ./src/extent { Extent, extent_within }
+import ./src/extent { Extent, extent_within, is_in_view }
 import ./src/mode
 import ./src/options
 import ./src/overflow { accounts_for, fits, overflow_within }
+import ./src/scale { is_snug }
 import ./src/series {
   Series, beyond, count_at, count_unseen, drops_only_before, forget_all_after, forget_all_before,
   has_time, mark_all_seen, newest_time, until,
@@ -191,9 +192,7 @@ pub spec fn Viewport.settings(self) -> Options { @options }
 // Whether a shown sample that isn't a spike has this value, in the times that the view is heading
 // for.
 spec fn Viewport.needs_room_for(self, value: F64) -> Bool {
-  (any _, line in @shown {
-    any sample in line.within(@time_axis.goal) { identical(sample.value, value) }
-  })
+  is_in_view(value, @shown, @time_axis.goal)
     and (@options.spikes is :fit
       or not is_spike(value, @shown, @time_axis.goal, @options.spike_distance))
 }
@@ -206,6 +205,17 @@ pub spec fn Viewport.is_lively(self, range: ValueRange) -> Bool {
         and @needs_room_for(high)
         and range.is_filled(low, high, @options.shrink_below)
     }
+  }
+}
+
+// Whether what's in view, with its margins and without spikes, needs at least `shrink_below` of the
+// range's height. Any range will do for an empty view.
+pub spec fn Viewport.is_snug(self, range: ValueRange) -> Bool {
+  (every value: F64 { not @needs_room_for(value) }) or any needed: Extent {
+    @needs_room_for(needed.low)
+      and @needs_room_for(needed.high)
+      and (every value: F64 { not @needs_room_for(value) or needed.has(value) })
+      and is_snug(needed, range, @options)
   }
 }
 
@@ -379,6 +389,9 @@ pub fn Viewport.frame(edit self, elapsed: Period) -> Frame {
   claim if @target() is some(target) and (result.is_settled or elapsed >= @options.ease) {
     result.values == target
   }
+
+  // The chart doesn't settle on a range that's too tall.
+  claim if result.is_settled and result.value_mode is :following { @is_snug(result.values) }
 
   // A sample stays unseen just when it's beyond the right edge that's returned.
   claim every name: Text {

@@ -1,7 +1,7 @@
 // How much vertical room some samples need.
 
 import ./options { Options }
-import ./series { Finite, Series }
+import ./series { Finite, Sample, Series }
 import ./time_range { TimeRange }
 import ./value_range { ValueRange }
 
@@ -52,10 +52,22 @@ pub fn Extent.stretching(self, range: ValueRange, margin: F64) -> ValueRange {
 fn lowered(edge: F64, room: F64) -> F64 { edge.min_ignoring_nan(edge - room) }
 fn raised(edge: F64, room: F64) -> F64 { edge.max_ignoring_nan(edge + room) }
 
+pub spec fn has_value(samples: [Sample], value: F64) -> Bool {
+  any sample in samples { sample.value == value }
+}
+
+pub spec fn is_in_view(value: F64, all: Map<Text, Series>, span: TimeRange) -> Bool {
+  any _, series in all { has_value(series.within(span), value) }
+}
+
 // Returns the extent of the samples in the span, or none if there aren't any.
 pub fn extent_within(all: Map<Text, Series>, span: TimeRange) -> Extent? {
   claim every _, series in all {
     every sample in series.within(span) { result is some(extent) and extent.has(sample.value) }
+  }
+
+  claim if result is some(extent) {
+    is_in_view(extent.low, all, span) and is_in_view(extent.high, all, span)
   }
 
   var extent: Extent? = none

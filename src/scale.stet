@@ -25,6 +25,11 @@ pub spec fn is_lively(needed: Extent, range: ValueRange, options: Options) -> Bo
   }
 }
 
+// Whether the data and its margins need at least `shrink_below` of the range's height.
+pub spec fn is_snug(needed: Extent, range: ValueRange, options: Options) -> Bool {
+  range.is_filled(needed.fitted(options).low, needed.fitted(options).high, options.shrink_below)
+}
+
 pub fn Scale.update(edit self, in_view: Extent?, elapsed: Period, options: Options) {
   // There's room for the data at once.
   claim if in_view is some(needed) { @goal is some(goal) and needed.is_inside(goal) }
@@ -47,6 +52,11 @@ pub fn Scale.update(edit self, in_view: Extent?, elapsed: Period, options: Optio
   }
 
   claim if @quiet is some(spell) { in_view is some(needed) and spell.needed.covers(needed) }
+
+  // A range that dwarfs the data is always on its way to shrinking.
+  claim if in_view is some(needed) and @goal is some(goal) and @quiet is none {
+    is_snug(needed, goal, options)
+  }
 
   // A spell remembers all that was in view, and a shrink leaves room for it.
   claim if old @quiet is some(earlier) {

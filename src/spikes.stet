@@ -3,7 +3,7 @@
 // The median of three samples in a row ignores one wild value but not two, so the medians give the
 // bulk of the data. Whatever is far beyond that bulk has no neighbor out there with it.
 
-import ./extent { Extent, include }
+import ./extent { Extent, has_value, include, is_in_view }
 import ./series { Finite, Sample, Series }
 import ./time_range { TimeRange }
 import ./value_range { ValueRange }
@@ -67,6 +67,13 @@ pub fn extent_without_spikes(all: Map<Text, Series>, span: TimeRange, distance: 
     }
   }
 
+  claim if result is some(extent) {
+    is_in_view(extent.low, all, span)
+      and not is_spike(extent.low, all, span, distance)
+      and is_in_view(extent.high, all, span)
+      and not is_spike(extent.high, all, span, distance)
+  }
+
   bulk = try bulk_within(all, span)
   var extent = bulk
   for _, series in all {
@@ -85,6 +92,11 @@ fn with_near(start: Extent, samples: [Sample], bulk: Extent, distance: F64) -> E
     result.has(sample.value) or is_far(sample.value, bulk, distance)
   }
 
+  claim result.low == start.low
+    or (has_value(samples, result.low) and not is_far(result.low, bulk, distance))
+  claim result.high == start.high
+    or (has_value(samples, result.high) and not is_far(result.high, bulk, distance))
+
   reach = bulk.half_height() * distance * 2.0
   var extent = start
   for sample in samples {
@@ -98,6 +110,9 @@ fn with_near(start: Extent, samples: [Sample], bulk: Extent, distance: F64) -> E
 
 fn bulk_within(all: Map<Text, Series>, span: TimeRange) -> Extent? {
   claim every _, series in all { has_all_but_lone(result, series.within(span)) }
+  claim if result is some(found) {
+    is_in_view(found.low, all, span) and is_in_view(found.high, all, span)
+  }
 
   var bulk: Extent? = none
   for _, series in all { include_bulk(edit bulk, series.within(span)) }
@@ -107,6 +122,11 @@ fn bulk_within(all: Map<Text, Series>, span: TimeRange) -> Extent? {
 fn include_bulk(edit bulk: Extent?, samples: [Sample]) {
   claim has_all_but_lone(bulk, samples)
   claim if old bulk is some(before) { bulk is some(after) and after.covers(before) }
+  claim if bulk is some(after) {
+    (has_value(samples, after.low) or (old bulk is some(before) and before.low == after.low))
+      and (has_value(samples, after.high)
+        or (old bulk is some(before) and before.high == after.high))
+  }
 
   if samples.size < fewest_to_judge {
     for sample in samples { include(edit bulk, sample.value) }

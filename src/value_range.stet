@@ -60,6 +60,7 @@ pub fn ValueRange.has(self, value: F64) -> Bool { @low <= value <= @high }
 pub fn ValueRange.covers(self, other: ValueRange) -> Bool { @has(other.low) and @has(other.high) }
 
 pub fn ValueRange.half_height(self) -> F64 {
+  claim result >= 0.0 and result.is_finite()
   claim every low: F64 {
     every high: F64 {
       if @has(low) and @has(high) { high / 2.0 - low / 2.0 <= result }
@@ -74,6 +75,9 @@ pub fn ValueRange.half_height(self) -> F64 {
     }
   }
 
+  prove @high / 2.0 - @low / 2.0
+    <= F64.max_value() / 2.0 - @low / 2.0
+    <= F64.max_value() / 2.0 - -F64.max_value() / 2.0
   @high / 2.0 - @low / 2.0
 }
 
