@@ -274,3 +274,28 @@ pub fn room_is_kept_for_a_quiet_spell(
     }
   )
 }
+
+// At any steady frame rate, a chart that's left alone settles within two quiet spells, two easing
+// times and three frames. By then a range that was too tall has shrunk.
+pub fn the_range_shrinks_in_the_end(edit chart: Viewport, step: Period, count: Size) -> Frame {
+  spec options = (old chart).settings()
+
+  claim if step > 0s
+      and count * step.micros()
+        >= 2 * (options.quiet_spell.micros() + options.ease.micros()) + 3 * step.micros() {
+    result.is_settled and (result.value_mode is :inspecting or chart.is_snug(result.values))
+  }
+
+  var frame = chart.frame(step)
+  spec first_wait = chart.wait(step)
+  for drawn in 0..count {
+    invariant chart.is_drawn() and chart.wait(step) <= max(first_wait - drawn * step.micros(), 0)
+    invariant if step > 0s and chart.wait(step) == 0 {
+      frame.is_settled and (frame.value_mode is :inspecting or chart.is_snug(frame.values))
+    }
+
+    frame = chart.frame(step)
+  }
+
+  frame
+}

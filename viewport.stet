@@ -229,6 +229,29 @@ pub spec fn keeps_room(before: Viewport, after: Viewport) -> Bool {
   }
 }
 
+// Whether the axes and the series are as a frame leaves them.
+pub spec fn Viewport.is_drawn(self) -> Bool {
+  @time_axis.has_seen(newest_time(@shown))
+    and @value_axis.has_seen(room_needed(@shown, @time_axis.goal, @options), @options)
+    and every _, line in @shown { line.is_marked(@time_axis.range.to) }
+}
+
+// The most microseconds until the chart is settled, if all it gets is frames that are a step apart.
+pub spec fn Viewport.wait(self, step: Period) -> Int {
+  claim 0
+    <= result
+    <= 2 * (@options.quiet_spell.micros() + @options.ease.micros()) + 3 * step.micros()
+
+  if @time_axis.is_settled() {
+    return @value_axis.wait(room_needed(@shown, @time_axis.goal, @options), step, @options)
+  }
+
+  @time_axis.glide.left.micros()
+    + 2 * @options.quiet_spell.micros()
+    + @options.ease.micros()
+    + 3 * step.micros()
+}
+
 // Whether two viewports are the same apart from what their hidden series hold.
 pub spec fn differ_only_in_hidden(a: Viewport, b: Viewport) -> Bool {
   identical(a.options, b.options)
@@ -392,6 +415,12 @@ pub fn Viewport.frame(edit self, elapsed: Period) -> Frame {
 
   // The chart doesn't settle on a range that's too tall.
   claim if result.is_settled and result.value_mode is :following { @is_snug(result.values) }
+
+  // With no other calls between them, each frame is a step toward settling.
+  claim @is_drawn() and if elapsed > 0s { result.is_settled == (@wait(elapsed) == 0) }
+  claim if (old self).is_drawn() {
+    @wait(elapsed) <= max((old self).wait(elapsed) - elapsed.micros(), 0)
+  }
 
   // A sample stays unseen just when it's beyond the right edge that's returned.
   claim every name: Text {

@@ -30,6 +30,23 @@ pub spec fn is_snug(needed: Extent, range: ValueRange, options: Options) -> Bool
   range.is_filled(needed.fitted(options).low, needed.fitted(options).high, options.shrink_below)
 }
 
+// Whether the scale has already answered this data, with room or with a spell.
+pub spec fn Scale.has_seen(self, in_view: Extent?, options: Options) -> Bool {
+  needed = in_view else return @quiet is none
+  @goal is some(goal)
+    and needed.is_inside(goal)
+    and (@quiet is not none or not is_dwarfed(needed, goal, options))
+}
+
+// The most microseconds until the last spell ends, if the data stays the same. One that remembers
+// other data may be followed by a second, and each can end up to a step late.
+pub spec fn Scale.wait(self, in_view: Extent?, step: Period, options: Options) -> Int {
+  spell = @quiet else return 0
+  whole = options.quiet_spell.micros() + step.micros()
+  rest = max(whole - spell.length.micros(), step.micros())
+  if in_view is some(needed) and identical(spell.needed, needed) { rest } else { rest + whole }
+}
+
 pub fn Scale.update(edit self, in_view: Extent?, elapsed: Period, options: Options) {
   // There's room for the data at once.
   claim if in_view is some(needed) { @goal is some(goal) and needed.is_inside(goal) }
@@ -58,6 +75,14 @@ pub fn Scale.update(edit self, in_view: Extent?, elapsed: Period, options: Optio
     is_snug(needed, goal, options)
   }
 
+  // While the data stays the same, each update is a step toward the last shrink.
+  claim @has_seen(in_view, options)
+  claim if (old self).has_seen(in_view, options) {
+    @wait(in_view, elapsed, options)
+        <= max((old self).wait(in_view, elapsed, options) - elapsed.micros(), 0)
+      and if old @quiet is none { identical(self, old self) }
+  }
+
   // A spell remembers all that was in view, and a shrink leaves room for it.
   claim if old @quiet is some(earlier) {
     (@goal is some(goal) and earlier.needed.is_inside(goal))
@@ -82,6 +107,7 @@ pub fn Scale.update(edit self, in_view: Extent?, elapsed: Period, options: Optio
     goal = needed.stretching(goal, options.margin)
   } else if spell_so_far is some(earlier) {
     spell = Spell { length: earlier.length + elapsed, needed: earlier.needed.joined(needed) }
+    prove if identical(earlier.needed, needed) { identical(spell.needed, needed) }
     if is_dwarfed(spell.needed, goal, options) {
       if spell.length < options.quiet_spell {
         @quiet = spell
@@ -98,6 +124,7 @@ pub fn Scale.update(edit self, in_view: Extent?, elapsed: Period, options: Optio
 
 fn is_dwarfed(needed: Extent, range: ValueRange, options: Options) -> Bool {
   claim if is_lively(needed, range, options) { not result }
+  claim if identical(range, needed.fitted(options)) { not result }
 
   needed.fitted(options).half_height() < range.half_height() * options.shrink_below
 }

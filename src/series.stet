@@ -150,9 +150,16 @@ pub fn Series.forget_after(edit self, cutoff: Moment) {
   @samples.truncate(count_until(@samples, cutoff))
 }
 
+// Whether `mark_seen` has nothing left to do.
+pub spec fn Series.is_marked(self, edge: Moment) -> Bool {
+  @seen <= 16 * (@backlog.size - @seen) and every sample in @unseen() { sample.time > edge }
+}
+
 pub fn Series.mark_seen(edit self, edge: Moment) {
   claim identical(@samples, old @samples)
   claim identical(@unseen(), beyond((old self).unseen(), edge))
+  claim @is_marked(edge)
+  claim if (old self).is_marked(edge) { identical(self, old self) }
 
   reached = count_until(@unseen(), edge)
   proof beyond_is_the_tail(@unseen(), reached, edge)
@@ -225,6 +232,10 @@ pub fn mark_all_seen(edit all: Map<Text, Series>, edge: Moment) {
           and identical(now.unseen(), beyond(before.unseen(), edge))
       }
   }
+
+  claim every _, series in all { series.is_marked(edge) }
+  claim if every _, series in old all { series.is_marked(edge) } { identical(all, old all) }
+  claim newest_time(all) == newest_time(old all)
 
   for _, edit series in all { series.mark_seen(edge) }
 }

@@ -15,16 +15,28 @@ pub type TimeAxis {
   // False while the range is only a placeholder, which isn't worth easing from.
   is_placed: Bool = false,
 }
-  claim @mode is :following or @range == @goal
+  claim @mode is :following or @glide.is_done()
+  claim not @glide.is_done() or @range == @goal
 
 pub fn TimeAxis.new(window: Width) -> TimeAxis {
   range = TimeRange.ending_at(Moment.epoch(), window)
   TimeAxis { range, goal: range, window }
 }
 
+// Whether the axis is already heading for where this newest sample would send it.
+pub spec fn TimeAxis.has_seen(self, newest: Moment?) -> Bool {
+  @mode is :inspecting or @goal == TimeRange.ending_at(newest else @goal.to, @window)
+}
+
 pub fn TimeAxis.advance(edit self, newest: Moment?, elapsed: Period, ease: Period) {
   claim @glide.left <= max(max(old @glide.left, ease) - elapsed, 0s) or @mode is :inspecting
   claim if @glide.is_done() { @range == @goal }
+  claim @has_seen(newest)
+  claim if (old self).has_seen(newest) {
+    @goal == old @goal
+      and @glide.left == max(old @glide.left - elapsed, 0s)
+      and if (old @glide).is_done() { @range == old @range }
+  }
 
   if @mode is :inspecting { return }
   goal = TimeRange.ending_at(newest else @goal.to, @window)

@@ -26,6 +26,16 @@ pub fn ValueAxis.new() -> ValueAxis {
   ValueAxis { range: ValueRange.covering(0.0, 1.0), scale: Scale() }
 }
 
+pub spec fn ValueAxis.has_seen(self, in_view: Extent?, options: Options) -> Bool {
+  @mode is :inspecting or @scale.has_seen(in_view, options)
+}
+
+// The most microseconds until the axis is settled, if the data stays the same.
+pub spec fn ValueAxis.wait(self, in_view: Extent?, step: Period, options: Options) -> Int {
+  if @scale.quiet is none { return @glide.left.micros() }
+  @scale.wait(in_view, step, options) + options.ease.micros()
+}
+
 pub fn ValueAxis.advance(edit self, in_view: Extent?, elapsed: Period, options: Options) {
   // The data has its room within the easing time.
   claim if @mode is :following and in_view is some(needed) and @glide.is_done() {
@@ -34,6 +44,12 @@ pub fn ValueAxis.advance(edit self, in_view: Extent?, elapsed: Period, options: 
 
   claim if @mode is :following and in_view is not none {
     @glide.left <= max(max(old @glide.left, options.ease) - elapsed, 0s)
+  }
+
+  claim @has_seen(in_view, options)
+  claim if (old self).has_seen(in_view, options) and old @glide.left <= options.ease {
+    @wait(in_view, elapsed, options)
+      <= max((old self).wait(in_view, elapsed, options) - elapsed.micros(), 0)
   }
 
   if @mode is :inspecting { return }

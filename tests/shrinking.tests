@@ -1,4 +1,5 @@
-import viewport { Options, Viewport }
+import random
+import viewport { Options, Spikes, Viewport }
 import ./helpers { edges, feed, second }
 
 // A chart of two samples at a time, whose range is -100 to 1100.
@@ -73,5 +74,35 @@ test "a steady climb isn't left as a sliver at the top" {
     chart.add("total", Moment.from_ms(n * 100), F64(n))
     (low, high) = edges(chart.frame(100ms))
     expect high - low < 500.0  // The samples in view are 100 apart.
+  }
+}
+
+type FrameMs = Int where 5 <= it <= 200
+
+test "a stream that calms down shrinks the range on time" (seed: u64, frame_ms: FrameMs) {
+  spikes = each(Spikes.all)
+  var chart = Viewport(Options { window: 2s, spikes }), rng = random.new(seed)
+  chart.add("cpu", second(0), 0.0)
+  chart.add("cpu", second(0), 1000.0)
+  _ = chart.frame(0s)
+
+  // The burst is out of view from the first of these frames on.
+  step = frame_ms * 1ms
+  for n in 0..4000 / frame_ms {
+    chart.add("cpu", second(10) + step * n, 1.0 + rng.float() * 10.0)
+    (low, high) = edges(chart.frame(step))
+    if step * n < 3s { expect (low, high) == (-100.0, 1100.0) }
+    if step * n >= 3s + 250ms + step { expect high - low < 15.0 }
+  }
+}
+
+test "a lively moment in each quiet spell keeps the range for good" (seed: u64) {
+  var chart = after_a_burst(), rng = random.new(seed), next_peak = 20
+  for n in 20..600 {
+    // A peak is in view for a second, and the next comes within three more.
+    is_peak = n == next_peak
+    if is_peak { next_peak += 1 + rng.below(40) }
+    chart.add("cpu", Moment.from_ms(n * 100), if is_peak { 520.0 } else { rng.float() })
+    expect edges(chart.frame(100ms)) == (-100.0, 1100.0)
   }
 }
