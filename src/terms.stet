@@ -1,0 +1,152 @@
+// The terms that the claims in viewport.stet and proved.stet use. None of this runs.
+
+part of viewport
+
+pub spec fn Viewport.settings(self) -> Options { @options }
+
+// All that a series holds, whether it's shown or hidden.
+pub spec fn Viewport.samples_of(self, name: Str) -> [Sample] {
+  if @shown.get(name) is some(found) { return found.samples }
+  if @hidden.get(name) is some(found) { found.samples } else { [] }
+}
+
+// The samples of a series that are still unseen, whether it's shown or hidden.
+spec fn Viewport.unseen_of(self, name: Str) -> [Sample] {
+  if @shown.get(name) is some(found) { return found.unseen() }
+  if @hidden.get(name) is some(found) { found.unseen() } else { [] }
+}
+
+// The 0 is never used, since a batch with such a value is refused.
+spec fn samples_in(batch: [(Moment, F64)]) -> [Sample] {
+  batch.map(((time, value)) => Sample { time, value: Finite.of(value) else 0.0 })
+}
+
+// Whether every series but the named one is as it was.
+spec fn keeps_others(name: Str, before: Viewport, after: Viewport) -> Bool {
+  every other: Text {
+    other == name
+      or (identical(after.samples_of(other), before.samples_of(other))
+        and identical(after.unseen_of(other), before.unseen_of(other))
+        and after.is_shown(other) == before.is_shown(other))
+  }
+}
+
+// Whether two viewports are the same apart from what their hidden series hold.
+pub spec fn differ_only_in_hidden(a: Viewport, b: Viewport) -> Bool {
+  identical(a.options, b.options)
+    and identical(a.shown, b.shown)
+    and identical(a.time_axis, b.time_axis)
+    and identical(a.value_axis, b.value_axis)
+}
+
+spec fn keeps_held(axis: Axis, before: Viewport, after: Viewport) -> Bool {
+  match axis {
+    :time => before.time_axis.mode is :following
+      or (after.time_axis.mode is :inspecting and after.time_axis.range == before.time_axis.range)
+    :value => before.value_axis.mode is :following
+      or (after.value_axis.mode is :inspecting
+        and after.value_axis.range == before.value_axis.range)
+  }
+}
+
+// Whether an axis has the same mode, and the same range too if it's held.
+pub spec fn stays(axis: Axis, before: Viewport, after: Viewport) -> Bool {
+  keeps_held(axis, before, after) and match axis {
+    :time => after.time_axis.mode == before.time_axis.mode
+    :value => after.value_axis.mode == before.value_axis.mode
+  }
+}
+
+spec fn keeps_ranges(before: Viewport, after: Viewport) -> Bool {
+  after.time_axis.range == before.time_axis.range
+    and after.value_axis.range == before.value_axis.range
+}
+
+// Whether a gesture has left its own axis inspecting, and the other axis as it was.
+spec fn holds_only(axis: Axis, before: Viewport, after: Viewport) -> Bool {
+  match axis {
+    :time => after.time_axis.mode is :inspecting and identical(after.value_axis, before.value_axis)
+    :value => after.value_axis.mode is :inspecting and identical(after.time_axis, before.time_axis)
+  }
+}
+
+// Whether no shown sample is later than the span, and the span is the window that ends at one of
+// them, if there are any.
+pub spec fn Viewport.is_at_newest(self, span: TimeRange) -> Bool {
+  every _, line in @shown {
+    every sample in line.samples {
+      sample.time <= span.to and any _, other in @shown {
+        any newest in other.samples { span.ends_at(newest.time, @time_axis.window) }
+      }
+    }
+  }
+}
+
+// The vertical range that the chart is easing to, or has reached. There's none while that axis is
+// held, or is waiting for data to fit afresh.
+pub spec fn Viewport.target(self) -> ValueRange? { @value_axis.scale.goal }
+
+// How long the current quiet spell has lasted, or 0 if there is none.
+pub spec fn Viewport.quiet_for(self) -> Period { @value_axis.scale.quiet_for() }
+
+// Whether a shown sample that isn't a spike has this value, in the times that the view is heading
+// for.
+spec fn Viewport.needs_room_for(self, value: F64) -> Bool {
+  is_in_view(value, @shown, @time_axis.goal)
+    and (@options.spikes is :fit
+      or not is_spike(value, @shown, @time_axis.goal, @options.spike_distance))
+}
+
+// Whether two such samples are at least `shrink_below` of the range's height apart.
+pub spec fn Viewport.is_lively(self, range: ValueRange) -> Bool {
+  any low: F64 {
+    any high: F64 {
+      @needs_room_for(low)
+        and @needs_room_for(high)
+        and range.is_filled(low, high, @options.shrink_below)
+    }
+  }
+}
+
+// Whether what's in view, with its margins and without spikes, needs at least `shrink_below` of the
+// range's height. Any range will do for an empty view.
+pub spec fn Viewport.is_snug(self, range: ValueRange) -> Bool {
+  (every value: F64 { not @needs_room_for(value) }) or any needed: Extent {
+    @needs_room_for(needed.low)
+      and @needs_room_for(needed.high)
+      and (every value: F64 { not @needs_room_for(value) or needed.has(value) })
+      and is_snug(needed, range, @options)
+  }
+}
+
+// Whether the vertical range has gone on including what it both showed and was heading for.
+pub spec fn keeps_room(before: Viewport, after: Viewport) -> Bool {
+  if before.target() is some(earlier) {
+    after.target() is some(later)
+      and later.covers(earlier)
+      and after.value_axis.range.low <= max(before.value_axis.range.low, earlier.low)
+      and after.value_axis.range.high >= min(before.value_axis.range.high, earlier.high)
+  }
+}
+
+// Whether the axes and the series are as a frame leaves them.
+pub spec fn Viewport.is_drawn(self) -> Bool {
+  @time_axis.has_seen(newest_time(@shown))
+    and @value_axis.has_seen(room_needed(@shown, @time_axis.goal, @options), @options)
+    and every _, line in @shown { line.is_marked(@time_axis.range.to) }
+}
+
+// The most microseconds until the chart is settled, if all it gets is frames that are a step apart.
+pub spec fn Viewport.wait(self, step: Period) -> Int {
+  claim result >= 0
+  claim result <= 2 * (@options.quiet_spell.micros() + @options.ease.micros()) + 3 * step.micros()
+
+  if @time_axis.is_settled() {
+    return @value_axis.wait(room_needed(@shown, @time_axis.goal, @options), step, @options)
+  }
+
+  @time_axis.glide.left.micros()
+    + 2 * @options.quiet_spell.micros()
+    + @options.ease.micros()
+    + 3 * step.micros()
+}
