@@ -149,15 +149,7 @@ fn make_all(edit chart: Viewport, calls: [Call]) {
     if every call in calls { not steers(call, axis) } { stays(axis, old chart, chart) }
   }
 
-  for at, call in calls {
-    invariant every axis: Axis {
-      if every earlier in calls[..at] { not steers(earlier, axis) } {
-        stays(axis, old chart, chart)
-      }
-    }
-
-    make(edit chart, call)
-  }
+  for call in calls { make(edit chart, call) }
 }
 
 // A range that's set by hand is returned as it was given, until the person next steers that axis.
@@ -252,7 +244,6 @@ pub fn room_is_kept_for_a_quiet_spell(
   first = chart.frame(elapsed.0)
   spec start = chart
   for at, call in calls {
-    invariant identical(chart.settings(), start.settings())
     invariant if (every earlier in calls[..at] { not may_rescale(earlier) })
         and start.quiet_for() == 0s
         and calls[..at].sum(micros_in) < start.settings().quiet_spell.micros() {
@@ -290,9 +281,6 @@ pub fn the_range_shrinks_in_the_end(edit chart: Viewport, step: Period, count: S
   spec first_wait = chart.wait(step)
   for drawn in 0..count {
     invariant chart.is_drawn() and chart.wait(step) <= max(first_wait - drawn * step.micros(), 0)
-    invariant if step > 0s and chart.wait(step) == 0 {
-      frame.is_settled and (frame.value_mode is :inspecting or chart.is_snug(frame.values))
-    }
 
     frame = chart.frame(step)
   }

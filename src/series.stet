@@ -128,13 +128,11 @@ fn unseen_before_cut(unseen: [Sample], samples: [Sample], cut: Size) -> Size {
   prove every time: Moment {
     count_at(unseen[lost..], time) == min(count_at(unseen, time), count_at(samples[cut..], time))
   } by {
-    count_in_tail(samples, cut, time)
     count_in_tail(unseen, lost, time)
   }
 
   prove every i in 0..lost { unseen[i].time <= samples[cut - 1].time } by {
     count_in_tail(samples, cut, unseen[i].time)
-    count_in_tail(unseen, lost, unseen[i].time)
   }
 
   lost

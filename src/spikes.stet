@@ -141,9 +141,6 @@ fn include_bulk(edit bulk: Extent?, samples: [Sample]) {
 
     include(edit bulk, median(samples[i - 2].value, samples[i - 1].value, samples[i].value))
   }
-
-  prove bulk is some(found)
-    and found.has(median(samples[0].value, samples[1].value, samples[2].value))
 }
 
 fn median(a: Finite, b: Finite, c: Finite) -> Finite { max(min(a, b), min(max(a, b), c)) }

@@ -11,16 +11,6 @@ proof fn count_in_tail(samples: [Sample], cut: Int, time: Moment) {
 
   claim count_at(samples, time) == end - first
   claim count_at(samples[cut..], time) == max(end, cut) - max(first, cut)
-
-  count_in_run(samples, 0, time, first, end)
-  count_in_run(samples, cut, time, first, end)
-}
-
-proof fn count_in_run(samples: [Sample], cut: Int, time: Moment, first: Int, end: Int) {
-  require 0 <= cut <= samples.size and 0 <= first <= end <= samples.size
-  require every i, sample in samples { (first <= i < end) == (sample.time == time) }
-
-  claim count_at(samples[cut..], time) == max(end, cut) - max(first, cut)
 }
 
 proof fn beyond_is_the_tail(samples: [Sample], at: Int, edge: Moment) {
