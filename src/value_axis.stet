@@ -46,6 +46,11 @@ pub fn ValueAxis.advance(edit self, in_view: Extent?, elapsed: Period, options: 
     @glide.left <= max(max(old @glide.left, options.ease) - elapsed, 0s)
   }
 
+  // The easing never hides what's both on screen and in the goal.
+  claim if @scale.goal is some(goal) {
+    @range.low <= max(old @range.low, goal.low) and @range.high >= min(old @range.high, goal.high)
+  }
+
   claim @has_seen(in_view, options)
   claim if (old self).has_seen(in_view, options) and old @glide.left <= options.ease {
     @wait(in_view, elapsed, options)
