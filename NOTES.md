@@ -29,6 +29,6 @@ None.
 - A sample is unseen from its arrival until the right edge of a returned frame is at or past its time. So a late one to the left of the view is seen at the next frame, and a gesture sees nothing until a frame shows where it went.
 - While time is following, the unseen count is 0. While it's inspecting, the count includes what arrived while it was still following, whichever gesture stopped it.
 - The right edge reaches a hidden series' samples too. Those that it hasn't reached count once the series is shown.
-- `forget_before` keeps everything from the sample just before the view onward.
+- `forget_before` keeps everything from the sample just before the view onward. If the view is moving back, that starts from where it's heading.
 - An unseen sample that's forgotten or removed no longer counts, and one that's kept still does.
 - Samples with the same time are all kept, in the order that they came.
