@@ -12,7 +12,7 @@ import ./src/extent { Extent, extent_within, is_in_view }
 import ./src/mode
 import ./src/options
 import ./src/overflow { accounts_for, fits, overflow_within }
-import ./src/scale { is_snug }
+import ./src/scale { is_lively, is_snug }
 import ./src/series {
   Series, beyond, count_at, count_unseen, drops_only_before, forget_all_after, forget_all_before,
   has_time, mark_all_seen, newest_time, until,
@@ -296,7 +296,16 @@ pub fn Viewport.frame(edit self, elapsed: Period) -> Frame {
 
   // Scaling for where the view is heading makes room for a sample as it scrolls in, and ignores
   // whatever flies past on a long move.
-  @value_axis.advance(room_needed(@shown, @time_axis.goal, @options), elapsed, @options)
+  in_view = room_needed(@shown, @time_axis.goal, @options)
+
+  // This spares the proof of the quiet spell a long search.
+  prove every range: ValueRange {
+    if @is_lively(range) {
+      in_view is some(needed) and is_lively(needed, range, @options)
+    }
+  }
+
+  @value_axis.advance(in_view, elapsed, @options)
 
   values = @value_axis.range
   prove if (elapsed >= @options.ease or (@time_axis.is_settled() and @value_axis.is_settled()))

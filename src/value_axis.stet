@@ -4,7 +4,7 @@ import ./extent { Extent }
 import ./glide { Glide }
 import ./mode { Mode }
 import ./options { Options, Period }
-import ./scale { Scale }
+import ./scale { Scale, is_lively }
 import ./value_range { ValueRange }
 
 pub type ValueAxis {
@@ -42,8 +42,21 @@ pub fn ValueAxis.advance(edit self, in_view: Extent?, elapsed: Period, options: 
     needed.is_inside(@range)
   }
 
-  claim if @mode is :following and in_view is not none {
+  claim if @scale.goal is not none or (@mode is :following and in_view is not none) {
     @glide.left <= max(max(old @glide.left, options.ease) - elapsed, 0s)
+  }
+
+  // The Scale's rules about the quiet spell hold for the axis too.
+  claim if (old @scale).goal is some(before)
+      and ((old @scale).quiet_for() + elapsed < options.quiet_spell
+        or (in_view is some(needed) and is_lively(needed, before, options))) {
+    @scale.goal is some(goal) and goal.covers(before)
+  }
+
+  claim if @scale.goal is some(goal)
+      and ((old @scale).goal != goal
+        or (in_view is some(needed) and is_lively(needed, goal, options))) {
+    @scale.quiet_for() == 0s
   }
 
   // The easing never hides what's both on screen and in the goal.
