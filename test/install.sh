@@ -1,0 +1,97 @@
+#!/bin/sh
+# Uses the package as its users do: from the copy that `stet add` makes in a new project, with the
+# ordinary commands, and with no earlier proof results to draw on.
+
+set -eu
+
+package=$PWD
+scratch=$(mktemp -d)
+trap 'rm -rf "$scratch"' EXIT
+export STET_CACHE="$scratch/user/cache"
+
+fail() {
+  cat "$scratch/log"
+  echo "$1"
+  exit 1
+}
+
+# Runs a stet command, which has to pass.
+passes() {
+  stet "$@" > "$scratch/log" 2>&1 || fail "stet $* ended with status $?"
+  tail -n 1 "$scratch/log" | grep -q "^$1: passed" || fail "stet $* didn't say that it passed"
+}
+
+# Goes back to just after the install, so that no case is helped by what another has proved.
+begin() {
+  echo "$1"
+  cd "$scratch"
+  rm -rf user
+  cp -Rp installed user
+  cd user/project
+}
+
+echo "Adding the package succeeds."
+mkdir "$scratch/user"
+cd "$scratch/user"
+stet new project tool empty > /dev/null
+cd project
+passes add "$package" charts/viewport
+[ "$(tail -n 1 "$scratch/log")" = "add: passed." ] || fail "stet add passed with a remark"
+if grep -qi 'not proved' "$scratch/log"; then fail "stet add left something unproved"; fi
+cp -Rp "$scratch/user" "$scratch/installed"
+
+begin "The README's example runs."
+sed -n '/^```stet$/,/^```$/p' "$package/README.md" | grep -v '^```' > src/main.stet
+passes build
+tmp/main > "$scratch/printed"
+diff - "$scratch/printed" <<'END'
+39 to 51
+above 900
+0.83 0.08
+0.87 0.25
+0.90 0.92
+0.93 71.75
+0.97 0.50
+1.00 0.08
+1 new
+END
+
+begin "A program can rely on a settled frame being snug."
+cat > src/main.stet <<'END'
+import charts/viewport { Frame, Viewport }
+
+fn draw(edit chart: Viewport) -> Frame {
+  claim if result.is_settled and result.value_mode is :following { chart.is_snug(result.values) }
+
+  chart.frame(16ms)
+}
+
+fn main() {
+  var chart = Viewport()
+  Console.print("{draw(edit chart).is_settled}")
+}
+END
+passes prove
+passes release
+
+begin "A program can rely on new data leaving a held axis alone."
+cat > src/main.stet <<'END'
+import charts/viewport { Frame, Viewport }
+
+fn study(edit chart: Viewport, time: Moment, value: F64) -> (Frame, Frame) {
+  claim if succeeds { result.0.time == result.1.time }
+
+  chart.hold(:time)
+  first = chart.frame(16ms)
+  chart.add("cpu", time, value)
+  (first, chart.frame(16ms))
+}
+
+fn main() {
+  var chart = Viewport()
+  (first, second) = study(edit chart, Moment.from_seconds(100), 1.0)
+  Console.print("{first.time == second.time}")
+}
+END
+passes prove
+passes release
