@@ -6,7 +6,7 @@ pub module
 
 must only panic explicitly
 
-part src/terms
+part src/terms, src/proofs/viewport
 
 import ./src/extent { Extent, extent_within, is_in_view }
 import ./src/mode
@@ -303,14 +303,28 @@ pub fn Viewport.frame(edit self, elapsed: Period) -> Frame {
     if @is_lively(range) {
       in_view is some(needed) and is_lively(needed, range, @options)
     }
+  } by {
+    lively_samples_make_a_lively_extent(self, range)
   }
 
   @value_axis.advance(in_view, elapsed, @options)
 
   values = @value_axis.range
+
+  // A frame that has arrived has room for all but spikes.
   prove if (elapsed >= @options.ease or (@time_axis.is_settled() and @value_axis.is_settled()))
       and @value_axis.mode is :following {
-    time == @time_axis.goal and if @options.spikes is :fit { fits(@shown, time, values) }
+    time == @time_axis.goal and match @options.spikes {
+      :fit => fits(@shown, time, values)
+      :overflow => only_spikes_overflow(@shown, time, values, @options.spike_distance)
+    }
+  } by {
+    only_spikes_are_left_out(self, values)
+  }
+
+  // A settled one has a range that isn't too tall.
+  prove if @value_axis.is_settled() and @value_axis.mode is :following { @is_snug(values) } by {
+    is_snug_around_the_samples(self, values)
   }
 
   Frame {

@@ -4,7 +4,7 @@ import ./extent { Extent }
 import ./glide { Glide }
 import ./mode { Mode }
 import ./options { Options, Period }
-import ./scale { Scale, is_lively }
+import ./scale { Scale, is_lively, is_snug }
 import ./value_range { ValueRange }
 
 pub type ValueAxis {
@@ -46,7 +46,16 @@ pub fn ValueAxis.advance(edit self, in_view: Extent?, elapsed: Period, options: 
     @glide.left <= max(max(old @glide.left, options.ease) - elapsed, 0s)
   }
 
+  // It doesn't settle on a range that's too tall.
+  claim if @mode is :following and in_view is some(needed) and @is_settled() {
+    is_snug(needed, @range, options)
+  }
+
+  // An axis that's held is left alone.
+  claim @mode == old @mode and if @mode is :inspecting { identical(self, old self) }
+
   // The Scale's rules about the quiet spell hold for the axis too.
+  claim @scale.quiet_for() <= (old @scale).quiet_for() + elapsed
   claim if (old @scale).goal is some(before)
       and ((old @scale).quiet_for() + elapsed < options.quiet_spell
         or (in_view is some(needed) and is_lively(needed, before, options))) {

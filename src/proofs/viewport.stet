@@ -1,0 +1,31 @@
+// The vertical axis is steered by the extent from `room_needed`, but `frame` makes its claims about
+// the samples themselves. These lemmas go from one to the other, which is a long search in `frame`.
+
+part of viewport
+
+proof fn only_spikes_are_left_out(chart: Viewport, range: ValueRange) {
+  require if room_needed(chart.shown, chart.time_axis.goal, chart.options) is some(needed) {
+    needed.is_inside(range)
+  }
+
+  claim match chart.options.spikes {
+    :fit => fits(chart.shown, chart.time_axis.goal, range)
+    :overflow =>
+      only_spikes_overflow(chart.shown, chart.time_axis.goal, range, chart.options.spike_distance)
+  }
+}
+
+proof fn is_snug_around_the_samples(chart: Viewport, range: ValueRange) {
+  require if room_needed(chart.shown, chart.time_axis.goal, chart.options) is some(needed) {
+    is_snug(needed, range, chart.options)
+  }
+
+  claim chart.is_snug(range)
+}
+
+proof fn lively_samples_make_a_lively_extent(chart: Viewport, range: ValueRange) {
+  require chart.is_lively(range)
+
+  claim room_needed(chart.shown, chart.time_axis.goal, chart.options) is some(needed)
+    and is_lively(needed, range, chart.options)
+}
