@@ -60,6 +60,20 @@ pub spec fn is_in_view(value: F64, all: Map<Text, Series>, span: TimeRange) -> B
   any _, series in all { has_value(series.within(span), value) }
 }
 
+spec fn has_edges_in_view(extent: Extent?, all: Map<Text, Series>, span: TimeRange) -> Bool {
+  if extent is some(found) {
+    is_in_view(found.low, all, span) and is_in_view(found.high, all, span)
+  }
+}
+
+// Whether the later extent covers the earlier, and has moved its edges only to these samples.
+pub spec fn has_grown_to(samples: [Sample], earlier: Extent?, later: Extent?) -> Bool {
+  after = later else return earlier is none
+  (if earlier is some(before) { after.covers(before) })
+    and (has_value(samples, after.low) or (earlier is some(before) and before.low == after.low))
+    and (has_value(samples, after.high) or (earlier is some(before) and before.high == after.high))
+}
+
 // Returns the extent of the samples in the span, or none if there aren't any.
 pub fn extent_within(all: Map<Text, Series>, span: TimeRange) -> Extent? {
   claim every _, series in all {
@@ -72,7 +86,17 @@ pub fn extent_within(all: Map<Text, Series>, span: TimeRange) -> Extent? {
 
   var extent: Extent? = none
   for _, series in all {
-    for sample in series.within(span) { include(edit extent, sample.value) }
+    invariant has_edges_in_view(extent, all, span)
+
+    spec earlier = extent
+    for at, sample in series.within(span) {
+      invariant has_grown_to(series.within(span), earlier, extent)
+      invariant every done in series.within(span)[..at] {
+        extent is some(found) and found.has(done.value)
+      }
+
+      include(edit extent, sample.value)
+    }
   }
 
   extent

@@ -107,6 +107,12 @@ pub fn Series.forget_before(edit self, cutoff: Moment, view_start: Moment) {
 
   @drop_unseen(unseen_before_cut(@unseen(), @samples, cut))
   @samples.remove_range(0, cut)
+  prove every span: TimeRange {
+    if span.from >= view_start { identical(@across(span), (old self).across(span)) }
+  } by {
+    searches_in_tail(old @samples, @samples, cut, span.from)
+    searches_in_tail(old @samples, @samples, cut, span.to)
+  }
 }
 
 // Returns how many of the unseen samples are among the first `cut` samples.

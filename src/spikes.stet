@@ -3,7 +3,7 @@
 // The median of three samples in a row ignores one wild value but not two, so the medians give the
 // bulk of the data. Whatever is far beyond that bulk has no neighbor out there with it.
 
-import ./extent { Extent, has_value, include, is_in_view }
+import ./extent { Extent, has_grown_to, has_value, include, is_in_view }
 import ./series { Finite, Sample, Series }
 import ./time_range { TimeRange }
 import ./value_range { ValueRange }
@@ -121,19 +121,21 @@ fn bulk_within(all: Map<Text, Series>, span: TimeRange) -> Extent? {
 
 fn include_bulk(edit bulk: Extent?, samples: [Sample]) {
   claim has_all_but_lone(bulk, samples)
-  claim if old bulk is some(before) { bulk is some(after) and after.covers(before) }
-  claim if bulk is some(after) {
-    (has_value(samples, after.low) or (old bulk is some(before) and before.low == after.low))
-      and (has_value(samples, after.high)
-        or (old bulk is some(before) and before.high == after.high))
-  }
+  claim has_grown_to(samples, old bulk, bulk)
 
   if samples.size < fewest_to_judge {
-    for sample in samples { include(edit bulk, sample.value) }
+    for at, sample in samples {
+      invariant has_grown_to(samples, old bulk, bulk)
+      invariant every done in samples[..at] { bulk is some(found) and found.has(done.value) }
+
+      include(edit bulk, sample.value)
+    }
+
     return
   }
 
   for i in 2..samples.size {
+    invariant has_grown_to(samples, old bulk, bulk)
     invariant every j in 2..i {
       bulk is some(found)
         and found.has(median(samples[j - 2].value, samples[j - 1].value, samples[j].value))
