@@ -66,14 +66,6 @@ spec fn has_edges_in_view(extent: Extent?, all: Map<Text, Series>, span: TimeRan
   }
 }
 
-// Whether the later extent covers the earlier, and has moved its edges only to these samples.
-pub spec fn has_grown_to(samples: [Sample], earlier: Extent?, later: Extent?) -> Bool {
-  after = later else return earlier is none
-  (if earlier is some(before) { after.covers(before) })
-    and (has_value(samples, after.low) or (earlier is some(before) and before.low == after.low))
-    and (has_value(samples, after.high) or (earlier is some(before) and before.high == after.high))
-}
-
 // Returns the extent of the samples in the span, or none if there aren't any.
 pub fn extent_within(all: Map<Text, Series>, span: TimeRange) -> Extent? {
   claim every _, series in all {
@@ -88,9 +80,7 @@ pub fn extent_within(all: Map<Text, Series>, span: TimeRange) -> Extent? {
   for _, series in all {
     invariant has_edges_in_view(extent, all, span)
 
-    spec earlier = extent
     for at, sample in series.within(span) {
-      invariant has_grown_to(series.within(span), earlier, extent)
       invariant every done in series.within(span)[..at] {
         extent is some(found) and found.has(done.value)
       }

@@ -3,7 +3,7 @@
 // The median of three samples in a row ignores one wild value but not two, so the medians give the
 // bulk of the data. Whatever is far beyond that bulk has no neighbor out there with it.
 
-import ./extent { Extent, has_grown_to, has_value, include, is_in_view }
+import ./extent { Extent, has_value, include, is_in_view }
 import ./series { Finite, Sample, Series }
 import ./time_range { TimeRange }
 import ./value_range { ValueRange }
@@ -55,6 +55,14 @@ spec fn is_far(value: F64, bulk: Extent, distance: F64) -> Bool {
 spec fn has_all_but_lone(extent: Extent?, samples: [Sample]) -> Bool {
   found = extent else return samples.size == 0
   only_lone_are_beyond(samples, found.low, found.high)
+}
+
+// Whether the later extent covers the earlier, and has moved its edges only to these samples.
+spec fn has_grown_to(samples: [Sample], earlier: Extent?, later: Extent?) -> Bool {
+  after = later else return earlier is none
+  (if earlier is some(before) { after.covers(before) })
+    and (has_value(samples, after.low) or (earlier is some(before) and before.low == after.low))
+    and (has_value(samples, after.high) or (earlier is some(before) and before.high == after.high))
 }
 
 // Returns the extent of the samples in the span that aren't spikes, or none if the span is empty.
@@ -124,9 +132,8 @@ fn include_bulk(edit bulk: Extent?, samples: [Sample]) {
   claim has_grown_to(samples, old bulk, bulk)
 
   if samples.size < fewest_to_judge {
-    for at, sample in samples {
+    for sample in samples {
       invariant has_grown_to(samples, old bulk, bulk)
-      invariant every done in samples[..at] { bulk is some(found) and found.has(done.value) }
 
       include(edit bulk, sample.value)
     }
@@ -135,7 +142,6 @@ fn include_bulk(edit bulk: Extent?, samples: [Sample]) {
   }
 
   for i in 2..samples.size {
-    invariant has_grown_to(samples, old bulk, bulk)
     invariant every j in 2..i {
       bulk is some(found)
         and found.has(median(samples[j - 2].value, samples[j - 1].value, samples[j].value))
