@@ -11,6 +11,8 @@ None.
 5. The vertical range makes room for new data promptly, and unless I ask, only gives room up after a quiet spell.
 6. While I'm studying the chart, the unseen count includes every sample of a shown series that the view hasn't reached since it arrived.
 7. A sample that the view has reached never counts again.
+8. Adding the package to my project, as the README says, succeeds.
+9. All that the README calls proved is proved in my project too, with the ordinary commands, on a machine that has never proved it.
 
 ## Other rules
 - The vertical range still scales while only time is held. It fits the samples in the held span, with the usual quiet spell, so data that arrives outside that span never moves it.
