@@ -57,14 +57,6 @@ spec fn has_all_but_lone(extent: Extent?, samples: [Sample]) -> Bool {
   only_lone_are_beyond(samples, found.low, found.high)
 }
 
-// Whether the later extent covers the earlier, and has moved its edges only to these samples.
-spec fn has_grown_to(samples: [Sample], earlier: Extent?, later: Extent?) -> Bool {
-  after = later else return earlier is none
-  (if earlier is some(before) { after.covers(before) })
-    and (has_value(samples, after.low) or (earlier is some(before) and before.low == after.low))
-    and (has_value(samples, after.high) or (earlier is some(before) and before.high == after.high))
-}
-
 // Returns the extent of the samples in the span that aren't spikes, or none if the span is empty.
 pub fn extent_without_spikes(all: Map<Text, Series>, span: TimeRange, distance: F64) -> Extent? {
   claim every _, series in all { has_all_but_lone(result, series.within(span)) }
@@ -129,11 +121,16 @@ fn bulk_within(all: Map<Text, Series>, span: TimeRange) -> Extent? {
 
 fn include_bulk(edit bulk: Extent?, samples: [Sample]) {
   claim has_all_but_lone(bulk, samples)
-  claim has_grown_to(samples, old bulk, bulk)
+  claim if old bulk is some(before) { bulk is some(after) and after.covers(before) }
+  claim if bulk is some(after) {
+    (has_value(samples, after.low) or (old bulk is some(before) and before.low == after.low))
+      and (has_value(samples, after.high)
+        or (old bulk is some(before) and before.high == after.high))
+  }
 
   if samples.size < fewest_to_judge {
     for sample in samples {
-      invariant has_grown_to(samples, old bulk, bulk)
+      invariant if old bulk is some(before) { bulk is some(after) and after.covers(before) }
 
       include(edit bulk, sample.value)
     }
