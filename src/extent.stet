@@ -60,6 +60,12 @@ pub spec fn is_in_view(value: F64, all: Map<Text, Series>, span: TimeRange) -> B
   any _, series in all { has_value(series.within(span), value) }
 }
 
+spec fn has_edges_in_view(extent: Extent?, all: Map<Text, Series>, span: TimeRange) -> Bool {
+  if extent is some(found) {
+    is_in_view(found.low, all, span) and is_in_view(found.high, all, span)
+  }
+}
+
 // Returns the extent of the samples in the span, or none if there aren't any.
 pub fn extent_within(all: Map<Text, Series>, span: TimeRange) -> Extent? {
   claim every _, series in all {
@@ -72,6 +78,9 @@ pub fn extent_within(all: Map<Text, Series>, span: TimeRange) -> Extent? {
 
   var extent: Extent? = none
   for _, series in all {
+    // The prover can work this out, but only by a long search.
+    invariant has_edges_in_view(extent, all, span)
+
     for at, sample in series.within(span) {
       invariant every done in series.within(span)[..at] {
         extent is some(found) and found.has(done.value)
