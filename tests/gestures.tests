@@ -87,6 +87,14 @@ test "small steps can zoom back out from as far in as it goes" {
   expect frame.time.width() > 10s and frame.values.high - frame.values.low > 100.0
 }
 
+test "zooming in on past the limit leaves the anchor where it's drawn" {
+  var chart = Viewport()
+  feed(edit chart, "bytes", 0, [1.7e12, 1.7e12 + 100.0])
+  _ = chart.frame(0s)
+  for _ in 0..40 { chart.zoom(:value, 1.25) }
+  expect chart.frame(0s).values.fraction_of(1.7e12 + 50.0).is_near(0.5, 0.01)
+}
+
 test "a range that's set too thin to draw is made just tall enough" {
   var chart = live_chart()
   chart.set_value_range(1e12 - 2.0, 1e12)

@@ -43,6 +43,12 @@ test "a flat line is drawn across the middle" {
   expect fit([-50.0, -50.0]) == (-55.0, -45.0)
 }
 
+test "so is a line that only rounding keeps from being flat" {
+  var chart = Viewport()
+  feed(edit chart, "share", 0, [0.3, 0.1 + 0.2])
+  expect chart.frame(0s).values.fraction_of(0.3).is_near(0.5, 0.01)
+}
+
 test "min_height keeps noise small" {
   expect fit([49.5, 50.5], Options { min_height: 20.0 }) == (40.0, 60.0)
   expect fit([50.0], Options { min_height: 2.0 }) == (49.0, 51.0)
