@@ -23,7 +23,7 @@ None.
 - With nothing in view, the vertical range stays where it was heading. With no shown samples at all, so does time.
 - A flat line gets the margin as a share of its value on each side, or 1 if it's at 0, unless `min_height` is set.
 - An expansion moves only the edge that was crossed. A shrink fits all that was in view during the quiet spell.
-- A range is at least a trillionth as tall as its edges are large, even if it's set by hand, and at least a microsecond wide.
+- A range is at least a trillionth as tall as its edges are large, even if it's set by hand, and at least a microsecond wide. Zooming in stops there, and data that's flatter than that is drawn across the middle.
 - Gestures aren't eased, and start from what the last frame showed. A pan of 0 or a zoom of 1 leaves the axis following.
 - Zooming time stops it following, and panning back to the newest sample doesn't start it again.
 - Two far samples in a row on the same side, or with one sample between them, aren't lone. So a real jump is overflow until the next sample confirms it.

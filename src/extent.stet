@@ -3,7 +3,7 @@
 import ./options { Options }
 import ./series { Finite, Sample, Series }
 import ./time_range { TimeRange }
-import ./value_range { ValueRange }
+import ./value_range { ValueRange, least_height_at }
 
 // The lowest and highest of some values. Unlike a range, it may have no height.
 pub type Extent { pub readonly low: F64, pub readonly high: F64 }
@@ -27,13 +27,15 @@ pub fn Extent.is_inside(self, range: ValueRange) -> Bool { range.has(@low) and r
 pub fn Extent.fitted(self, options: Options) -> ValueRange {
   claim @is_inside(result)
 
-  room = if @low == @high and options.min_height == 0.0 {
+  margin = if @low == @high and options.min_height == 0.0 {
     // A flat line has no height to go by.
     if @low == 0.0 { 1.0 } else { @low.abs() * options.margin }
   } else {
-    max(@half_height() * options.margin * 2.0, options.min_height / 2.0 - @half_height())
+    @half_height() * options.margin * 2.0
   }
 
+  least = max(options.min_height, least_height_at(@high))
+  room = max(margin, least / 2.0 - @half_height())
   ValueRange.covering(lowered(@low, room), raised(@high, room))
 }
 

@@ -44,6 +44,10 @@ pub spec fn is_tall_enough(low: F64, high: F64) -> Bool {
     }
 }
 
+// Returns how tall a range around this value has to be. `covering` makes up a shortfall at one
+// edge, so a caller that cares where things are drawn has to ask for this much itself.
+pub fn least_height_at(value: F64) -> F64 { max(value.abs() * least_relative_height, least_height) }
+
 fn nearest_finite(value: F64) -> F64 {
   value.max_ignoring_nan(-F64.max_value()).min_ignoring_nan(F64.max_value())
 }
@@ -52,7 +56,7 @@ fn just_below(edge: F64) -> F64 {
   claim if edge >= 0.0 and edge.is_finite() { result < edge and result.is_finite() }
 
   // nextafter shows that the result is below the edge however the subtraction rounds.
-  edge.nextafter(-1.0).min_ignoring_nan(edge - max(edge * least_relative_height, least_height))
+  edge.nextafter(-1.0).min_ignoring_nan(edge - least_height_at(edge))
 }
 
 pub fn ValueRange.has(self, value: F64) -> Bool { @low <= value <= @high }
@@ -100,8 +104,18 @@ pub fn ValueRange.panned(self, fraction: F64) -> ValueRange {
 }
 
 // Returns the range magnified by a factor, with the value at the anchor staying where it's drawn.
+// Zooming in stops at the least height.
 pub fn ValueRange.zoomed(self, factor: F64, anchor: F64) -> ValueRange {
-  ValueRange.covering(@at(anchor - anchor / factor), @at(anchor + (1.0 - anchor) / factor))
+  pivot = nearest_finite(@at(anchor))
+  most = @half_height() / least_height_at(pivot) * 2.0
+
+  // So near the limit, rounding is all that would move the range.
+  if factor > 1.0 and most < 1.01 { return self }
+
+  allowed = min(factor, max(most, 1.0))
+  below = @half_height() * anchor / allowed
+  above = @half_height() * (1.0 - anchor) / allowed
+  ValueRange.covering(pivot - below - below, pivot + above + above)
 }
 
 // Returns the range on the way to the goal that has this share of the distance still to go.

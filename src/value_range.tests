@@ -17,6 +17,14 @@ test "the tallest range can be drawn" {
   expect range.at(0.5) == 0.0
 }
 
+test "a zoom goes out to the tallest range, and in again" {
+  largest = F64.max_value()
+  tallest = ValueRange.covering(-2.0, 6.0).zoomed(5e-324, 0.5)
+  expect tallest == ValueRange.covering(-largest, largest)
+  expect tallest.zoomed(2.0, 1.0) == ValueRange.covering(0.0, largest)
+  expect ValueRange.covering(-2.0, 6.0).zoomed(5e-324, 0.0) == ValueRange.covering(-2.0, largest)
+}
+
 test "any two floats give a range that can be drawn" (low: F64, high: F64) {
   range = ValueRange.covering(low, high)
   expect range.fraction_of(range.low) == 0.0 and range.fraction_of(range.high) == 1.0
