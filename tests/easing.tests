@@ -1,4 +1,4 @@
-import viewport { Options, Viewport }
+import viewport { Axis, Options, Viewport }
 import ./helpers { edges, feed, second }
 
 // The top is about to move from 210 to 310, and the right edge from 1s to 9s.
@@ -16,6 +16,16 @@ test "the first data is shown at once, even after some empty frames" {
   feed(edit chart, "cpu", 1000, [100.0, 200.0])
   frame = chart.frame(0s)
   expect frame.time.to == second(1001) and edges(frame) == (90.0, 210.0) and frame.is_settled
+}
+
+test "so is data that comes after a pause of the empty chart" {
+  var chart = Viewport()
+  for axis in Axis.all { chart.hold(axis) }
+  _ = chart.frame(16ms)
+  for axis in Axis.all { chart.follow(axis) }
+  feed(edit chart, "cpu", 1_800_000_000, [100.0, 200.0])
+  frame = chart.frame(16ms)
+  expect frame.time.to == second(1_800_000_001) and edges(frame) == (90.0, 210.0)
 }
 
 test "both axes slow down, and arrive exactly when the easing time is up" {
