@@ -38,6 +38,9 @@ type Session {
   points: List<Point> = [],
   hidden: Set<Name> = Set(),
   held: Set<Axis> = Set(),
+  // The axes that have followed some data or been given a range, so that they're off the
+  // placeholder.
+  placed: Set<Axis> = Set(),
   // Sample times are offsets from this, which moves on a second with each one.
   clock: Int = 0,
 }
@@ -117,10 +120,12 @@ fn Session.run(edit self, step: Step) {
     :zoom(axis, factor, _) => if factor != 1.0 { @moved_by_hand(axis) }
     :set_time_range(from, to) => {
       @moved_by_hand(:time)
+      @placed.add(:time)
       expect @last.time.from == second(@clock + from) and @last.time.to == second(@clock + to)
     }
     :set_value_range(low, high) => {
       @moved_by_hand(:value)
+      @placed.add(:value)
       expect edges(@last) == (F64(low), F64(high))
     }
     :set_window(size) => @options.window = window_of(size)
@@ -198,6 +203,7 @@ fn Session.draw(edit self, elapsed: Duration) {
   @heading = TimeRange.ending_at(newest else @heading.to, @options.window)
 
   @check_unseen(frame)
+  @check_easing(frame, elapsed)
   if elapsed >= @options.ease { @check_arrived(frame) }
   if frame.is_settled {
     var scratch = copy @chart
@@ -249,6 +255,27 @@ fn Session.check_unseen(edit self, frame: Frame) {
   var paused = copy @chart
   paused.hold(:time)
   expect paused.frame(0s).unseen == @waiting()
+}
+
+// An axis goes straight from the placeholder to its first data. From anywhere else, it takes time.
+fn Session.check_easing(edit self, frame: Frame, elapsed: Duration) {
+  if elapsed == 0s and @options.ease > 0s {
+    if @placed.has(:time) { expect frame.time == @last.time }
+    if @placed.has(:value) { expect frame.values == @last.values }
+  }
+
+  points = @shown_points()
+  if not @held.has(:time) and not points.is_empty() and not @placed.has(:time) {
+    expect frame.time == @heading
+    @placed.add(:time)
+  }
+
+  span = if @held.has(:time) { frame.time } else { @heading }
+  if not @held.has(:value) and points.any(it => span.has(it.time)) and not @placed.has(:value) {
+    var later = copy @chart
+    expect frame.values == later.frame(1h).values
+    @placed.add(:value)
+  }
 }
 
 // Once the easing is over, a following axis shows the newest sample, and all but lone spikes.
