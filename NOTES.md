@@ -19,7 +19,7 @@ None.
 - Hiding or removing a series refits the vertical range at once, with no quiet spell, and so does handing that axis back to the data.
 - The chart follows the data and not a clock: the right edge heads for the newest shown sample. So the chart stops when the stream does, and a sample that's dated far in the future takes the view with it until `forget_after` drops it.
 - Both ends of a range are inside it.
-- Before any data, the view is the window that ends in 1970, from 0 to 1. The first data replaces it with no easing.
+- Before any data, the view is the window that ends in 1970, from 0 to 1. That's a placeholder, and so is what a pan, a zoom or a hold makes of it. The first data that an axis follows replaces it with no easing.
 - With nothing in view, the vertical range stays where it was heading. With no shown samples at all, so does time.
 - A flat line gets the margin as a share of its value on each side, or 1 if it's at 0, unless `min_height` is set.
 - An expansion moves only the edge that was crossed. A shrink fits all that was in view during the quiet spell.

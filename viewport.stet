@@ -429,7 +429,7 @@ pub fn Viewport.set_time_range(edit self, from: Moment, to: Moment) fails Proble
   claim if succeeds { @time_axis.range.from == from and @time_axis.range.to == to }
   claim if fails { identical(self, old self) }
 
-  @time_axis.hold(TimeRange.of(from, to) else fail :empty_range)
+  @time_axis.set(TimeRange.of(from, to) else fail :empty_range)
 }
 
 pub fn Viewport.set_value_range(edit self, low: F64, high: F64) fails Problem {
@@ -444,7 +444,7 @@ pub fn Viewport.set_value_range(edit self, low: F64, high: F64) fails Problem {
 
   if not low.is_finite() or not high.is_finite() { fail :not_finite }
   if low >= high { fail :empty_range }
-  @value_axis.hold(ValueRange.covering(low, high))
+  @value_axis.set(ValueRange.covering(low, high))
 }
 
 // Stops an axis where it is, as a pause button does.
@@ -457,7 +457,8 @@ pub fn Viewport.hold(edit self, axis: Axis) {
   }
 }
 
-// Hands an axis back to the data. It eases there over the next frames.
+// Hands an axis back to the data. It eases there over the next frames, unless it has yet to leave
+// the placeholder that it started with.
 pub fn Viewport.follow(edit self, axis: Axis) {
   claim keeps_ranges(old self, self)
   claim match axis {

@@ -46,8 +46,15 @@ pub fn TimeAxis.advance(edit self, newest: Moment?, elapsed: Period, ease: Perio
   @range = @range.toward(goal, @glide.step(elapsed))
 }
 
+// Holds a range that's worked out from the one on screen, so a placeholder is still a placeholder.
 pub fn TimeAxis.hold(edit self, range: TimeRange) {
-  self = TimeAxis { mode: :inspecting, range, goal: range, window: @window, is_placed: true }
+  self = TimeAxis { ..self, mode: :inspecting, range, goal: range, glide: Glide {} }
+}
+
+// Holds a range that the caller chose.
+pub fn TimeAxis.set(edit self, range: TimeRange) {
+  @hold(range)
+  @is_placed = true
 }
 
 pub fn TimeAxis.follow(edit self) { @mode = :following }

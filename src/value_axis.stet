@@ -88,9 +88,16 @@ pub fn ValueAxis.advance(edit self, in_view: Extent?, elapsed: Period, options: 
   @range = @range.toward(goal, @glide.step(elapsed))
 }
 
+// Holds a range that's worked out from the one on screen, so a placeholder is still a placeholder.
 // This forgets the Scale's history, so the range is fitted afresh when the axis follows again.
 pub fn ValueAxis.hold(edit self, range: ValueRange) {
-  self = ValueAxis { mode: :inspecting, range, scale: Scale(), is_placed: true }
+  self = ValueAxis { mode: :inspecting, range, scale: Scale(), is_placed: @is_placed }
+}
+
+// Holds a range that the caller chose.
+pub fn ValueAxis.set(edit self, range: ValueRange) {
+  @hold(range)
+  @is_placed = true
 }
 
 // Forgets the data that the range was chosen for, so that the next frame fits it afresh.
