@@ -12,7 +12,7 @@ import ./src/extent { Extent, extent_within, is_in_view }
 import ./src/mode
 import ./src/options
 import ./src/overflow { accounts_for, fits, overflow_within }
-import ./src/scale { is_lively, is_snug }
+import ./src/scale { has_room, is_lively, is_snug }
 import ./src/series {
   Series, beyond, count_at, count_unseen, drops_only_before, forget_all_after, forget_all_before,
   has_time, mark_all_seen, newest_time, until,
@@ -256,6 +256,13 @@ pub fn Viewport.frame(edit self, elapsed: Period) -> Frame {
     keeps_room(old self, self)
   }
 
+  // Short of a shrink, data that fits the target doesn't move it, or put off its arrival.
+  claim if (old self).target() is some(target)
+      and (old self).quiet_for() + elapsed < @options.quiet_spell
+      and @has_room(target) {
+    @target() == target and @arrives_in() == max((old self).arrives_in() - elapsed, 0s)
+  }
+
   // The spell grows only as time passes, and starts again with lively data or a new target.
   claim @quiet_for() <= (old self).quiet_for() + elapsed
   claim if @target() is some(target) and (@is_lively(target) or (old self).target() != target) {
@@ -263,9 +270,12 @@ pub fn Viewport.frame(edit self, elapsed: Period) -> Frame {
   }
 
   claim if result.is_settled { @quiet_for() == 0s }
-  claim if @target() is some(target) and (result.is_settled or elapsed >= @options.ease) {
+  claim if @target() is some(target)
+      and (result.is_settled or elapsed >= @options.ease or @arrives_in() == 0s) {
     result.values == target
   }
+
+  claim @arrives_in() <= @options.ease
 
   // The chart doesn't settle on a range that's too tall.
   claim if result.is_settled and result.value_mode is :following { @is_snug(result.values) }
@@ -305,6 +315,12 @@ pub fn Viewport.frame(edit self, elapsed: Period) -> Frame {
     }
   } by {
     lively_samples_make_a_lively_extent(self, range)
+  }
+
+  prove every range: ValueRange {
+    if @has_room(range) { has_room(range, in_view) }
+  } by {
+    room_for_the_samples_is_room_for_the_extent(self, range)
   }
 
   @value_axis.advance(in_view, elapsed, @options)

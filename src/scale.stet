@@ -30,6 +30,10 @@ pub spec fn is_snug(needed: Extent, range: ValueRange, options: Options) -> Bool
   range.is_filled(needed.fitted(options).low, needed.fitted(options).high, options.shrink_below)
 }
 
+pub spec fn has_room(range: ValueRange, in_view: Extent?) -> Bool {
+  if in_view is some(needed) { needed.is_inside(range) }
+}
+
 // Whether the scale has already answered this data, with room or with a spell.
 pub spec fn Scale.has_seen(self, in_view: Extent?, options: Options) -> Bool {
   needed = in_view else return @quiet is none
@@ -59,6 +63,13 @@ pub fn Scale.update(edit self, in_view: Extent?, elapsed: Period, options: Optio
           and spell.length + elapsed >= options.quiet_spell
           and in_view is some(needed)
           and needed.is_inside(before)))
+  }
+
+  // Short of a shrink, a range that has room for the data stays as it is.
+  claim if old @goal is some(before)
+      and (old self).quiet_for() + elapsed < options.quiet_spell
+      and has_room(before, in_view) {
+    identical(@goal, old @goal)
   }
 
   // A spell grows only as time passes, and only while the range stays as it is.

@@ -86,6 +86,9 @@ pub spec fn Viewport.is_at_newest(self, span: TimeRange) -> Bool {
 // held, or is waiting for data to fit afresh.
 pub spec fn Viewport.target(self) -> ValueRange? { @value_axis.scale.goal }
 
+// How long the vertical range still needs to reach its target.
+pub spec fn Viewport.arrives_in(self) -> Period { @value_axis.glide.left }
+
 // How long the current quiet spell has lasted, or 0 if there is none.
 pub spec fn Viewport.quiet_for(self) -> Period { @value_axis.scale.quiet_for() }
 
@@ -95,6 +98,11 @@ spec fn Viewport.needs_room_for(self, value: F64) -> Bool {
   is_in_view(value, @shown, @time_axis.goal)
     and (@options.spikes is :fit
       or not is_spike(value, @shown, @time_axis.goal, @options.spike_distance))
+}
+
+// Whether every such sample is inside the range.
+pub spec fn Viewport.has_room(self, range: ValueRange) -> Bool {
+  every value: F64 { not @needs_room_for(value) or range.has(value) }
 }
 
 // Whether two such samples are at least `shrink_below` of the range's height apart.

@@ -4,7 +4,7 @@ import ./extent { Extent }
 import ./glide { Glide }
 import ./mode { Mode }
 import ./options { Options, Period }
-import ./scale { Scale, is_lively, is_snug }
+import ./scale { Scale, has_room, is_lively, is_snug }
 import ./value_range { ValueRange }
 
 pub type ValueAxis {
@@ -66,6 +66,13 @@ pub fn ValueAxis.advance(edit self, in_view: Extent?, elapsed: Period, options: 
       and ((old @scale).goal != goal
         or (in_view is some(needed) and is_lively(needed, goal, options))) {
     @scale.quiet_for() == 0s
+  }
+
+  // While there's room and no shrink is due, the move carries on, and isn't started again.
+  claim if (old @scale).goal is some(before)
+      and (old @scale).quiet_for() + elapsed < options.quiet_spell
+      and has_room(before, in_view) {
+    @scale.goal == (old @scale).goal and @glide.left == max(old @glide.left - elapsed, 0s)
   }
 
   // The easing never hides what's both on screen and in the goal.

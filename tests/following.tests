@@ -33,3 +33,18 @@ test "a value that can't be drawn is refused" {
   expect chart.add("cpu", second(1), value) fails :not_finite
   expect chart.line("cpu").is_empty()
 }
+
+// No frame of such a stream is settled, so the claims about frames that have arrived say nothing.
+test "both axes keep up with a stream that has a sample for every frame" {
+  step = each(1ms, 16ms, 100ms)
+  var chart = Viewport()
+  for n in 0..1000 {
+    now = second(1000) + step * n
+    chart.add("total", now, F64(n * n))
+    frame = chart.frame(step)
+
+    // The view trails by under a third of the easing time.
+    expect now - 250ms / 3 <= frame.time.to <= now and frame.time.width() == 60s
+    expect frame.overflow.all(marker => marker.from > now - 250ms)
+  }
+}

@@ -29,3 +29,9 @@ proof fn lively_samples_make_a_lively_extent(chart: Viewport, range: ValueRange)
   claim room_needed(chart.shown, chart.time_axis.goal, chart.options) is some(needed)
     and is_lively(needed, range, chart.options)
 }
+
+proof fn room_for_the_samples_is_room_for_the_extent(chart: Viewport, range: ValueRange) {
+  require chart.has_room(range)
+
+  claim has_room(range, room_needed(chart.shown, chart.time_axis.goal, chart.options))
+}
