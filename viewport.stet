@@ -218,6 +218,7 @@ pub fn Viewport.remove(edit self, name: Str) {
   claim @samples_of(name).is_empty() and @unseen_of(name).is_empty() and @is_shown(name)
   claim keeps_others(name, old self, self)
   claim if not (old self).is_shown(name) { differ_only_in_hidden(self, old self) }
+  claim if (old @shown).has(name) { @target() is none }
 
   @hide(name)
   @hidden.swap_remove(name)
@@ -383,7 +384,7 @@ pub fn Viewport.is_shown(self, name: Str) -> Bool { not @hidden.has(name) }
 pub fn Viewport.hide(edit self, name: Str) {
   claim not @is_shown(name) and keeps_others(name, old self, self)
   claim if not (old self).is_shown(name) { identical(self, old self) }
-  claim if (old @shown).has(name) { @value_axis.scale.goal is none }
+  claim if (old @shown).has(name) { @target() is none }
 
   if @shown.swap_remove(name) is some(found) {
     @hidden[name] = found
@@ -402,6 +403,10 @@ pub fn Viewport.show(edit self, name: Str) {
 // Does what a click on the legend does.
 pub fn Viewport.toggle(edit self, name: Str) {
   claim @is_shown(name) != (old self).is_shown(name) and keeps_others(name, old self, self)
+
+  // A click that hides a series discards the range, and one that shows it gives up no room.
+  claim if (old @shown).has(name) { @target() is none }
+  claim if @is_shown(name) { identical(@value_axis, old @value_axis) }
 
   if @is_shown(name) { @hide(name) } else { @show(name) }
 }
