@@ -137,5 +137,7 @@ fn is_dwarfed(needed: Extent, range: ValueRange, options: Options) -> Bool {
   claim if is_lively(needed, range, options) { not result }
   claim if identical(range, needed.fitted(options)) { not result }
 
+  // Without this, the second claim is a long search through the arithmetic of `fitted`.
+  prove range.half_height() * options.shrink_below <= range.half_height()
   needed.fitted(options).half_height() < range.half_height() * options.shrink_below
 }
