@@ -101,15 +101,10 @@ passes prove deps
 
 # Between them the laws make every call, so this proves the package's claims as a user's own
 # `stet prove` does, without the longer search that `add` and `prove deps` fall back on.
-begin "A program can rely on every law in proved.stet."
+begin "A program can state every law in proved.stet with the public terms, and rely on it."
 {
   echo 'import charts/viewport {'
-  echo '  Overflow, ValueRange,'
   sed '1,/^import \.\/viewport {$/d' "$package/proved.stet"
-
-  # The laws use two terms from private modules, which a user would write out.
-  sed -n '/^pub spec fn reports(/,/^}/p' "$package/src/overflow.stet"
-  sed -n '/^pub spec fn is_tall_enough(/,/^}/p' "$package/src/value_range.stet"
   echo 'fn main() {}'
 } > src/main.stet
 passes prove
