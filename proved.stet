@@ -1,9 +1,8 @@
 // Laws about more than one call. This file is only here for its proofs.
 
-import ./src/overflow { reports }
-import ./src/value_range { is_tall_enough }
 import ./viewport {
-  Axis, Finite, Frame, Period, Sample, Viewport, Width, differ_only_in_hidden, keeps_room, stays,
+  Axis, Finite, Frame, Period, Sample, ValueRange, Viewport, Width, differ_only_in_hidden,
+  keeps_room, stays,
 }
 
 // Each call that can change a viewport.
@@ -90,7 +89,7 @@ pub fn no_sample_goes_missing(
       and chart.is_shown(name)
       and result.time.has(sample.time) {
     result.values.has(sample.value)
-      or any marker in result.overflow { reports(marker, name, sample, result.values) }
+      or any marker in result.overflow { marker.reports(name, sample, result.values) }
   }
 
   chart.add(name, sample.time, sample.value) catch _ { panic("a sample's value is finite") }
@@ -177,7 +176,8 @@ pub fn a_value_range_is_the_one_asked_for(
   calls: [Call],
   elapsed: Period,
 ) -> Frame {
-  claim if is_tall_enough(low, high) and every call in calls { not steers(call, :value) } {
+  claim if ValueRange.is_tall_enough(low, high)
+      and every call in calls { not steers(call, :value) } {
     succeeds and result.values.low == low and result.values.high == high
   }
 

@@ -21,7 +21,7 @@ import ./src/spikes { extent_without_spikes, is_spike, only_spikes_overflow }
 import ./src/time_axis { TimeAxis }
 import ./src/time_range
 import ./src/value_axis { ValueAxis }
-import ./src/value_range { is_tall_enough }
+import ./src/value_range
 
 pub type Mode = mode.Mode
 pub type Options = options.Options
@@ -457,7 +457,7 @@ pub fn Viewport.set_value_range(edit self, low: F64, high: F64) fails Problem {
   claim succeeds == (low < high and low.is_finite() and high.is_finite())
   claim if succeeds { holds_only(:value, old self, self) }
   claim if succeeds { @value_axis.range.has(low) and @value_axis.range.has(high) }
-  claim if is_tall_enough(low, high) {
+  claim if ValueRange.is_tall_enough(low, high) {
     @value_axis.range.low == low and @value_axis.range.high == high
   }
 

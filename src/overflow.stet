@@ -10,11 +10,11 @@ pub type Side = above | below
 // its last one's. The peak is the one that's furthest out.
 pub data Overflow { series: Text, side: Side, from: Moment, to: Moment, count: Int, peak: Sample }
 
-// Whether a marker stands for this sample, which is outside the range.
-pub spec fn reports(marker: Overflow, name: Str, sample: Sample, range: ValueRange) -> Bool {
-  marker.series == name and marker.from <= sample.time <= marker.to and match marker.side {
-    :above => range.high < sample.value <= marker.peak.value
-    :below => marker.peak.value <= sample.value < range.low
+// Whether the marker stands for this sample, which is outside the range.
+pub spec fn Overflow.reports(self, name: Str, sample: Sample, range: ValueRange) -> Bool {
+  @series == name and @from <= sample.time <= @to and match @side {
+    :above => range.high < sample.value <= @peak.value
+    :below => @peak.value <= sample.value < range.low
   }
 }
 
@@ -28,7 +28,7 @@ pub spec fn accounts_for(
 ) -> Bool {
   every sample in samples {
     if span.from <= sample.time <= span.to and not (range.low <= sample.value <= range.high) {
-      any marker in markers { reports(marker, name, sample, range) }
+      any marker in markers { marker.reports(name, sample, range) }
     }
   }
 }
@@ -63,7 +63,7 @@ fn runs_outside(name: Str, samples: [Sample], range: ValueRange) -> List<Overflo
   proved require is_in_order(samples)
 
   claim every sample in samples {
-    range.has(sample.value) or any marker in result { reports(marker, name, sample, range) }
+    range.has(sample.value) or any marker in result { marker.reports(name, sample, range) }
   }
 
   claim every marker in result {

@@ -11,7 +11,7 @@ pub spec fn Viewport.samples_of(self, name: Str) -> [Sample] {
 }
 
 // The samples of a series that are still unseen, whether it's shown or hidden.
-spec fn Viewport.unseen_of(self, name: Str) -> [Sample] {
+pub spec fn Viewport.unseen_of(self, name: Str) -> [Sample] {
   if @shown.get(name) is some(found) { return found.unseen() }
   if @hidden.get(name) is some(found) { found.unseen() } else { [] }
 }

@@ -19,7 +19,7 @@ pub fn ValueRange.covering(low: F64, high: F64) -> ValueRange {
     result.low <= max(low, -F64.max_value()) and min(high, F64.max_value()) <= result.high
   }
 
-  claim if is_tall_enough(low, high) { result.low == low and result.high == high }
+  claim if ValueRange.is_tall_enough(low, high) { result.low == low and result.high == high }
 
   bottom = nearest_finite(low)
   top = max(nearest_finite(high), bottom)
@@ -33,7 +33,7 @@ pub fn ValueRange.covering(low: F64, high: F64) -> ValueRange {
 }
 
 // Whether a range can have just these edges.
-pub spec fn is_tall_enough(low: F64, high: F64) -> Bool {
+pub spec fn ValueRange.is_tall_enough(low: F64, high: F64) -> Bool {
   low.is_finite()
     and high.is_finite()
     and low < high
