@@ -1,4 +1,4 @@
-import viewport { Axis, Options, Viewport }
+import viewport { Axis, Frame, Options, Spikes, Viewport }
 import ./helpers { edges, feed, second }
 
 // It shows 90s to 100s, and -10 to 110.
@@ -115,4 +115,21 @@ test "a gesture that makes no sense is refused" {
   expect chart.set_value_range(5.0, 5.0) fails :empty_range
   expect chart.set_value_range(0.0, F64.infinity()) fails :not_finite
   expect chart.frame(0s) == before
+}
+
+test "data outside a held time span moves neither axis" (arrivals: List<(u8, Bool, i32)>) {
+  spikes = each(Spikes.all)
+  var quiet = Viewport(Options { spikes })
+  feed(edit quiet, "cpu", 0, [1000.0, 1000.0, 0.0, 1.0, 0.0, 1.0, 0.0, 50.0])
+  _ = quiet.frame(0s)
+
+  // The range starts a quiet spell here, and shrinks during the longer runs.
+  quiet.set_time_range(second(2), second(7))
+  var busy = copy quiet
+  for (gap, is_later, value) in arrivals {
+    busy.add("cpu", second(if is_later { 8 + Int(gap) } else { 1 - Int(gap) }), F64(value))
+    expected = quiet.frame(400ms)
+    frame = busy.frame(400ms)
+    expect frame == Frame { ..expected, unseen: frame.unseen }
+  }
 }
