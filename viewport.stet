@@ -91,6 +91,19 @@ pub type Viewport {
     stays(:time, old self, self) and stays(:value, old self, self)
   }
 
+  // Adding and forgetting leave the vertical axis to the next frame.
+  claim every pub method except [
+    frame,
+    pan,
+    zoom,
+    set_value_range,
+    hold,
+    follow,
+    hide,
+    toggle,
+    remove,
+  ] { identical(@value_axis, (old self).value_axis) }
+
   // The settings stay as the caller chose them.
   claim every pub method { identical(@options, (old self).options) }
   claim every pub method except [set_window] { @time_axis.window == (old self).time_axis.window }
