@@ -24,6 +24,6 @@ pub data Options {
   // How long an axis takes to reach a new range.
   ease: Period = 250ms,
   spikes: Spikes = :fit,
-  // A lone sample is a spike if it's more than this many times the height of the rest beyond them.
+  // A lone sample is a spike if it's more than this many times the bulk's height beyond the bulk.
   spike_distance: Amount = 1.0,
 }
