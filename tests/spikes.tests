@@ -59,3 +59,48 @@ test "a spike is judged against all the shown series" {
   chart.hide("disk")
   expect peaks(chart.frame(0s)) == [150.0]
 }
+
+// Twenty values that go between 40 and 50, with 900 at these places.
+fn wavy(far_at: [Int]) -> List<F64> {
+  List.filled_by(20, i => if far_at.has(i) { 900.0 } else if i % 2 == 0 { 40.0 } else { 50.0 })
+}
+
+test "values that keep coming back are fitted" {
+  frame = frame_of(List.filled_by(60, i => F64(i % 3 * 5)))
+  expect edges(frame) == (-1.0, 11.0) and frame.overflow.is_empty()
+}
+
+test "three far samples are fitted if the last is at most ten places after the first" {
+  close = frame_of(wavy([2, 7, 12]))
+  expect edges(close) == (-46.0, 986.0) and close.overflow.is_empty()
+  apart = frame_of(wavy([2, 7, 13]))
+  expect edges(apart) == (39.0, 51.0) and peaks(apart) == [900.0, 900.0, 900.0]
+}
+
+test "the three can be on different sides" {
+  var values = wavy([2, 7, 12])
+  values[each(2, 7, 12)] = -100.0
+  expect edges(frame_of(values)) == (-200.0, 1000.0)
+}
+
+test "another spike in the same series stays one" {
+  var values = wavy([2, 7, 12])
+  values[18] = 5000.0
+  frame = frame_of(values)
+  expect edges(frame) == (-46.0, 986.0) and peaks(frame) == [5000.0]
+}
+
+test "spikes of different series don't make a three" {
+  var chart = Viewport(marking)
+  feed(edit chart, "cpu", 0, wavy([2, 7]))
+  feed(edit chart, "disk", 0, wavy([10]))
+  frame = chart.frame(16ms)
+  expect edges(frame) == (39.0, 51.0) and peaks(frame) == [900.0, 900.0, 900.0]
+}
+
+test "a far sample that's out of view isn't one of the three" {
+  var chart = Viewport(Options { ..marking, window: 16s })
+  feed(edit chart, "cpu", 0, wavy([2, 7, 12]))
+  frame = chart.frame(16ms)
+  expect edges(frame) == (39.0, 51.0) and peaks(frame) == [900.0, 900.0]
+}
