@@ -17,7 +17,7 @@ import ./src/series {
   Series, beyond, count_at, count_unseen, drops_only_before, forget_all_after, forget_all_before,
   has_time, mark_all_seen, newest_time, until,
 }
-import ./src/spikes { extent_without_spikes, is_spike, only_spikes_overflow }
+import ./src/spikes { extent_without_spikes, is_spike, leaves_out_few, only_spikes_overflow }
 import ./src/time_axis { TimeAxis }
 import ./src/time_range
 import ./src/value_axis { ValueAxis }
@@ -262,6 +262,9 @@ pub fn Viewport.frame(edit self, elapsed: Period) -> Frame {
       @target() is some(target) and target.has(value)
     }
   }
+
+  // Whatever counts as a spike, the target leaves out at most two of any eleven samples in a row.
+  claim if @target() is some(target) { leaves_out_few(@shown, @time_axis.goal, target) }
 
   // Room is only given up when a quiet spell has lasted its time, and never while the data's
   // lively.

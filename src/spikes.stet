@@ -41,6 +41,24 @@ spec fn only_lone_are_beyond(samples: [Sample], low: F64, high: F64) -> Bool {
   }
 }
 
+// Whether at most two of any eleven samples in a row that a series has in the span are outside the
+// range.
+pub spec fn leaves_out_few(all: Map<Text, Series>, span: TimeRange, range: ValueRange) -> Bool {
+  every _, series in all { few_are_beyond(series.within(span), range.low, range.high) }
+}
+
+spec fn few_are_beyond(samples: [Sample], low: F64, high: F64) -> Bool {
+  every k in 0..samples.size {
+    every j in 0..k {
+      every i in max(k - 10, 0)..j {
+        low <= samples[i].value <= high
+          or low <= samples[j].value <= high
+          or low <= samples[k].value <= high
+      }
+    }
+  }
+}
+
 // Whether a value is more than `distance` times the bulk's height beyond it. `bulk_within` claims
 // that the bulk has all but lone samples.
 pub spec fn is_spike(value: F64, all: Map<Text, Series>, span: TimeRange, distance: F64) -> Bool {

@@ -1,3 +1,4 @@
+import random
 import viewport { Frame, Options, Viewport }
 import ./helpers { edges, feed, second }
 
@@ -103,4 +104,17 @@ test "a far sample that's out of view isn't one of the three" {
   feed(edit chart, "cpu", 0, wavy([2, 7, 12]))
   frame = chart.frame(16ms)
   expect edges(frame) == (39.0, 51.0) and peaks(frame) == [900.0, 900.0]
+}
+
+test "at most two of any eleven samples in a row are off the chart" (seed: u64) {
+  var rng = random.new(seed)
+  rarity = 2 + rng.below(10)
+  values = List.filled_by(60, _ => {
+    if rng.below(rarity) == 0 { (rng.float() - 0.5) * 2000.0 } else { rng.float() }
+  })
+
+  range = frame_of(values).values
+  for last in 10..values.size {
+    expect values[last - 10..last + 1].count(value => not range.has(value)) <= 2
+  }
 }
