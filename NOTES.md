@@ -1,7 +1,6 @@
 # Notes
 
 ## Open questions
-- **Is a far value that keeps coming back a lone spike?** Taken as yes, if two other samples are between each and the next. So with `spikes: :overflow`, a series that repeats 0, 5, 10 gets a range of 4.5 to 5.5, and two thirds of it is overflow. The alternative is to fit them once they're more than some share of the samples in view, and that share would need choosing.
 - **Should `forget_before` free samples that the view is far behind?** Taken as no: it keeps all from the view onward. So memory grows without limit while time is held, every series is hidden or no frames are taken, as in a background tab. The alternative is to go by the cutoff alone while time is following, and to let the last frame's line lose its samples.
 - **Should hiding or removing a series refit at once if it has nothing in view?** Taken as yes, as for any other. So a program that removes a long-dead series can shrink the range with no quiet spell, and give up room that another series needed a moment ago. The alternative is to refit only for a series with samples in view. Room that it took earlier would then go after a quiet spell, or stay if the range isn't too tall.
 - **Should the view catch up with a busy stream within `ease`?** Taken as no: each newer sample starts the move again. At 60 frames a second, the view trails by the last 70 ms or so of arrivals, which is more than a whole window in a replay at 1,000 times. After an hour's pause it takes about 650 ms to come within a second. The alternative is to move with the stream and ease only the gap, which would make a sparse stream jump.
@@ -17,6 +16,7 @@
 7. A sample that the view has reached never counts again.
 8. Adding the package to my project, as the README says, succeeds.
 9. All that the README calls proved is proved in my project too, with the ordinary commands, on a machine that has never proved it.
+10. Of any eleven samples in a row that one series has in view, at most two are left out of the scaling as spikes.
 
 ## Other rules
 - The vertical range still scales while only time is held. It fits the samples in the held span, with the usual quiet spell, so data that arrives outside that span never moves it.
@@ -31,6 +31,7 @@
 - Gestures aren't eased, and start from what the last frame showed. A pan of 0 or a zoom of 1 leaves the axis following.
 - Zooming time stops it following, and panning back to the newest sample doesn't start it again.
 - Two far samples in a row on the same side, or with one sample between them, aren't lone. So a real jump is overflow until the next sample confirms it.
+- Only far samples that are in view, and in one series, make a pattern. So when the first of three scrolls out of view, the other two are spikes again.
 - A series with fewer than five samples in view has no spikes. Spikes are judged against all the shown series together.
 - A sample is unseen from its arrival until the right edge of a returned frame is at or past its time. So a late one to the left of the view is seen at the next frame, and a gesture sees nothing until a frame shows where it went.
 - While time is following, the unseen count is 0. While it's inspecting, the count includes what arrived while it was still following, whichever gesture stopped it.

@@ -17,7 +17,7 @@ import ./src/series {
   Series, beyond, count_at, count_unseen, drops_only_before, forget_all_after, forget_all_before,
   has_time, mark_all_seen, newest_time, until,
 }
-import ./src/spikes { extent_without_spikes, is_spike, leaves_out_few, only_spikes_overflow }
+import ./src/spikes { extent_without_spikes, is_ordinary, leaves_out_few, only_spikes_overflow }
 import ./src/time_axis { TimeAxis }
 import ./src/time_range
 import ./src/value_axis { ValueAxis }
@@ -353,6 +353,12 @@ pub fn Viewport.frame(edit self, elapsed: Period) -> Frame {
     }
   } by {
     only_spikes_are_left_out(self, values)
+  }
+
+  prove every range: ValueRange {
+    if has_room(range, in_view) { leaves_out_few(@shown, @time_axis.goal, range) }
+  } by {
+    few_are_left_out(self, range)
   }
 
   // A settled one has a range that isn't too tall.

@@ -24,6 +24,7 @@ pub data Options {
   // How long an axis takes to reach a new range.
   ease: Period = 250ms,
   spikes: Spikes = :fit,
-  // A lone sample is a spike if it's more than this many times the bulk's height beyond the bulk.
+  // A lone sample is a spike if it's more than this many times the bulk's height beyond the bulk,
+  // and isn't one of three such samples among eleven in a row.
   spike_distance: Amount = 1.0,
 }

@@ -1,7 +1,8 @@
 // Leaves lone spikes out of the scaling.
 //
 // The median of three samples in a row ignores one wild value but not two, so the medians give the
-// bulk of the data. Whatever is far beyond that bulk has no neighbor out there with it.
+// bulk of the data. Whatever is far beyond that bulk has no neighbor out there with it. It's a
+// spike, unless it's one of three such samples that are close enough together to be a pattern.
 
 import ./extent { Extent, has_value, include, is_in_view }
 import ./series { Finite, Sample, Series }
@@ -10,6 +11,9 @@ import ./value_range { ValueRange }
 
 // With fewer samples than this in view, a series has no bulk to tell a spike from.
 const fewest_to_judge = 5
+
+// Three far samples are a pattern if the last is at most this many places after the first.
+const longest_pattern = 10
 
 // Whether each sample in the span that's outside the range is both lone and far from the rest.
 pub spec fn only_spikes_overflow(
@@ -20,8 +24,10 @@ pub spec fn only_spikes_overflow(
 ) -> Bool {
   every _, series in all {
     only_lone_are_beyond(series.within(span), range.low, range.high)
-      and every sample in series.within(span) {
-        range.has(sample.value) or is_spike(sample.value, all, span, distance)
+      and every at, sample in series.within(span) {
+        range.has(sample.value)
+          or (bulk_within(all, span) is some(bulk)
+            and is_spike(series.within(span), at, bulk, distance))
       }
   }
 }
@@ -59,12 +65,47 @@ spec fn few_are_beyond(samples: [Sample], low: F64, high: F64) -> Bool {
   }
 }
 
-// Whether a value is more than `distance` times the bulk's height beyond it. `bulk_within` claims
-// that the bulk has all but lone samples.
-pub spec fn is_spike(value: F64, all: Map<Text, Series>, span: TimeRange, distance: F64) -> Bool {
-  bulk_within(all, span) is some(bulk) and is_far(value, bulk, distance)
+// Whether a sample in the span that isn't a spike has this value. `bulk_within` claims that the
+// bulk has all but lone samples.
+pub spec fn is_ordinary(
+  value: F64,
+  all: Map<Text, Series>,
+  span: TimeRange,
+  distance: F64,
+) -> Bool {
+  bulk_within(all, span) is some(bulk)
+    and any _, series in all { has_ordinary(series.within(span), value, bulk, distance) }
 }
 
+spec fn has_ordinary(samples: [Sample], value: F64, bulk: Extent, distance: F64) -> Bool {
+  any at, sample in samples {
+    sample.value == value and not is_spike(samples, at, bulk, distance)
+  }
+}
+
+// Whether the sample at this place is far from the bulk, and is part of no pattern.
+spec fn is_spike(samples: [Sample], at: Int, bulk: Extent, distance: F64) -> Bool {
+  is_far_at(samples, at, bulk, distance) and every k in 0..samples.size {
+    every j in 0..k {
+      every i in 0..j {
+        if at == i or at == j or at == k { not is_pattern(samples, i, j, k, bulk, distance) }
+      }
+    }
+  }
+}
+
+spec fn is_pattern(samples: [Sample], i: Int, j: Int, k: Int, bulk: Extent, distance: F64) -> Bool {
+  i < j < k <= i + 10
+    and is_far_at(samples, i, bulk, distance)
+    and is_far_at(samples, j, bulk, distance)
+    and is_far_at(samples, k, bulk, distance)
+}
+
+spec fn is_far_at(samples: [Sample], at: Int, bulk: Extent, distance: F64) -> Bool {
+  0 <= at < samples.size and is_far(samples[at].value, bulk, distance)
+}
+
+// Whether a value is more than `distance` times the bulk's height beyond it.
 spec fn is_far(value: F64, bulk: Extent, distance: F64) -> Bool {
   reach = (bulk.high / 2.0 - bulk.low / 2.0) * distance * 2.0
   not (bulk.low <= value <= bulk.high or bulk.low - reach <= value <= bulk.high + reach)
@@ -79,51 +120,100 @@ spec fn has_all_but_lone(extent: Extent?, samples: [Sample]) -> Bool {
 pub fn extent_without_spikes(all: Map<Text, Series>, span: TimeRange, distance: F64) -> Extent? {
   claim every _, series in all { has_all_but_lone(result, series.within(span)) }
   claim every _, series in all {
-    every sample in series.within(span) {
+    every at, sample in series.within(span) {
       result is some(extent)
-        and (extent.has(sample.value) or is_spike(sample.value, all, span, distance))
+        and bulk_within(all, span) is some(bulk)
+        and (extent.has(sample.value) or is_spike(series.within(span), at, bulk, distance))
     }
   }
 
   claim if result is some(extent) {
-    is_in_view(extent.low, all, span)
-      and not is_spike(extent.low, all, span, distance)
-      and is_in_view(extent.high, all, span)
-      and not is_spike(extent.high, all, span, distance)
+    is_ordinary(extent.low, all, span, distance) and is_ordinary(extent.high, all, span, distance)
   }
 
   bulk = try bulk_within(all, span)
   var extent = bulk
   for _, series in all {
-    extent = with_near(extent, series.within(span), bulk, distance)
+    extent = with_ordinary(extent, series.within(span), bulk, distance)
   }
 
   extent
 }
 
-// Returns the extent, grown to take in the samples that aren't far from the bulk.
-fn with_near(start: Extent, samples: [Sample], bulk: Extent, distance: F64) -> Extent {
+// Returns the extent, grown to take in the samples that aren't spikes.
+fn with_ordinary(start: Extent, samples: [Sample], bulk: Extent, distance: F64) -> Extent {
   proved require start.covers(bulk)
 
   claim result.covers(start)
-  claim every sample in samples {
-    result.has(sample.value) or is_far(sample.value, bulk, distance)
+  claim every at, sample in samples {
+    result.has(sample.value) or is_spike(samples, at, bulk, distance)
   }
 
-  claim result.low == start.low
-    or (has_value(samples, result.low) and not is_far(result.low, bulk, distance))
-  claim result.high == start.high
-    or (has_value(samples, result.high) and not is_far(result.high, bulk, distance))
+  claim result.low == start.low or has_ordinary(samples, result.low, bulk, distance)
+  claim result.high == start.high or has_ordinary(samples, result.high, bulk, distance)
 
   reach = bulk.half_height() * distance * 2.0
   var extent = start
-  for sample in samples {
+
+  // The places of the last two far samples. A sample that's in a pattern is also in one that skips
+  // no far sample, so there's no need to look further back.
+  var earlier: Size? = none, latest: Size? = none
+  for at, sample in samples {
+    invariant extent.covers(start)
+    invariant is_last_far(latest, samples, at, bulk, distance)
+    invariant is_last_far(earlier, samples, latest else 0, bulk, distance)
+    invariant every i in 0..at {
+      extent.has(samples[i].value) or is_far_at(samples, i, bulk, distance)
+    }
+
+    invariant every k in 0..at {
+      every j in 0..k {
+        every i in 0..j {
+          if is_pattern(samples, i, j, k, bulk, distance) {
+            extent.has(samples[i].value)
+              and extent.has(samples[j].value)
+              and extent.has(samples[k].value)
+          }
+        }
+      }
+    }
+
+    invariant extent.low == start.low or has_ordinary(samples, extent.low, bulk, distance)
+    invariant extent.high == start.high or has_ordinary(samples, extent.high, bulk, distance)
+
+    if bulk.has(sample.value) { continue }
     if bulk.low - reach <= sample.value <= bulk.high + reach {
       extent = extent.joined(Extent.of(sample.value))
+      continue
     }
+
+    if earlier is some(first) and latest is some(second) and at - first <= longest_pattern {
+      prove is_pattern(samples, first, second, at, bulk, distance)
+      extent = extent
+        .joined(Extent.of(samples[first].value))
+        .joined(Extent.of(samples[second].value))
+        .joined(Extent.of(sample.value))
+    }
+
+    earlier = latest
+    latest = at
   }
 
   extent
+}
+
+// Whether this is the place of the last far sample before `end`, or none if there isn't one.
+spec fn is_last_far(
+  place: Size?,
+  samples: [Sample],
+  end: Int,
+  bulk: Extent,
+  distance: F64,
+) -> Bool {
+  (if place is some(at) { at < end and is_far_at(samples, at, bulk, distance) })
+    and every i in 0..end {
+      if is_far_at(samples, i, bulk, distance) { place is some(at) and i <= at }
+    }
 }
 
 fn bulk_within(all: Map<Text, Series>, span: TimeRange) -> Extent? {

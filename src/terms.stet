@@ -95,9 +95,10 @@ pub spec fn Viewport.quiet_for(self) -> Period { @value_axis.scale.quiet_for() }
 // Whether a shown sample that isn't a spike has this value, in the times that the view is heading
 // for.
 spec fn Viewport.needs_room_for(self, value: F64) -> Bool {
-  is_in_view(value, @shown, @time_axis.goal)
-    and (@options.spikes is :fit
-      or not is_spike(value, @shown, @time_axis.goal, @options.spike_distance))
+  match @options.spikes {
+    :fit => is_in_view(value, @shown, @time_axis.goal)
+    :overflow => is_ordinary(value, @shown, @time_axis.goal, @options.spike_distance)
+  }
 }
 
 // Whether every such sample is inside the range.

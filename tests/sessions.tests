@@ -304,8 +304,7 @@ fn Session.check_arrived(self, frame: Frame) {
 // any two neighbors both do, and in a short series a point is its own neighbor.
 fn Session.ordinary_points(self, frame: Frame) -> List<Point> {
   lines = Name.all.map(name => @in_view(name, frame))
-  all = lines.flat_map(line => copy line)
-  if @options.spikes == :fit { return all }
+  if @options.spikes == :fit { return lines.flat_map(line => copy line) }
 
   var low = F64.infinity(), high = -F64.infinity()
   for line in lines {
@@ -321,7 +320,23 @@ fn Session.ordinary_points(self, frame: Frame) -> List<Point> {
 
   // The height itself may overflow.
   reach = (high / 2.0 - low / 2.0) * @options.spike_distance * 2.0
-  all.filter(it => low - reach <= it.value <= high + reach)
+  lines.flat_map(line => leaving_out_spikes(line, low - reach, high + reach))
+}
+
+// A point beyond these limits is a spike, unless some eleven in a row have it and two more.
+fn leaving_out_spikes(line: [Point], low: F64, high: F64) -> List<Point> {
+  var kept = List<Point>()
+  for at, point in line {
+    var is_kept = low <= point.value <= high
+    for first in max(at - 10, 0)..=at {
+      eleven = line[first..].first_items(11)
+      if eleven.count(it => not (low <= it.value <= high)) >= 3 { is_kept = true }
+    }
+
+    if is_kept { kept.push(point) }
+  }
+
+  kept
 }
 
 type Distance = Int where 0 <= it <= 3
@@ -369,6 +384,20 @@ fn likely_step(edit rng: random.Rng) -> Step {
 test "the rules hold through a long session" (seed: u64, setup: Setup) {
   var session = Session(setup.options()), rng = random.new(seed)
   for _ in 0..200 { session.run(likely_step(edit rng)) }
+}
+
+// The sessions above seldom have three far samples close together.
+test "the rules hold for a stream that's full of far samples" (seed: u64, distance: Distance) {
+  var session = Session(Options { spikes: :overflow, spike_distance: F64(distance) })
+  var rng = random.new(seed)
+  rarity = 3 + rng.below(6)
+  for n in 0..80 {
+    // A far sample is followed by two that aren't, or it could be part of the bulk.
+    is_far = n % 3 == 0 and rng.below(rarity) < 3
+    value = if is_far { (rng.float() - 0.5) * 2000.0 } else { rng.float() }
+    session.run(:add(:a, 0, value))
+    if n % 4 == 0 { session.run(:draw(1000)) }
+  }
 }
 
 test "no edge moves in until a quiet spell after the last expansion" (seed: u64) {

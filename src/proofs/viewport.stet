@@ -15,6 +15,12 @@ proof fn only_spikes_are_left_out(chart: Viewport, range: ValueRange) {
   }
 }
 
+proof fn few_are_left_out(chart: Viewport, range: ValueRange) {
+  require has_room(range, room_needed(chart.shown, chart.time_axis.goal, chart.options))
+
+  claim leaves_out_few(chart.shown, chart.time_axis.goal, range)
+}
+
 proof fn is_snug_around_the_samples(chart: Viewport, range: ValueRange) {
   require if room_needed(chart.shown, chart.time_axis.goal, chart.options) is some(needed) {
     is_snug(needed, range, chart.options)
