@@ -1,0 +1,78 @@
+// Checks what `forget_before` frees when the view has fallen behind the stream.
+
+import viewport { Viewport }
+import ./helpers { feed, second }
+
+// Adds a sample at each second from the first to the last.
+fn stream(edit chart: Viewport, name: Str, first: Int, last: Int) {
+  feed(edit chart, name, first, List.filled(last - first + 1, 1.0))
+}
+
+// Its last frame showed 39s to 99s.
+fn drawn_once() -> Viewport {
+  var chart = Viewport()
+  stream(edit chart, "cpu", 0, 99)
+  _ = chart.frame(16ms)
+  chart
+}
+
+// Returns the first and last seconds that a series has left after forgetting.
+fn left_after(cutoff: Int, take chart: Viewport, name: Str = "cpu") -> (Int, Int) {
+  chart.forget_before(second(cutoff))
+  chart.show(name)
+  chart.set_time_range(second(-1), second(1_000_000))
+  line = chart.line(name)
+  first = line[0].time.seconds()
+  last = line[line.size - 1].time.seconds()
+  expect line.size == last - first + 1
+  (first, last)
+}
+
+test "a chart that takes no frames frees all but the live window" {
+  var chart = drawn_once()
+  stream(edit chart, "cpu", 100, 9999)
+  expect left_after(9000, chart) == (9000, 9999)
+  expect left_after(9990, chart) == (9938, 9999)
+}
+
+test "so does one that has never taken a frame" {
+  var chart = Viewport()
+  stream(edit chart, "cpu", 0, 9999)
+  expect left_after(9990, chart) == (9938, 9999)
+  chart.set_window(100s)
+  expect left_after(9990, chart) == (9898, 9999)
+}
+
+test "the last frame's span is kept until it ends before the live window" {
+  var chart = drawn_once()
+  stream(edit chart, "cpu", 100, 159)
+  expect left_after(150, chart) == (38, 159)
+  stream(edit chart, "cpu", 160, 160)
+  expect left_after(150, chart) == (99, 160)
+}
+
+test "a hidden series keeps the live window that it would have if it were shown" {
+  var chart = drawn_once()
+  has_second_series = each(false, true)
+  if has_second_series { stream(edit chart, "disk", 0, 99) }
+  chart.hide("cpu")
+  stream(edit chart, "cpu", 100, 9999)
+  _ = chart.frame(16ms)
+  expect left_after(9990, chart) == (9938, 9999)
+  if has_second_series { expect left_after(9990, chart, "disk") == (38, 99) }
+}
+
+test "a series that has stopped goes by the newest shown sample, even if it's hidden" {
+  var chart = drawn_once()
+  if each(false, true) { chart.hide("cpu") }
+  stream(edit chart, "disk", 100, 9999)
+  expect left_after(9990, chart) == (99, 99)
+}
+
+test "a chart whose time is held keeps all from the view onward" {
+  var chart = drawn_once()
+  chart.hold(:time)
+  stream(edit chart, "cpu", 100, 9999)
+  _ = chart.frame(16ms)
+  expect left_after(9990, chart) == (38, 9999)
+}
