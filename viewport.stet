@@ -210,6 +210,11 @@ pub fn Viewport.forget_before(edit self, cutoff: Moment) {
     every i in 1..@samples_of(name).size { @samples_of(name)[i].time >= limit }
   }
 
+  // While time is following, that bounds each series, however long ago the last frame was.
+  claim if @time_axis.mode is :following {
+    every name: Text { @has_only_recent(name, cutoff) }
+  }
+
   view_start = min(@time_axis.range.from, @time_axis.goal.from)
   forget_all_before(edit @shown, cutoff, view_start)
   forget_all_before(edit @hidden, cutoff, view_start)

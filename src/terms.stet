@@ -82,6 +82,17 @@ pub spec fn Viewport.is_at_newest(self, span: TimeRange) -> Bool {
   }
 }
 
+// Whether all but the first of a series' samples are from the cutoff on, or are no further from its
+// newest one than the window and the view are wide together.
+pub spec fn Viewport.has_only_recent(self, name: Str, cutoff: Moment) -> Bool {
+  samples = @samples_of(name)
+  every i in 1..samples.size {
+    samples[i].time >= cutoff
+      or samples[samples.size - 1].time.micros() - samples[i].time.micros()
+        <= @time_axis.window.micros() + @time_axis.range.width().micros()
+  }
+}
+
 // The vertical range that the chart is easing to, or has reached. There's none while that axis is
 // held, or is waiting for data to fit afresh.
 pub spec fn Viewport.target(self) -> ValueRange? { @value_axis.scale.goal }

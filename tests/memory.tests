@@ -1,5 +1,6 @@
 // Checks what `forget_before` frees when the view has fallen behind the stream.
 
+import random
 import viewport { Viewport }
 import ./helpers { feed, second }
 
@@ -75,4 +76,19 @@ test "a chart whose time is held keeps all from the view onward" {
   stream(edit chart, "cpu", 100, 9999)
   _ = chart.frame(16ms)
   expect left_after(9990, chart) == (38, 9999)
+}
+
+test "a following chart stops growing, whatever is drawn or hidden" (seed: u64) {
+  var chart = Viewport(), rng = random.new(seed)
+  names = ["cpu", "disk"]
+  rarity = [2, 20, 200][rng.below(3)]
+  for now in 0..400 {
+    for name in names { chart.add(name, second(now), 1.0) }
+    if rng.below(rarity) == 0 { _ = chart.frame(16ms) }
+    if rng.below(50) == 0 { chart.toggle(names[rng.below(2)]) }
+    chart.forget_before(second(now))
+  }
+
+  // That's two windows, and the sample before them.
+  for name in names { expect left_after(399, chart, name).0 >= 399 - 121 }
 }
