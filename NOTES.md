@@ -1,7 +1,7 @@
 # Notes
 
 ## Open questions
-- **Should `forget_before` free samples that the view is far behind?** Taken as no: it keeps all from the view onward. So memory grows without limit while time is held, every series is hidden or no frames are taken, as in a background tab. The alternative is to go by the cutoff alone while time is following, and to let the last frame's line lose its samples.
+- **May `forget_before` take from the live window while time is inspecting?** The ticket on memory said both that it never takes a sample from there, and that forgetting is unchanged while inspecting. Those clash when the held view and the cutoff both come after the live window's start, as after zooming in on the newest samples. Taken as no, since a lost sample can't be had back and keeping them costs one window at most. The alternative is to go by the held view alone, so that `follow` may return to a partly blank chart.
 - **Should hiding or removing a series refit at once if it has nothing in view?** Taken as yes, as for any other. So a program that removes a long-dead series can shrink the range with no quiet spell, and give up room that another series needed a moment ago. The alternative is to refit only for a series with samples in view. Room that it took earlier would then go after a quiet spell, or stay if the range isn't too tall.
 - **Should the view catch up with a busy stream within `ease`?** Taken as no: each newer sample starts the move again. At 60 frames a second, the view trails by the last 70 ms or so of arrivals, which is more than a whole window in a replay at 1,000 times. After an hour's pause it takes about 650 ms to come within a second. The alternative is to move with the stream and ease only the gap, which would make a sparse stream jump.
 - **Should a gesture hold an axis that has never shown any data?** Taken as yes. So a scroll over a chart that's still loading, or a zoom before the first frame, leaves it in 1970 or around 0 to 1 until `follow`. The alternative is to ignore pans and zooms until then.
@@ -17,6 +17,8 @@
 8. Adding the package to my project, as the README says, succeeds.
 9. All that the README calls proved is proved in my project too, with the ordinary commands, on a machine that has never proved it.
 10. Of any eleven samples in a row that one series has in view, at most two are left out of the scaling as spikes.
+11. While time is following, a chart that I keep forgetting old samples from doesn't keep growing, whether or not it's drawn.
+12. Forgetting old samples never takes one from a view that I'm holding, or from the live window.
 
 ## Other rules
 - The vertical range still scales while only time is held. It fits the samples in the held span, with the usual quiet spell, so data that arrives outside that span never moves it.
@@ -36,6 +38,6 @@
 - A sample is unseen from its arrival until the right edge of a returned frame is at or past its time. So a late one to the left of the view is seen at the next frame, and a gesture sees nothing until a frame shows where it went.
 - While time is following, the unseen count is 0. While it's inspecting, the count includes what arrived while it was still following, whichever gesture stopped it.
 - The right edge reaches a hidden series' samples too. Those that it hasn't reached count once the series is shown.
-- `forget_before` keeps everything from the sample just before the view onward. If the view is moving back, that starts from where it's heading.
+- If a gesture has moved time since the last frame, `forget_before` goes by where it left the view, as `line` does. Before any frame or gesture, the view is the placeholder.
 - An unseen sample that's forgotten or removed no longer counts, and one that's kept still does.
 - Samples with the same time are all kept, in the order that they came.

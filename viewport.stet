@@ -9,13 +9,14 @@ must only panic explicitly
 part src/terms, src/proofs/viewport
 
 import ./src/extent { Extent, extent_within, is_in_view }
+import ./src/forgetting { forget_all_before, is_behind, live_start_of, start_of_kept }
 import ./src/mode
 import ./src/options
 import ./src/overflow { accounts_for, fits, overflow_within }
 import ./src/scale { has_room, is_lively, is_snug }
 import ./src/series {
-  Series, beyond, count_at, count_unseen, drops_only_before, forget_all_after, forget_all_before,
-  has_time, mark_all_seen, newest_time, until,
+  Series, beyond, count_at, count_unseen, drops_only_before, forget_all_after, has_time,
+  keeps_one_before, mark_all_seen, newest_time, until,
 }
 import ./src/spikes { extent_without_spikes, is_ordinary, leaves_out_few, only_spikes_overflow }
 import ./src/time_axis { TimeAxis }
@@ -185,16 +186,43 @@ pub fn Viewport.add_all(edit self, name: Str, batch: [(Moment, F64)]) fails Prob
   home.get_or_insert(name, Series()).add_all(samples)
 }
 
-// Frees the samples before a time. It keeps whatever the view has reached back to, so that nothing
-// vanishes while someone is studying it.
+// Frees the samples before a time. It keeps the live window, which ends at the newest shown sample,
+// and all from the view onward, unless the view is following and the live window has left it
+// behind.
 pub fn Viewport.forget_before(edit self, cutoff: Moment) {
-  spec limit = min(cutoff, min(old @time_axis.range.from, old @time_axis.goal.from))
-
-  // All that's drawn stays as it is, and so does all from the cutoff on.
-  claim every name: Text { identical(@line(name), (old self).line(name)) }
+  // All that's drawn stays as it is, unless it's left behind, and so does all from the cutoff on.
   claim every name: Text {
-    drops_only_before((old self).samples_of(name), @samples_of(name), limit)
-      and drops_only_before((old self).unseen_of(name), @unseen_of(name), limit)
+    (old self).is_left_behind(name) or identical(@line(name), (old self).line(name))
+  }
+
+  claim every name: Text {
+    drops_only_before(
+      (old self).samples_of(name),
+      @samples_of(name),
+      min(cutoff, (old self).kept_from(name)),
+    )
+      and drops_only_before(
+        (old self).unseen_of(name),
+        @unseen_of(name),
+        min(cutoff, (old self).kept_from(name)),
+      )
+  }
+
+  // No sample is taken from a view that's held, or from the live window.
+  claim every name: Text {
+    every sample in (old self).samples_of(name) {
+      if (@time_axis.mode is :inspecting and @time_axis.range.has(sample.time))
+          or sample.time >= (old self).live_start(name) {
+        any kept in @samples_of(name) { identical(kept, sample) }
+      }
+    }
+  }
+
+  // While time is following, a line across the live window keeps the sample that it starts at.
+  claim every name: Text {
+    if @time_axis.mode is :following {
+      keeps_one_before((old self).samples_of(name), @samples_of(name), (old self).kept_from(name))
+    }
   }
 
   // An unseen sample stops counting just when it's dropped.
@@ -207,7 +235,9 @@ pub fn Viewport.forget_before(edit self, cutoff: Moment) {
 
   // The rest is freed, apart from the sample that a line starts at.
   claim every name: Text {
-    every i in 1..@samples_of(name).size { @samples_of(name)[i].time >= limit }
+    every i in 1..@samples_of(name).size {
+      @samples_of(name)[i].time >= min(cutoff, (old self).kept_from(name))
+    }
   }
 
   // While time is following, that bounds each series, however long ago the last frame was.
@@ -215,9 +245,9 @@ pub fn Viewport.forget_before(edit self, cutoff: Moment) {
     every name: Text { @has_only_recent(name, cutoff) }
   }
 
-  view_start = min(@time_axis.range.from, @time_axis.goal.from)
-  forget_all_before(edit @shown, cutoff, view_start)
-  forget_all_before(edit @hidden, cutoff, view_start)
+  newest = newest_time(@shown)
+  forget_all_before(edit @shown, cutoff, @time_axis, newest)
+  forget_all_before(edit @hidden, cutoff, @time_axis, newest)
 }
 
 // Drops the samples after a time, to rewind a replay or to undo a timestamp that was far too late.

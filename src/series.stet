@@ -57,6 +57,11 @@ pub spec fn drops_only_before(before: [Sample], after: [Sample], limit: Moment) 
     and every i in 0..dropped { before[i].time < limit }
 }
 
+// Whether `after` still starts before this time, unless nothing was dropped.
+pub spec fn keeps_one_before(before: [Sample], after: [Sample], time: Moment) -> Bool {
+  after.size == before.size or (after.first() is some(first) and first.time < time)
+}
+
 pub fn Series.new() -> Series { Series {} }
 
 // Returns the samples that no frame's right edge has reached since they arrived.
@@ -99,6 +104,7 @@ pub fn Series.forget_before(edit self, cutoff: Moment, view_start: Moment) {
     if span.from >= view_start { identical(@across(span), (old self).across(span)) }
   }
 
+  claim keeps_one_before(old @samples, @samples, view_start)
   claim every i in 1..@samples.size { @samples[i].time >= min(cutoff, view_start) }
 
   before_line = max(count_before(@samples, view_start) - 1, 0)
@@ -210,10 +216,6 @@ pub fn newest_time(all: Map<Text, Series>) -> Moment? {
   }
 
   all.filter_map((_, series) => series.samples.last()?.time).max()
-}
-
-pub fn forget_all_before(edit all: Map<Text, Series>, cutoff: Moment, view_start: Moment) {
-  for _, edit series in all { series.forget_before(cutoff, view_start) }
 }
 
 pub fn forget_all_after(edit all: Map<Text, Series>, cutoff: Moment) {

@@ -82,6 +82,23 @@ pub spec fn Viewport.is_at_newest(self, span: TimeRange) -> Bool {
   }
 }
 
+// Where a series' live window begins. That window ends at the newest sample that would be shown if
+// this series were.
+pub spec fn Viewport.live_start(self, name: Str) -> Moment {
+  live_start_of(@samples_of(name), @time_axis, newest_time(@shown))
+}
+
+// Whether time is following, and the view ends before a series' live window begins.
+pub spec fn Viewport.is_left_behind(self, name: Str) -> Bool {
+  is_behind(@time_axis, @live_start(name))
+}
+
+// The time from which a series keeps its samples, whatever the cutoff. It's the start of the live
+// window, or of the view if that's earlier and hasn't been left behind.
+pub spec fn Viewport.kept_from(self, name: Str) -> Moment {
+  start_of_kept(@time_axis, @live_start(name))
+}
+
 // Whether all but the first of a series' samples are from the cutoff on, or are no further from its
 // newest one than the window and the view are wide together.
 pub spec fn Viewport.has_only_recent(self, name: Str, cutoff: Moment) -> Bool {

@@ -92,3 +92,17 @@ test "a following chart stops growing, whatever is drawn or hidden" (seed: u64) 
   // That's two windows, and the sample before them.
   for name in names { expect left_after(399, chart, name).0 >= 399 - 121 }
 }
+
+test "zooming in on the newest samples doesn't lose the rest of the live window" {
+  var chart = drawn_once()
+  chart.zoom(:time, 6.0, 1.0)
+  expect chart.frame(16ms).time.from == second(89)
+  expect left_after(99, chart) == (39, 99)
+}
+
+test "a hidden series' samples don't change what a shown one keeps" {
+  var chart = drawn_once()
+  chart.hide("disk")
+  stream(edit chart, "disk", 9000, 9999)
+  expect left_after(9990, chart) == (38, 99)
+}

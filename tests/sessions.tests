@@ -148,12 +148,24 @@ fn Session.points_of(self, name: Name) -> List<Point> {
   @points.filter(it => it.name == name).sorted_by(it => it.time)
 }
 
-// Returns the points that outlast `forget_before`. One is only dropped if the next is also to the
-// left of the view, and of where the view is heading.
+// Returns the points that outlast `forget_before`. One is only dropped if it's before the live
+// window, and the next is also to the left of each span that a line has to cross.
 fn Session.kept_from(self, name: Name, cutoff: Moment) -> List<Point> {
   var kept = @points_of(name)
-  view_start = min(@last.time.from, @heading.from)
-  while kept.size > 1 and kept[0].time < cutoff and kept[1].time < view_start { kept.remove(0) }
+  if_shown = @points.filter(it => it.name == name or not @hidden.has(it.name))
+  newest = if_shown.map(it => it.time).max() else return []
+  live_start = newest - @options.window
+
+  var starts = List<Moment>()
+  if not @held.has(:time) { starts.push(live_start) }
+  if @held.has(:time) or @last.time.to >= live_start { starts.push(@last.time.from) }
+  while kept.size > 1
+      and kept[0].time < cutoff
+      and kept[0].time < live_start
+      and starts.all(start => kept[1].time < start) {
+    kept.remove(0)
+  }
+
   kept
 }
 

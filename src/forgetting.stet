@@ -1,0 +1,75 @@
+// Decides which old samples a chart can do without.
+//
+// The view only moves when a frame is taken, so this goes by the live window as well. That's the
+// window that ends at the newest sample which would be shown if the series at hand were.
+
+import ./series { Sample, Series, count_at, drops_only_before, keeps_one_before }
+import ./time_axis { TimeAxis }
+import ./time_range { TimeRange }
+
+// Where the live window begins. A series with no samples has nothing to keep, so any time will do.
+pub spec fn live_start_of(samples: [Sample], axis: TimeAxis, newest_shown: Moment?) -> Moment {
+  last = samples.last() else return axis.range.from
+  max(last.time, newest_shown else last.time) - axis.window
+}
+
+pub spec fn is_behind(axis: TimeAxis, live_start: Moment) -> Bool {
+  axis.mode is :following and axis.range.to < live_start
+}
+
+pub spec fn start_of_kept(axis: TimeAxis, live_start: Moment) -> Moment {
+  if is_behind(axis, live_start) { live_start } else { min(axis.range.from, live_start) }
+}
+
+// What `Viewport.forget_before` claims, for one series.
+spec fn forgets(
+  before: Series,
+  after: Series,
+  cutoff: Moment,
+  axis: TimeAxis,
+  newest_shown: Moment?,
+) -> Bool {
+  live_start = live_start_of(before.samples, axis, newest_shown)
+  start = start_of_kept(axis, live_start)
+  limit = min(cutoff, start)
+  (is_behind(axis, live_start) or identical(after.across(axis.range), before.across(axis.range)))
+    and (axis.mode is :inspecting or keeps_one_before(before.samples, after.samples, start))
+    and drops_only_before(before.samples, after.samples, limit)
+    and drops_only_before(before.unseen(), after.unseen(), limit)
+    and (every time: Moment {
+      count_at(after.unseen(), time)
+        == min(count_at(before.unseen(), time), count_at(after.samples, time))
+    })
+    and (every i in 1..after.samples.size { after.samples[i].time >= limit })
+}
+
+pub fn forget_all_before(
+  edit all: Map<Text, Series>,
+  cutoff: Moment,
+  axis: TimeAxis,
+  newest_shown: Moment?,
+) {
+  claim every name: Text {
+    all.has(name) == (old all).has(name)
+      and if all.get(name) is some(now) and (old all).get(name) is some(before) {
+        forgets(before, now, cutoff, axis, newest_shown)
+      }
+  }
+
+  for _, edit series in all { forget_before(edit series, cutoff, axis, newest_shown) }
+}
+
+fn forget_before(edit series: Series, cutoff: Moment, axis: TimeAxis, newest_shown: Moment?) {
+  claim forgets(old series, series, cutoff, axis, newest_shown)
+
+  last = series.samples.last() else return
+  live = TimeRange.ending_at(max(last.time, newest_shown else last.time), axis.window)
+  view_start = match axis.mode {
+    :inspecting => axis.range.from
+    :following if axis.range.to < live.from => live.from
+    :following => min(axis.range.from, live.from)
+  }
+
+  // A view that's held may start later than the live window, which still mustn't lose a sample.
+  series.forget_before(min(cutoff, live.from), view_start)
+}
