@@ -1,7 +1,7 @@
 // Laws about more than one call. This file is only here for its proofs.
 
 import ./viewport {
-  Axis, Finite, Frame, Period, Sample, ValueRange, Viewport, Width, differ_only_in_hidden,
+  Axis, Finite, Frame, Options, Period, Sample, ValueRange, Viewport, Width, differ_only_in_hidden,
   keeps_room, stays,
 }
 
@@ -218,6 +218,72 @@ pub fn time_that_is_handed_back_follows_the_newest_sample(
 
   chart.follow(:time)
   make_all(edit chart, calls)
+  chart.frame(elapsed)
+}
+
+// Whether a call asks outright for an axis to stop following.
+spec fn stops(call: Call, axis: Axis) -> Bool {
+  match call {
+    :hold(held) => held == axis
+    :set_time_range(_, _) => axis is :time
+    :set_value_range(_, _) => axis is :value
+    else => false
+  }
+}
+
+spec fn adds(call: Call) -> Bool { call is :add(_, _, _) | :add_all(_, _) }
+
+// These claims would slow the other laws' proofs if they were on `make`.
+fn make_while_loading(edit chart: Viewport, call: Call) {
+  claim if (old chart).is_empty() and not adds(call) { chart.is_empty() }
+  claim every axis: Axis {
+    if (old chart).is_loading(axis)
+        and not stops(call, axis)
+        and ((old chart).is_empty() or call is not :frame(_)) {
+      chart.is_loading(axis)
+    }
+  }
+
+  make(edit chart, call)
+}
+
+// Take a new chart through any calls before its samples come, and any more before they're drawn.
+// The frame that draws them has each axis following, unless it was held or given a range.
+pub fn a_loading_chart_goes_to_its_data(
+  options: Options,
+  axis: Axis,
+  waiting: [Call],
+  arriving: [Call],
+  elapsed: Period,
+) -> Frame {
+  claim if (every call in waiting { not stops(call, axis) and not adds(call) })
+      and (every call in arriving { not stops(call, axis) and call is not :frame(_) }) {
+    match axis {
+      :time => result.time_mode is :following
+      :value => result.value_mode is :following
+    }
+  }
+
+  var chart = Viewport(options)
+  for at, call in waiting {
+    invariant if every earlier in waiting[..at] { not stops(earlier, axis) and not adds(earlier) } {
+      chart.is_empty() and chart.is_loading(axis)
+    }
+
+    make_while_loading(edit chart, call)
+  }
+
+  for at, call in arriving {
+    invariant if (every earlier in waiting { not stops(earlier, axis) and not adds(earlier) })
+        and (every earlier in arriving[..at] {
+          not stops(earlier, axis) and earlier is not :frame(_)
+        }) {
+      chart.is_loading(axis)
+    }
+
+    make_while_loading(edit chart, call)
+  }
+
   chart.frame(elapsed)
 }
 

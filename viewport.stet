@@ -92,6 +92,11 @@ pub type Viewport {
     stays(:time, old self, self) and stays(:value, old self, self)
   }
 
+  // Only a frame or a set range replaces a placeholder, and nothing brings one back.
+  claim every pub method except [frame, set_time_range, set_value_range] {
+    every axis: Axis { @has_placeholder(axis) == (old self).has_placeholder(axis) }
+  }
+
   // Adding and forgetting leave the vertical axis to the next frame.
   claim every pub method except [
     frame,
@@ -136,6 +141,7 @@ pub type Viewport {
 pub fn Viewport.new(options: Options = Options {}) -> Viewport {
   claim identical(result.options, options) and result.time_axis.window == options.window
   claim result.time_axis.mode is :following and result.value_axis.mode is :following
+  claim result.is_empty() and every axis: Axis { result.has_placeholder(axis) }
 
   Viewport {
     options,
@@ -291,6 +297,15 @@ pub fn Viewport.frame(edit self, elapsed: Period) -> Frame {
     @is_at_newest(result.time)
   }
 
+  // A placeholder lasts until its axis first follows some data.
+  claim @has_placeholder(:time)
+    == ((old self).has_placeholder(:time)
+      and (result.time_mode is :inspecting or newest_time(old @shown) is none))
+  claim @has_placeholder(:value) == ((old self).has_placeholder(:value) and @target() is none)
+  claim every axis: Axis {
+    if (old self).is_empty() and (old self).has_placeholder(axis) { @has_placeholder(axis) }
+  }
+
   // The target has room for new data at once.
   claim every value: F64 {
     if result.value_mode is :following and @needs_room_for(value) {
@@ -373,6 +388,10 @@ pub fn Viewport.frame(edit self, elapsed: Period) -> Frame {
     if @has_room(range) { has_room(range, in_view) }
   } by {
     room_for_the_samples_is_room_for_the_extent(self, range)
+  }
+
+  prove if (old self).is_empty() { newest_time(@shown) is none and in_view is none } by {
+    an_empty_chart_has_nothing_to_follow(self)
   }
 
   @value_axis.advance(in_view, elapsed, @options)
@@ -503,7 +522,10 @@ pub fn Viewport.zoom(edit self, axis: Axis, factor: F64, anchor: F64 = 0.5) fail
 
 pub fn Viewport.set_time_range(edit self, from: Moment, to: Moment) fails Problem {
   claim succeeds == (from < to)
-  claim if succeeds { holds_only(:time, old self, self) }
+  claim if succeeds {
+    holds_only(:time, old self, self) and not @has_placeholder(:time)
+  }
+
   claim if succeeds { @time_axis.range.from == from and @time_axis.range.to == to }
   claim if fails { identical(self, old self) }
 
@@ -512,7 +534,10 @@ pub fn Viewport.set_time_range(edit self, from: Moment, to: Moment) fails Proble
 
 pub fn Viewport.set_value_range(edit self, low: F64, high: F64) fails Problem {
   claim succeeds == (low < high and low.is_finite() and high.is_finite())
-  claim if succeeds { holds_only(:value, old self, self) }
+  claim if succeeds {
+    holds_only(:value, old self, self) and not @has_placeholder(:value)
+  }
+
   claim if succeeds { @value_axis.range.has(low) and @value_axis.range.has(high) }
   claim if ValueRange.is_tall_enough(low, high) {
     @value_axis.range.low == low and @value_axis.range.high == high

@@ -70,6 +70,27 @@ spec fn holds_only(axis: Axis, before: Viewport, after: Viewport) -> Bool {
   }
 }
 
+// Whether an axis has never followed any data, or been given a range.
+pub spec fn Viewport.has_placeholder(self, axis: Axis) -> Bool {
+  match axis {
+    :time => not @time_axis.is_placed
+    :value => not @value_axis.is_placed
+  }
+}
+
+// Whether an axis is following, and is still waiting for its first data.
+pub spec fn Viewport.is_loading(self, axis: Axis) -> Bool {
+  @has_placeholder(axis) and match axis {
+    :time => @time_axis.mode is :following
+    :value => @value_axis.mode is :following
+  }
+}
+
+// Whether no series has a sample, shown or hidden.
+pub spec fn Viewport.is_empty(self) -> Bool {
+  every name: Text { @samples_of(name).is_empty() }
+}
+
 // Whether no shown sample is later than the span, and the span is the window that ends at one of
 // them, if there are any.
 pub spec fn Viewport.is_at_newest(self, span: TimeRange) -> Bool {

@@ -13,7 +13,7 @@ pub type TimeAxis {
   pub readonly glide: Glide = Glide {},
   pub readonly window: Width,
   // False while the range is only a placeholder, which isn't worth easing from.
-  is_placed: Bool = false,
+  pub readonly is_placed: Bool = false,
 }
   claim @mode is :following or @glide.is_done()
   claim not @glide.is_done() or @range == @goal
@@ -31,6 +31,7 @@ pub spec fn TimeAxis.has_seen(self, newest: Moment?) -> Bool {
 pub fn TimeAxis.advance(edit self, newest: Moment?, elapsed: Period, ease: Period) {
   claim @glide.left <= max(max(old @glide.left, ease) - elapsed, 0s) or @mode is :inspecting
   claim if @glide.is_done() { @range == @goal }
+  claim @is_placed == (old @is_placed or (@mode is :following and newest is not none))
   claim @has_seen(newest)
   claim if (old self).has_seen(newest) {
     @goal == old @goal

@@ -13,9 +13,9 @@ pub type ValueAxis {
   pub readonly scale: Scale,
   pub readonly glide: Glide = Glide {},
   // False while the range is only a placeholder, which isn't worth easing from.
-  is_placed: Bool = false,
+  pub readonly is_placed: Bool = false,
 }
-  claim @mode is :following or @scale.goal is none
+  claim (@mode is :following and @is_placed) or @scale.goal is none
   claim if @scale.goal is some(goal) {
     not @glide.is_done() or @range == goal
   } else {
@@ -50,6 +50,8 @@ pub fn ValueAxis.advance(edit self, in_view: Extent?, elapsed: Period, options: 
   claim if @mode is :following and in_view is some(needed) and @is_settled() {
     is_snug(needed, @range, options)
   }
+
+  claim @is_placed == (old @is_placed or (@mode is :following and in_view is not none))
 
   // An axis that's held is left alone.
   claim @mode == old @mode and if @mode is :inspecting { identical(self, old self) }

@@ -41,3 +41,10 @@ proof fn room_for_the_samples_is_room_for_the_extent(chart: Viewport, range: Val
 
   claim has_room(range, room_needed(chart.shown, chart.time_axis.goal, chart.options))
 }
+
+proof fn an_empty_chart_has_nothing_to_follow(chart: Viewport) {
+  require chart.is_empty()
+
+  claim newest_time(chart.shown) is none
+  claim room_needed(chart.shown, chart.time_axis.goal, chart.options) is none
+}
