@@ -487,17 +487,20 @@ pub fn Viewport.toggle(edit self, name: Str) {
   if @is_shown(name) { @hide(name) } else { @show(name) }
 }
 
-// Gestures act at once, on the ranges of the last frame, and leave their axis inspecting.
+// Gestures act at once, on the ranges of the last frame, and leave their axis inspecting. But a pan
+// or a zoom does nothing to an axis that's following and has yet to show any data.
 
 // Moves an axis later or higher by a fraction of its length. A fraction of 0 does nothing, so a
 // sideways drag can be passed to both axes.
 pub fn Viewport.pan(edit self, axis: Axis, fraction: F64) fails Problem {
+  spec is_ignored = fraction == 0.0 or (old self).is_loading(axis)
+
   claim fails == not fraction.is_finite()
-  claim if succeeds and fraction != 0.0 { holds_only(axis, old self, self) }
-  claim if fails or fraction == 0.0 { identical(self, old self) }
+  claim if succeeds and not is_ignored { holds_only(axis, old self, self) }
+  claim if fails or is_ignored { identical(self, old self) }
 
   if not fraction.is_finite() { fail :not_finite }
-  if fraction == 0.0 { return }
+  if fraction == 0.0 or not @takes_gestures(axis) { return }
   match axis {
     :time => @time_axis.hold(@time_axis.range.panned(fraction))
     :value => @value_axis.hold(@value_axis.range.panned(fraction))
@@ -507,16 +510,27 @@ pub fn Viewport.pan(edit self, axis: Axis, fraction: F64) fails Problem {
 // Zooms in if the factor is more than 1, and out if it's less. The anchor is the point that stays
 // still, from 0 at the left or bottom to 1 at the right or top. A factor of 1 does nothing.
 pub fn Viewport.zoom(edit self, axis: Axis, factor: F64, anchor: F64 = 0.5) fails Problem {
+  spec is_ignored = factor == 1.0 or (old self).is_loading(axis)
+
   claim succeeds == (factor.is_finite() and factor > 0.0 and anchor.is_finite())
-  claim if succeeds and factor != 1.0 { holds_only(axis, old self, self) }
-  claim if fails or factor == 1.0 { identical(self, old self) }
+  claim if succeeds and not is_ignored { holds_only(axis, old self, self) }
+  claim if fails or is_ignored { identical(self, old self) }
 
   if not factor.is_finite() or not anchor.is_finite() { fail :not_finite }
   if factor <= 0.0 { fail :zoom_not_positive }
-  if factor == 1.0 { return }
+  if factor == 1.0 or not @takes_gestures(axis) { return }
   match axis {
     :time => @time_axis.hold(@time_axis.range.zoomed(factor, anchor))
     :value => @value_axis.hold(@value_axis.range.zoomed(factor, anchor))
+  }
+}
+
+// An axis that's waiting for its first data has nothing to study, and a stray scroll mustn't stop
+// it from going to that data.
+fn Viewport.takes_gestures(self, axis: Axis) -> Bool {
+  match axis {
+    :time => @time_axis.is_placed or @time_axis.mode is :inspecting
+    :value => @value_axis.is_placed or @value_axis.mode is :inspecting
   }
 }
 

@@ -116,8 +116,8 @@ fn Session.run(edit self, step: Step) {
     :hide(name) => @hidden.add(name)
     :show(name) => _ = @hidden.swap_remove(name)
     :toggle(name) => if not @hidden.swap_remove(name) { @hidden.add(name) }
-    :pan(axis, fraction) => if fraction != 0.0 { @moved_by_hand(axis) }
-    :zoom(axis, factor, _) => if factor != 1.0 { @moved_by_hand(axis) }
+    :pan(axis, fraction) => if fraction != 0.0 and not @is_loading(axis) { @moved_by_hand(axis) }
+    :zoom(axis, factor, _) => if factor != 1.0 and not @is_loading(axis) { @moved_by_hand(axis) }
     :set_time_range(from, to) => {
       @moved_by_hand(:time)
       @placed.add(:time)
@@ -185,6 +185,8 @@ fn Session.check_stored(self, name: Name) {
   scratch.set_time_range(second(-1000), second(@clock + 1000))
   expect scratch.line(name.name) == all
 }
+
+fn Session.is_loading(self, axis: Axis) -> Bool { not @held.has(axis) and not @placed.has(axis) }
 
 // Notes where a gesture left its axis, without drawing a frame.
 fn Session.moved_by_hand(edit self, axis: Axis) {
