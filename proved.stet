@@ -116,16 +116,25 @@ pub fn hidden_series_change_no_frame(edit a: Viewport, edit b: Viewport, elapsed
 
 // They go on being alike through any other calls too, until a hidden series is shown.
 pub fn hidden_series_change_no_call(edit a: Viewport, edit b: Viewport, call: Call) {
-  claim if differ_only_in_hidden(old a, old b)
-      and (every name: Text { (old a).is_shown(name) == (old b).is_shown(name) })
-      and not shows_hidden(call, old a) {
-    differ_only_in_hidden(a, b) and every name: Text { a.is_shown(name) == b.is_shown(name) }
-  } by {
+  claim if are_alike(old a, old b) and not shows_hidden(call, old a) { are_alike(a, b) } by {
     cases call
   }
 
+  if call is :add_all(name, batch) { return add_to_both(edit a, edit b, name, batch) }
   make(edit a, call)
   make(edit b, call)
+}
+
+// This case is a long search when it's proved along with the others.
+fn add_to_both(edit a: Viewport, edit b: Viewport, name: Str, batch: [(Moment, F64)]) {
+  claim if are_alike(old a, old b) { are_alike(a, b) }
+
+  a.add_all(name, batch) catch _ {}
+  b.add_all(name, batch) catch _ {}
+}
+
+spec fn are_alike(a: Viewport, b: Viewport) -> Bool {
+  differ_only_in_hidden(a, b) and every name: Text { a.is_shown(name) == b.is_shown(name) }
 }
 
 spec fn shows_hidden(call: Call, chart: Viewport) -> Bool {
