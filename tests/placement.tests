@@ -49,9 +49,11 @@ test "a vertical zoom scales the range around its anchor" (seed: u64) {
 
 test "at the limit, zooming in does nothing at all" (seed: u64) {
   var rng = random.new(seed), chart = with_values_held(edit rng)
+  chart.hold(:time)
   chart.zoom(:value, 1e300, rng.float())
   chart.zoom(:time, 1e300, rng.float())
   at_limit = chart.frame(0s)
+  expect at_limit.time.width() == 1us
   for _ in 0..10 {
     for axis in Axis.all {
       chart.zoom(axis, power_of_ten(edit rng, 0.0, 2.0), rng.float())
