@@ -2,8 +2,6 @@
 
 ## Open questions
 - **May `forget_before` take from the live window while time is inspecting?** The ticket on memory said both that it never takes a sample from there, and that forgetting is unchanged while inspecting. Those clash when the held view and the cutoff both come after the live window's start, as after zooming in on the newest samples. Taken as no, since a lost sample can't be had back and keeping them costs one window at most. The alternative is to go by the held view alone, so that `follow` may return to a partly blank chart.
-- **Should hiding or removing a series refit at once if it has nothing in view?** Taken as yes, as for any other. So a program that removes a long-dead series can shrink the range with no quiet spell, and give up room that another series needed a moment ago. The alternative is to refit only for a series with samples in view. Room that it took earlier would then go after a quiet spell, or stay if the range isn't too tall.
-- **Should the view catch up with a busy stream within `ease`?** Taken as no: each newer sample starts the move again. At 60 frames a second, the view trails by the last 70 ms or so of arrivals, which is more than a whole window in a replay at 1,000 times. After an hour's pause it takes about 650 ms to come within a second. The alternative is to move with the stream and ease only the gap, which would make a sparse stream jump.
 
 ## Rules that must always hold
 1. No sample goes missing from my chart. Each one of a shown series in the visible time span is inside the vertical range or reported as overflow, even while the range is moving.
@@ -21,7 +19,8 @@
 
 ## Other rules
 - The vertical range still scales while only time is held. It fits the samples in the held span, with the usual quiet spell, so data that arrives outside that span never moves it.
-- Hiding or removing a series refits the vertical range at once, with no quiet spell, and so does handing that axis back to the data.
+- Hiding or removing a series refits the vertical range at once, with no quiet spell, even if the series has nothing in view. So does handing that axis back to the data.
+- The view may trail a busy stream, since each newer sample starts its move again. So catching up after a gap can take longer than `ease`.
 - The chart follows the data and not a clock: the right edge heads for the newest shown sample. So the chart stops when the stream does, and a sample that's dated far in the future takes the view with it until `forget_after` drops it.
 - Both ends of a range are inside it.
 - Before any data, the view is the window that ends in 1970, from 0 to 1. That's a placeholder, and so is what a pan, a zoom or a hold makes of it. The first data that an axis follows replaces it with no easing.
