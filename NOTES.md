@@ -1,7 +1,7 @@
 # Notes
 
 ## Open questions
-- **May `forget_before` take from the live window while time is inspecting?** The ticket on memory said both that it never takes a sample from there, and that forgetting is unchanged while inspecting. Those clash when the held view and the cutoff both come after the live window's start, as after zooming in on the newest samples. Taken as no, since a lost sample can't be had back and keeping them costs one window at most. The alternative is to go by the held view alone, so that `follow` may return to a partly blank chart.
+None.
 
 ## Rules that must always hold
 1. No sample goes missing from my chart. Each one of a shown series in the visible time span is inside the vertical range or reported as overflow, even while the range is moving.
@@ -14,17 +14,25 @@
 8. Adding the package to my project, as the README says, succeeds.
 9. All that the README calls proved is proved in my project too, with the ordinary commands, on a machine that has never proved it.
 10. Of any eleven samples in a row that one series has in view, at most two are left out of the scaling as spikes.
-11. While time is following, a chart that I keep forgetting old samples from doesn't keep growing, whether or not it's drawn.
-12. Forgetting old samples never takes one from a view that I'm holding, or from the live window.
+11. While time is following, a chart that I keep forgetting old samples from doesn't keep growing, whether or not it's drawn. On the clock that takes readings, since samples beyond the live edge are kept.
+12. Forgetting old samples never takes one from a view that I'm holding, or from the live window, even while time is inspecting.
+13. Once a following view has reached the live edge, every frame ends exactly there until I steer time or take it off the clock, whatever samples come.
+14. The clock never moves an axis that I set by hand, and nor does going on or off it.
+15. Forgetting old samples never changes which series are stale, or since when.
 
 ## Other rules
 - The vertical range still scales while only time is held. It fits the samples in the held span, with the usual quiet spell, so data that arrives outside that span never moves it.
 - Hiding or removing a series refits the vertical range at once, with no quiet spell, even if the series has nothing in view. So does handing that axis back to the data.
-- The view may trail a busy stream, since each newer sample starts its move again. So catching up after a gap can take longer than `ease`.
-- The chart follows the data and not a clock: the right edge heads for the newest shown sample. So the chart stops when the stream does, and a sample that's dated far in the future takes the view with it until `forget_after` drops it.
+- Off the clock, the view may trail a busy stream, since each newer sample starts its move again. So catching up after a gap can take longer than `ease`.
+- Off the clock, the right edge heads for the newest shown sample. So the chart stops when the stream does, and a sample that's dated far in the future takes the view with it until `forget_after` drops it.
+- On the clock, it heads for the live edge, which is the latest reading minus the delay, even with no samples. The view is first carried forward by the clock's advance, unless time was held or the chart was off the clock at any point since the last frame.
+- A reading moves nothing until the next frame, so a gesture or `line` after it still goes by the last frame.
+- Changing the window eases only the left edge of a view that has reached the live edge. `follow` does nothing to a view that's already following.
+- A shown series is stale if its newest sample at or before the clock is more than the stale limit before it. The list is in the order of the names' bytes, so "B" comes before "a".
+- On the clock, forgetting keeps all from the sample just before the live window onward, in every series and either mode. It goes by the clock as it is, so a rewind doesn't bring back what was forgotten, and a series with nothing left that early isn't listed as stale.
 - Both ends of a range are inside it.
-- Before any data, the view is the window that ends in 1970, from 0 to 1. That's a placeholder, and so is what a pan, a zoom or a hold makes of it. The first data that an axis follows replaces it with no easing.
-- With nothing in view, the vertical range stays where it was heading. With no shown samples at all, so does time.
+- Before any data, the view is the window that ends in 1970, from 0 to 1. That's a placeholder, and so is what a pan, a zoom, a hold or the clock makes of it. The first data that an axis follows replaces it with no easing. For time, that's any shown sample, even one outside the live window.
+- With nothing in view, the vertical range stays where it was heading. With no shown samples at all, so does time while it's off the clock, even if the clock took it there.
 - A flat line gets the margin as a share of its value on each side, or 1 if it's at 0, unless `min_height` is set.
 - An expansion moves only the edge that was crossed. A shrink fits all that was in view during the quiet spell.
 - A range is at least a trillionth as tall as its edges are large, even if it's set by hand, and at least a microsecond wide. Zooming in stops there, and data that's flatter than that is drawn across the middle.
