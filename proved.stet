@@ -12,6 +12,8 @@ pub type Call =
   | forget_before(Moment)
   | forget_after(Moment)
   | remove(Text)
+  | set_clock(Moment)
+  | clear_clock
   | frame(Period)
   | hide(Text)
   | show(Text)
@@ -48,6 +50,8 @@ inline fn make(edit chart: Viewport, call: Call) {
     :forget_before(cutoff) => chart.forget_before(cutoff)
     :forget_after(cutoff) => chart.forget_after(cutoff)
     :remove(name) => chart.remove(name)
+    :set_clock(now) => chart.set_clock(now)
+    :clear_clock => chart.clear_clock()
     :frame(elapsed) => _ = chart.frame(elapsed)
     :hide(name) => chart.hide(name)
     :show(name) => chart.show(name)

@@ -54,7 +54,7 @@ pub data Frame {
   // How many of the shown series' samples no frame's right edge has reached since they arrived.
   // It's 0 while the time axis is following.
   unseen: Int,
-  // Whether later frames will be the same as this one, until the next sample or gesture.
+  // Whether later frames will be the same as this one, until the next sample, reading or gesture.
   is_settled: Bool,
 }
 
@@ -76,6 +76,8 @@ pub type Viewport {
   // Hidden series are kept apart, so that the code which steers the axes is never given them.
   shown: Map<Text, Series>,
   hidden: Map<Text, Series>,
+  // The latest reading, or none while the chart is off the clock.
+  clock: Moment?,
   time_axis: TimeAxis,
   value_axis: ValueAxis,
 }
@@ -147,6 +149,7 @@ pub fn Viewport.new(options: Options = Options {}) -> Viewport {
     options,
     shown: Map(),
     hidden: Map(),
+    clock: none,
     time_axis: TimeAxis(options.window),
     value_axis: ValueAxis(),
   }
@@ -278,6 +281,20 @@ pub fn Viewport.remove(edit self, name: Str) {
   @hidden.swap_remove(name)
 }
 
+// Tells the chart what time it is, which puts it on the clock. From the next frame, a time axis
+// that's following scrolls with these readings and not with the samples. A reading that's earlier
+// than the clock is ignored.
+pub fn Viewport.set_clock(edit self, now: Moment) { @clock = max(now, @clock else now) }
+
+// Takes the chart off the clock, so that it follows the samples again. The next reading can be of
+// any time.
+pub fn Viewport.clear_clock(edit self) {
+  @clock = none
+  @time_axis.leave_clock()
+}
+
+fn Viewport.live_edge(self) -> Moment? { (try @clock) - @options.delay }
+
 // Brings the axes up to date, and returns what to draw. `elapsed` is the time since the last frame.
 pub fn Viewport.frame(edit self, elapsed: Period) -> Frame {
   claim every name, line in @shown {
@@ -366,7 +383,7 @@ pub fn Viewport.frame(edit self, elapsed: Period) -> Frame {
   claim result.time == @time_axis.range and result.values == @value_axis.range
   claim result.time_mode == @time_axis.mode and result.value_mode == @value_axis.mode
 
-  @time_axis.advance(newest_time(@shown), elapsed, @options.ease)
+  @time_axis.advance(@live_edge(), newest_time(@shown), elapsed, @options.ease)
   time = @time_axis.range
   mark_all_seen(edit @shown, time.to)
   mark_all_seen(edit @hidden, time.to)

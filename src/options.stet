@@ -27,4 +27,7 @@ pub data Options {
   // A lone sample is a spike if it's more than this many times the bulk's height beyond the bulk,
   // and isn't one of three such samples among eleven in a row.
   spike_distance: Amount = 1.0,
+  // On the clock, the view ends this long before the latest reading, so that samples have time to
+  // arrive.
+  delay: Period = 0s,
 }

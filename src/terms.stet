@@ -35,6 +35,7 @@ spec fn keeps_others(name: Str, before: Viewport, after: Viewport) -> Bool {
 pub spec fn differ_only_in_hidden(a: Viewport, b: Viewport) -> Bool {
   identical(a.options, b.options)
     and identical(a.shown, b.shown)
+    and a.clock == b.clock
     and identical(a.time_axis, b.time_axis)
     and identical(a.value_axis, b.value_axis)
 }
@@ -189,7 +190,7 @@ pub spec fn keeps_room(before: Viewport, after: Viewport) -> Bool {
 
 // Whether the axes and the series are as a frame leaves them.
 pub spec fn Viewport.is_drawn(self) -> Bool {
-  @time_axis.has_seen(newest_time(@shown))
+  @time_axis.has_seen(@live_edge(), newest_time(@shown))
     and @value_axis.has_seen(room_needed(@shown, @time_axis.goal, @options), @options)
     and every _, line in @shown { line.is_marked(@time_axis.range.to) }
 }

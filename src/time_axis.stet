@@ -1,4 +1,5 @@
-// The horizontal axis. While it's following, it keeps the newest sample at its right edge.
+// The horizontal axis. While it's following, it keeps the live edge at its right, or the newest
+// sample if the chart is off the clock.
 
 import ./glide { Glide }
 import ./mode { Mode }
@@ -14,6 +15,8 @@ pub type TimeAxis {
   pub readonly window: Width,
   // False while the range is only a placeholder, which isn't worth easing from.
   pub readonly is_placed: Bool = false,
+  // Whether the axis has been following on the clock ever since the last frame.
+  pub readonly is_carried: Bool = false,
 }
   claim @mode is :following or @glide.is_done()
   claim not @glide.is_done() or @range == @goal
@@ -23,33 +26,57 @@ pub fn TimeAxis.new(window: Width) -> TimeAxis {
   TimeAxis { range, goal: range, window }
 }
 
-// Whether the axis is already heading for where this newest sample would send it.
-pub spec fn TimeAxis.has_seen(self, newest: Moment?) -> Bool {
-  @mode is :inspecting or @goal == TimeRange.ending_at(newest else @goal.to, @window)
+// Whether the axis is already heading for where this edge or newest sample would send it.
+pub spec fn TimeAxis.has_seen(self, live_edge: Moment?, newest: Moment?) -> Bool {
+  @mode is :inspecting or @goal == TimeRange.ending_at(live_edge else newest else @goal.to, @window)
 }
 
-pub fn TimeAxis.advance(edit self, newest: Moment?, elapsed: Period, ease: Period) {
+// There's no live edge while the chart is off the clock.
+pub fn TimeAxis.advance(
+  edit self,
+  live_edge: Moment?,
+  newest: Moment?,
+  elapsed: Period,
+  ease: Period,
+) {
   claim @glide.left <= max(max(old @glide.left, ease) - elapsed, 0s) or @mode is :inspecting
   claim if @glide.is_done() { @range == @goal }
   claim @is_placed == (old @is_placed or (@mode is :following and newest is not none))
-  claim @has_seen(newest)
-  claim if (old self).has_seen(newest) {
+  claim @has_seen(live_edge, newest)
+  claim if (old self).has_seen(live_edge, newest) {
     @goal == old @goal
       and @glide.left == max(old @glide.left - elapsed, 0s)
       and if (old @glide).is_done() { @range == old @range }
   }
 
   if @mode is :inspecting { return }
-  goal = TimeRange.ending_at(newest else @goal.to, @window)
+  if @is_carried and live_edge is some(edge) { @carry_to(edge) }
+  @is_carried = live_edge is not none
+
+  goal = TimeRange.ending_at(live_edge else newest else @goal.to, @window)
   if goal != @goal and @is_placed { @glide.left = ease }
   if newest is not none { @is_placed = true }
   @goal = goal
   @range = @range.toward(goal, @glide.step(elapsed))
 }
 
+// Moves the view and its goal along together, so that a move which is under way just carries on.
+fn TimeAxis.carry_to(edit self, live_edge: Moment) {
+  goal = TimeRange.ending_at(live_edge, @goal.width())
+  @range = TimeRange.ending_at(@range.to + (goal.to - @goal.to), @range.width())
+  @goal = goal
+}
+
 // Holds a range that's worked out from the one on screen, so a placeholder is still a placeholder.
 pub fn TimeAxis.hold(edit self, range: TimeRange) {
-  self = TimeAxis { ..self, mode: :inspecting, range, goal: range, glide: Glide {} }
+  self = TimeAxis {
+    ..self,
+    mode: :inspecting,
+    range,
+    goal: range,
+    glide: Glide {},
+    is_carried: false,
+  }
 }
 
 // Holds a range that the caller chose.
@@ -59,6 +86,8 @@ pub fn TimeAxis.set(edit self, range: TimeRange) {
 }
 
 pub fn TimeAxis.follow(edit self) { @mode = :following }
+
+pub fn TimeAxis.leave_clock(edit self) { @is_carried = false }
 
 pub fn TimeAxis.set_window(edit self, window: Width) { @window = window }
 
