@@ -19,6 +19,7 @@ import ./src/series {
   keeps_one_before, mark_all_seen, newest_time, until,
 }
 import ./src/spikes { extent_without_spikes, is_ordinary, leaves_out_few, only_spikes_overflow }
+import ./src/stale { stale_at }
 import ./src/time_axis { TimeAxis }
 import ./src/time_range
 import ./src/value_axis { ValueAxis }
@@ -30,6 +31,7 @@ pub type Overflow = overflow.Overflow
 pub type Sample = series.Sample
 pub type Side = overflow.Side
 pub type Spikes = options.Spikes
+pub type Stale = stale.Stale
 pub type TimeRange = time_range.TimeRange
 pub type ValueRange = value_range.ValueRange
 
@@ -54,6 +56,8 @@ pub data Frame {
   // How many of the shown series' samples no frame's right edge has reached since they arrived.
   // It's 0 while the time axis is following.
   unseen: Int,
+  // The shown series that are stale, in order of name. It's empty while the chart is off the clock.
+  stale: List<Stale> = [],
   // Whether later frames will be the same as this one, until the next sample, reading or gesture.
   is_settled: Bool,
 }
@@ -444,6 +448,7 @@ pub fn Viewport.frame(edit self, elapsed: Period) -> Frame {
     value_mode: @value_axis.mode,
     overflow: overflow_within(@shown, time, values),
     unseen: if @time_axis.mode is :inspecting { count_unseen(@shown) } else { 0 },
+    stale: if @clock is some(now) { stale_at(@shown, now, @options.stale_limit) } else { [] },
     is_settled: @time_axis.is_settled() and @value_axis.is_settled(),
   }
 }

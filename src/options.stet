@@ -30,4 +30,6 @@ pub data Options {
   // On the clock, the view ends this long before the latest reading, so that samples have time to
   // arrive.
   delay: Period = 0s,
+  // On the clock, a series is stale once it has gone more than this long without a sample.
+  stale_limit: Period = 10s,
 }

@@ -205,6 +205,11 @@ pub fn Series.across(self, span: TimeRange) -> [Sample] {
   @samples[first..min(count_until(@samples, span.to) + 1, @samples.size)]
 }
 
+// Returns the time of the latest sample that's at or before this time.
+pub fn Series.newest_until(self, time: Moment) -> Moment? {
+  @samples[..count_until(@samples, time)].last()?.time
+}
+
 // Returns the time of the latest sample in any of these series.
 pub fn newest_time(all: Map<Text, Series>) -> Moment? {
   claim every _, series in all {

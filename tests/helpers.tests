@@ -34,3 +34,8 @@ pub fn on_the_clock() -> Viewport {
   expect span(frame) == (40s, 100s) and edges(frame) == (39.0, 51.0)
   chart
 }
+
+// Returns each stale series' name, and the second that it's been stale since.
+pub fn stale(frame: Frame) -> List<(Text, Int)> {
+  frame.stale.map(it => (it.series, it.since.seconds()))
+}
