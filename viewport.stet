@@ -199,9 +199,9 @@ pub fn Viewport.add_all(edit self, name: Str, batch: [(Moment, F64)]) fails Prob
   home.get_or_insert(name, Series()).add_all(samples)
 }
 
-// Frees the samples before a time. It keeps the live window, which ends at the newest shown sample,
-// and all from the view onward, unless the view is following and the live window has left it
-// behind.
+// Frees the samples before a time. It keeps the live window, which ends at the live edge or,
+// off the clock, at the newest shown sample. It also keeps all from the view onward, unless the
+// view is following and the live window has left it behind.
 pub fn Viewport.forget_before(edit self, cutoff: Moment) {
   // All that's drawn stays as it is, unless it's left behind, and so does all from the cutoff on.
   claim every name: Text {
@@ -231,9 +231,10 @@ pub fn Viewport.forget_before(edit self, cutoff: Moment) {
     }
   }
 
-  // While time is following, a line across the live window keeps the sample that it starts at.
+  // While time is following or the chart is on the clock, a line across the live window keeps the
+  // sample that it starts at.
   claim every name: Text {
-    if @time_axis.mode is :following {
+    if @time_axis.mode is :following or @clock is not none {
       keeps_one_before((old self).samples_of(name), @samples_of(name), (old self).kept_from(name))
     }
   }
@@ -259,8 +260,8 @@ pub fn Viewport.forget_before(edit self, cutoff: Moment) {
   }
 
   newest = newest_time(@shown)
-  forget_all_before(edit @shown, cutoff, @time_axis, newest)
-  forget_all_before(edit @hidden, cutoff, @time_axis, newest)
+  forget_all_before(edit @shown, cutoff, @time_axis, @live_edge(), newest)
+  forget_all_before(edit @hidden, cutoff, @time_axis, @live_edge(), newest)
 }
 
 // Drops the samples after a time, to rewind a replay or to undo a timestamp that was far too late.

@@ -1,14 +1,21 @@
 // Decides which old samples a chart can do without.
 //
-// The view only moves when a frame is taken, so this goes by the live window as well. That's the
-// window that ends at the newest sample which would be shown if the series at hand were.
+// The view only moves when a frame is taken, so this goes by the live window as well. On the clock,
+// that ends at the live edge. Off it, it ends at the newest sample which would be shown if the
+// series at hand were.
 
 import ./series { Sample, Series, count_at, drops_only_before, keeps_one_before }
 import ./time_axis { TimeAxis }
 import ./time_range { TimeRange }
 
 // Where the live window begins. A series with no samples has nothing to keep, so any time will do.
-pub spec fn live_start_of(samples: [Sample], axis: TimeAxis, newest_shown: Moment?) -> Moment {
+pub spec fn live_start_of(
+  samples: [Sample],
+  axis: TimeAxis,
+  live_edge: Moment?,
+  newest_shown: Moment?,
+) -> Moment {
+  if live_edge is some(edge) { return edge - axis.window }
   last = samples.last() else return axis.range.from
   max(last.time, newest_shown else last.time) - axis.window
 }
@@ -27,13 +34,15 @@ spec fn forgets(
   after: Series,
   cutoff: Moment,
   axis: TimeAxis,
+  live_edge: Moment?,
   newest_shown: Moment?,
 ) -> Bool {
-  live_start = live_start_of(before.samples, axis, newest_shown)
+  live_start = live_start_of(before.samples, axis, live_edge, newest_shown)
   start = start_of_kept(axis, live_start)
   limit = min(cutoff, start)
   (is_behind(axis, live_start) or identical(after.across(axis.range), before.across(axis.range)))
-    and (axis.mode is :inspecting or keeps_one_before(before.samples, after.samples, start))
+    and ((axis.mode is :inspecting and live_edge is none)
+      or keeps_one_before(before.samples, after.samples, start))
     and drops_only_before(before.samples, after.samples, limit)
     and drops_only_before(before.unseen(), after.unseen(), limit)
     and (every time: Moment {
@@ -47,27 +56,37 @@ pub fn forget_all_before(
   edit all: Map<Text, Series>,
   cutoff: Moment,
   axis: TimeAxis,
+  live_edge: Moment?,
   newest_shown: Moment?,
 ) {
   claim every name: Text {
     all.has(name) == (old all).has(name)
       and if all.get(name) is some(now) and (old all).get(name) is some(before) {
-        forgets(before, now, cutoff, axis, newest_shown)
+        forgets(before, now, cutoff, axis, live_edge, newest_shown)
       }
   }
 
-  for _, edit series in all { forget_before(edit series, cutoff, axis, newest_shown) }
+  for _, edit series in all {
+    forget_before(edit series, cutoff, axis, live_edge, newest_shown)
+  }
 }
 
-fn forget_before(edit series: Series, cutoff: Moment, axis: TimeAxis, newest_shown: Moment?) {
-  claim forgets(old series, series, cutoff, axis, newest_shown)
+fn forget_before(
+  edit series: Series,
+  cutoff: Moment,
+  axis: TimeAxis,
+  live_edge: Moment?,
+  newest_shown: Moment?,
+) {
+  claim forgets(old series, series, cutoff, axis, live_edge, newest_shown)
 
   last = series.samples.last() else return
-  live = TimeRange.ending_at(max(last.time, newest_shown else last.time), axis.window)
+  live =
+    TimeRange.ending_at(live_edge else max(last.time, newest_shown else last.time), axis.window)
   view_start = match axis.mode {
-    :inspecting => axis.range.from
+    :inspecting if live_edge is none => axis.range.from
     :following if axis.range.to < live.from => live.from
-    :following => min(axis.range.from, live.from)
+    else => min(axis.range.from, live.from)
   }
 
   // A view that's held may start later than the live window, which still mustn't lose a sample.

@@ -104,10 +104,10 @@ pub spec fn Viewport.is_at_newest(self, span: TimeRange) -> Bool {
   }
 }
 
-// Where a series' live window begins. That window ends at the newest sample that would be shown if
-// this series were.
+// Where a series' live window begins. That window ends at the live edge or, off the clock, at the
+// newest sample that would be shown if this series were.
 pub spec fn Viewport.live_start(self, name: Str) -> Moment {
-  live_start_of(@samples_of(name), @time_axis, newest_time(@shown))
+  live_start_of(@samples_of(name), @time_axis, @live_edge(), newest_time(@shown))
 }
 
 // Whether time is following, and the view ends before a series' live window begins.
@@ -121,13 +121,14 @@ pub spec fn Viewport.kept_from(self, name: Str) -> Moment {
   start_of_kept(@time_axis, @live_start(name))
 }
 
-// Whether all but the first of a series' samples are from the cutoff on, or are no further from its
-// newest one than the window and the view are wide together.
+// Whether all but the first of a series' samples are from the cutoff on, or are no older than the
+// window and the view are wide together. Age is counted from the live edge or, off the clock, from
+// the series' newest sample.
 pub spec fn Viewport.has_only_recent(self, name: Str, cutoff: Moment) -> Bool {
   samples = @samples_of(name)
   every i in 1..samples.size {
     samples[i].time >= cutoff
-      or samples[samples.size - 1].time.micros() - samples[i].time.micros()
+      or (@live_edge() else samples[samples.size - 1].time).micros() - samples[i].time.micros()
         <= @time_axis.window.micros() + @time_axis.range.width().micros()
   }
 }

@@ -1,8 +1,8 @@
 // Checks what `forget_before` frees when the view has fallen behind the stream.
 
 import random
-import viewport { Viewport }
-import ./helpers { feed, second }
+import viewport { Options, Viewport }
+import ./helpers { feed, feed_wavy, on_the_clock, second, stale }
 
 // Adds a sample at each second from the first to the last.
 fn stream(edit chart: Viewport, name: Str, first: Int, last: Int) {
@@ -105,4 +105,68 @@ test "a hidden series' samples don't change what a shown one keeps" {
   chart.hide("disk")
   stream(edit chart, "disk", 9000, 9999)
   expect left_after(9990, chart) == (38, 99)
+}
+
+fn seconds_stored(take chart: Viewport, name: Str) -> List<Int> {
+  chart.show(name)
+  chart.set_time_range(second(-1), second(1_000_000))
+  chart.line(name).map(sample => sample.time.seconds())
+}
+
+// Its last frame showed 40s to 100s. Since then, "b" has come and gone, and "a" has run on.
+fn undrawn_until_10_000() -> Viewport {
+  var chart = on_the_clock()
+  feed_wavy(edit chart, "b", 0, 50)
+  feed_wavy(edit chart, "a", 101, 9999)
+  chart.add("a", second(50_000), 40.0)
+  chart.set_clock(second(10_000))
+  chart
+}
+
+type Twist = plain | hidden | held_in_the_live_window
+
+test "on the clock, forgetting goes by the latest reading" {
+  var chart = undrawn_until_10_000()
+  match each(Twist.all) {
+    :plain => {}
+    :hidden => chart.hide("a")
+    :held_in_the_live_window => chart.set_time_range(second(9980), second(9990))
+  }
+
+  chart.forget_before(second(9990))
+  expect seconds_stored(chart, "a") == List.filled_by(61, i => 9939 + i) + [50_000]
+  expect seconds_stored(chart, "b") == [50]
+  expect stale(chart.frame(16ms)) == [("b", 50)]
+}
+
+test "on the clock, a held view still keeps all from there onward" {
+  var chart = undrawn_until_10_000()
+  chart.hold(:time)
+  chart.forget_before(second(9990))
+  expect seconds_stored(chart, "a") == List.filled_by(9961, i => 39 + i) + [50_000]
+  expect seconds_stored(chart, "b") == List.filled_by(12, i => 39 + i)
+}
+
+test "a view that's held beyond the clock doesn't lose the sample that a series is stale since" {
+  var chart = on_the_clock()
+  feed_wavy(edit chart, "a", 9000, 9100)
+  chart.set_time_range(second(9050), second(9060))
+  chart.set_clock(second(500))
+  chart.forget_before(second(9999))
+  expect stale(chart.frame(16ms)) == [("a", 100)]
+}
+
+test "the live window that's kept is behind the clock by the delay" {
+  var chart = Viewport(Options { delay: 30s })
+  stream(edit chart, "cpu", 0, 1000)
+  chart.set_clock(second(1000))
+  expect left_after(1000, chart) == (909, 1000)
+}
+
+test "a chart on the clock that isn't drawn frees memory only as it gets readings" {
+  var chart = on_the_clock()
+  stream(edit chart, "a", 101, 9999)
+  expect left_after(9990, chart, "a") == (39, 9999)
+  chart.set_clock(second(5000))
+  expect left_after(9990, chart, "a") == (4939, 9999)
 }
