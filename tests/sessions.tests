@@ -2,7 +2,7 @@
 // what was added.
 
 import random
-import viewport { Axis, Frame, Options, Overflow, Sample, Side, TimeRange, Viewport }
+import viewport { Axis, Frame, Options, Overflow, Sample, Side, Stale, TimeRange, Viewport }
 import ./helpers { edges, second }
 
 type Name = a | b | c
@@ -23,6 +23,8 @@ type Step =
   | set_window(u8)
   | hold(Axis)
   | follow(Axis)
+  | set_clock(i8)
+  | clear_clock
   | draw(u16)
 
 data Point { name: Name, time: Moment, value: F64, is_seen: Bool = false }
@@ -43,6 +45,14 @@ type Session {
   placed: Set<Axis> = Set(),
   // Sample times are offsets from this, which moves on a second with each one.
   clock: Int = 0,
+  // The chart's own clock.
+  reading: Moment? = none,
+  // The reading at the last frame, if time has been following on the clock ever since.
+  carried_from: Moment? = none,
+  // How long the time axis's move still has to run.
+  move_left: Duration = 0s,
+  // Whether the view has reached the live edge, and hasn't been held or taken off the clock since.
+  is_live: Bool = false,
 }
 
 fn Session.new(options: Options) -> Session {
@@ -69,6 +79,8 @@ fn apply(edit chart: Viewport, step: Step, clock: Int) {
     :set_window(size) => chart.set_window(window_of(size))
     :hold(axis) => chart.hold(axis)
     :follow(axis) => chart.follow(axis)
+    :set_clock(offset) => chart.set_clock(second(clock + offset))
+    :clear_clock => chart.clear_clock()
     :draw(_) => {}
   }
 }
@@ -106,8 +118,11 @@ fn Session.run(edit self, step: Step) {
     :add_all(name, offsets) => {
       for (time, value) in batch_of(offsets, @clock) { @points.push(Point { name, time, value }) }
     }
-    :forget_before(offset) =>
+    :forget_before(offset) => {
+      stale = @stale()
       @points = Name.all.flat_map(name => @kept_from(name, second(@clock + offset)))
+      expect @stale() == stale
+    }
     :forget_after(offset) => @points.retain(it => it.time <= second(@clock + offset))
     :remove(name) => {
       @points.retain(it => it.name != name)
@@ -131,10 +146,24 @@ fn Session.run(edit self, step: Step) {
     :set_window(size) => @options.window = window_of(size)
     :hold(axis) => @held.add(axis)
     :follow(axis) => _ = @held.swap_remove(axis)
+    :set_clock(offset) => {
+      now = second(@clock + offset)
+      if not (@reading is some(latest) and now < latest) { @reading = now }
+    }
+    :clear_clock => @reading = none
     :draw(ms) => @draw(Int(ms) * 1ms)
   }
 
-  if @held.has(:time) { @heading = @last.time }
+  if @held.has(:time) {
+    @heading = @last.time
+    @move_left = 0s
+  }
+
+  if @held.has(:time) or @reading is none {
+    @carried_from = none
+    @is_live = false
+  }
+
   for name in Name.all { @check_stored(name) }
 
   // A view that's before every sample reaches none, so it shows whether a step has lost any.
@@ -154,10 +183,10 @@ fn Session.kept_from(self, name: Name, cutoff: Moment) -> List<Point> {
   var kept = @points_of(name)
   if_shown = @points.filter(it => it.name == name or not @hidden.has(it.name))
   newest = if_shown.map(it => it.time).max() else return []
-  live_start = newest - @options.window
+  live_start = (@live_edge() else newest) - @options.window
 
   var starts = List<Moment>()
-  if not @held.has(:time) { starts.push(live_start) }
+  if not @held.has(:time) or @reading is not none { starts.push(live_start) }
   if @held.has(:time) or @last.time.to >= live_start { starts.push(@last.time.from) }
   while kept.size > 1
       and kept[0].time < cutoff
@@ -184,6 +213,18 @@ fn Session.check_stored(self, name: Name) {
   scratch.show(name.name)
   scratch.set_time_range(second(-1000), second(@clock + 1000))
   expect scratch.line(name.name) == all
+}
+
+fn Session.live_edge(self) -> Moment? { @reading.map(now => now - @options.delay) }
+
+// The cases of Name are in alphabetical order.
+fn Session.stale(self) -> List<Stale> {
+  now = @reading else return []
+  Name.all.filter_map(name => {
+    since =
+      try @shown_points().filter(it => it.name == name and it.time <= now).map(it => it.time).max()
+    if since + @options.stale_limit < now { Stale { series: name.name, since } } else { none }
+  })
 }
 
 fn Session.is_loading(self, axis: Axis) -> Bool { not @held.has(axis) and not @placed.has(axis) }
@@ -213,9 +254,8 @@ fn Session.draw(edit self, elapsed: Duration) {
     expect frame.overflow.filter(it => it.series == name.name) == @overflow_of(name, frame)
   }
 
-  newest = @shown_points().map(it => it.time).max()
-  @heading = TimeRange.ending_at(newest else @heading.to, @options.window)
-
+  expect frame.stale == @stale()
+  if not @held.has(:time) { @check_following(frame, elapsed) }
   @check_unseen(frame)
   @check_easing(frame, elapsed)
   if elapsed >= @options.ease { @check_arrived(frame) }
@@ -225,6 +265,30 @@ fn Session.draw(edit self, elapsed: Duration) {
   }
 
   @last = frame
+}
+
+// The view is carried along with the clock. Any other change to its heading starts a move, which
+// is over within the easing time.
+fn Session.check_following(edit self, frame: Frame, elapsed: Duration) {
+  if @carried_from is some(before) and @reading is some(now) {
+    @last.time = shifted(@last.time, now - before)
+    @heading = shifted(@heading, now - before)
+  }
+
+  @carried_from = @reading
+  newest = @shown_points().map(it => it.time).max()
+  heading = TimeRange.ending_at(@live_edge() else newest else @heading.to, @options.window)
+  if heading != @heading and @placed.has(:time) { @move_left = @options.ease }
+  @heading = heading
+  @move_left = max(@move_left - elapsed, 0s)
+  if @move_left == 0s { expect frame.time == heading } else { expect not frame.is_settled }
+
+  if @is_live { expect frame.time.to == @live_edge() }
+  @is_live = frame.time.to == @live_edge()
+}
+
+fn shifted(range: TimeRange, advance: Duration) -> TimeRange {
+  TimeRange.ending_at(range.to + advance, range.width())
 }
 
 fn Session.shown_points(self) -> List<Point> { @points.filter(it => not @hidden.has(it.name)) }
@@ -292,10 +356,12 @@ fn Session.check_easing(edit self, frame: Frame, elapsed: Duration) {
   }
 }
 
-// Once the easing is over, a following axis shows the newest sample, and all but lone spikes.
+// Once the easing is over, a following axis shows the live edge or the newest sample, and all but
+// lone spikes.
 fn Session.check_arrived(self, frame: Frame) {
-  if not @held.has(:time) and @shown_points().map(it => it.time).max() is some(newest) {
-    expect frame.time.to == newest and frame.time.width() == @options.window
+  newest = @shown_points().map(it => it.time).max()
+  if not @held.has(:time) and (@live_edge() else newest) is some(end) {
+    expect frame.time.to == end and frame.time.width() == @options.window
   }
 
   if @held.has(:value) { return }
@@ -354,7 +420,7 @@ fn leaving_out_spikes(line: [Point], low: F64, high: F64) -> List<Point> {
 }
 
 type Distance = Int where 0 <= it <= 3
-data Setup { marks_spikes: Bool, spike_distance: Distance, is_eased: Bool }
+data Setup { marks_spikes: Bool, spike_distance: Distance, is_eased: Bool, is_delayed: Bool }
 
 fn Setup.options(self) -> Options {
   Options {
@@ -362,6 +428,8 @@ fn Setup.options(self) -> Options {
     spikes: if @marks_spikes { :overflow } else { :fit },
     spike_distance: F64(@spike_distance),
     ease: if @is_eased { 250ms } else { 0s },
+    delay: if @is_delayed { 2500ms } else { 0s },
+    stale_limit: 4s,
   }
 }
 
@@ -398,6 +466,18 @@ fn likely_step(edit rng: random.Rng) -> Step {
 test "the rules hold through a long session" (seed: u64, setup: Setup) {
   var session = Session(setup.options()), rng = random.new(seed)
   for _ in 0..200 { session.run(likely_step(edit rng)) }
+}
+
+test "the rules hold through a long session that's mostly on the clock" (seed: u64, setup: Setup) {
+  var session = Session(setup.options()), rng = random.new(seed)
+  for _ in 0..200 {
+    session.run(match rng.below(50) {
+      0 => :clear_clock
+      1 => :set_clock(i8(rng.below(100) - 50))
+      2..=11 => :set_clock(i8(rng.below(5) - 2))
+      else => likely_step(edit rng)
+    })
+  }
 }
 
 // The sessions above seldom have three far samples close together.
