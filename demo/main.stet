@@ -25,6 +25,19 @@ fn play(edit chart: Viewport, from: Int, until: Int) -> Frame {
   chart.frame(0s)
 }
 
+// The same on the clock, with a reading before each frame, and nothing more from batch.
+fn play_without_batch(edit chart: Viewport, from: Int, until: Int) -> Frame {
+  for second in from..until {
+    chart.add("web", Moment.from_seconds(second), web_latency(second))
+    for tenth in 0..10 {
+      chart.set_clock(Moment.from_seconds(second) + tenth * 100ms)
+      _ = chart.frame(100ms)
+    }
+  }
+
+  chart.frame(0s)
+}
+
 fn cell(fraction: F64, cells: Int) -> Int {
   (fraction * F64(cells - 1)).round().to_int_clamped(0, cells - 1)
 }
@@ -61,6 +74,10 @@ fn draw(title: Str, chart: Viewport, frame: Frame) {
     )
   }
 
+  for stale in frame.stale {
+    Console.print("       {stale.series} has been stale since {stale.since.seconds()}s")
+  }
+
   Console.print("")
 }
 
@@ -84,4 +101,8 @@ fn main() {
   chart.toggle("batch")
   alone = play(edit chart, 191, 192)
   draw("With batch hidden, web has the chart to itself.", chart, alone)
+
+  chart.toggle("batch")
+  stalled = play_without_batch(edit chart, 192, 217)
+  draw("On the clock, batch is shown again, but its feed has died.", chart, stalled)
 }
