@@ -120,6 +120,9 @@ pub type Viewport {
   claim every pub method { identical(@options, (old self).options) }
   claim every pub method except [set_window] { @time_axis.window == (old self).time_axis.window }
 
+  // Only the caller moves the clock, and a frame's elapsed time doesn't.
+  claim every pub method except [set_clock, clear_clock] { @clock == (old self).clock }
+
   // No frame, gesture or legend click changes what any series holds.
   claim every pub method except [add, add_all, forget_before, forget_after, remove] {
     every name: Text { identical(@samples_of(name), (old self).samples_of(name)) }
@@ -147,6 +150,7 @@ pub type Viewport {
 pub fn Viewport.new(options: Options = Options {}) -> Viewport {
   claim identical(result.options, options) and result.time_axis.window == options.window
   claim result.time_axis.mode is :following and result.value_axis.mode is :following
+  claim result.reading() is none
   claim result.is_empty() and every axis: Axis { result.has_placeholder(axis) }
 
   Viewport {
@@ -289,11 +293,18 @@ pub fn Viewport.remove(edit self, name: Str) {
 // Tells the chart what time it is, which puts it on the clock. From the next frame, a time axis
 // that's following scrolls with these readings and not with the samples. A reading that's earlier
 // than the clock is ignored.
-pub fn Viewport.set_clock(edit self, now: Moment) { @clock = max(now, @clock else now) }
+pub fn Viewport.set_clock(edit self, now: Moment) {
+  claim @clock == if old @clock is some(before) and now < before { before } else { now }
+  claim identical(self, Viewport { ..old self, clock: @clock })
+
+  @clock = max(now, @clock else now)
+}
 
 // Takes the chart off the clock, so that it follows the samples again. The next reading can be of
 // any time.
 pub fn Viewport.clear_clock(edit self) {
+  claim @clock is none and keeps_ranges(old self, self)
+
   @clock = none
   @time_axis.leave_clock()
 }
@@ -314,7 +325,8 @@ pub fn Viewport.frame(edit self, elapsed: Period) -> Frame {
     }
   }
 
-  // By then, a time axis that's following has the newest shown sample at its right edge.
+  // By then, a time axis that's following ends at the live edge or, off the clock, at the newest
+  // shown sample.
   claim if result.time_mode is :following and (elapsed >= @options.ease or result.is_settled) {
     @is_at_newest(result.time)
   }

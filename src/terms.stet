@@ -4,6 +4,9 @@ part of viewport
 
 pub spec fn Viewport.settings(self) -> Options { @options }
 
+// The time on the chart's clock, or none while it's off the clock.
+pub spec fn Viewport.reading(self) -> Moment? { @clock }
+
 // All that a series holds, whether it's shown or hidden.
 pub spec fn Viewport.samples_of(self, name: Str) -> [Sample] {
   if @shown.get(name) is some(found) { return found.samples }
@@ -93,8 +96,9 @@ pub spec fn Viewport.is_empty(self) -> Bool {
 }
 
 // Whether no shown sample is later than the span, and the span is the window that ends at one of
-// them, if there are any.
+// them, if there are any. On the clock, it's the window that ends at the live edge instead.
 pub spec fn Viewport.is_at_newest(self, span: TimeRange) -> Bool {
+  if @clock is some(now) { return span.ends_at(now - @options.delay, @time_axis.window) }
   every _, line in @shown {
     every sample in line.samples {
       sample.time <= span.to and any _, other in @shown {
