@@ -234,6 +234,49 @@ pub fn time_that_is_handed_back_follows_the_newest_sample(
   chart.frame(elapsed)
 }
 
+// Whether a call steers time or takes the chart off the clock.
+spec fn breaks_step(call: Call) -> Bool { steers(call, :time) or call is :clear_clock }
+
+fn make_while_live(edit chart: Viewport, call: Call) {
+  claim if (old chart).is_live() and not breaks_step(call) and call is not :frame(_) {
+    chart.is_live()
+  }
+
+  make(edit chart, call)
+}
+
+// If a frame is following and ends at the live edge, so does the next, whatever samples, readings
+// and windows come between them. Only running into the first Moment can push it later.
+pub fn a_view_at_the_live_edge_stays_there(
+  edit chart: Viewport,
+  calls: [Call],
+  elapsed: (Period, Period),
+) -> ProofOnly<Bool> {
+  claim result
+
+  first = chart.frame(elapsed.0)
+  spec start = chart
+  for at, call in calls {
+    invariant if start.is_live()
+        and every earlier in calls[..at] { not breaks_step(earlier) and earlier is not :frame(_) } {
+      chart.is_live()
+    }
+
+    make_while_live(edit chart, call)
+  }
+
+  next = chart.frame(elapsed.1)
+  proof_only(
+    if first.time_mode is :following
+        and start.is_at_live_edge(first.time)
+        and (every call in calls { not breaks_step(call) and call is not :frame(_) })
+        and start.has_live_window()
+        and chart.has_live_window() {
+      next.time_mode is :following and (chart.is_at_live_edge(next.time) or next.time.is_earliest())
+    }
+  )
+}
+
 // Whether a call asks outright for an axis to stop following.
 spec fn stops(call: Call, axis: Axis) -> Bool {
   match call {

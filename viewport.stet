@@ -331,6 +331,15 @@ pub fn Viewport.frame(edit self, elapsed: Period) -> Frame {
     @is_at_newest(result.time)
   }
 
+  // A following view that has reached the live edge stays exactly there.
+  claim if result.time_mode is :following and @has_live_window() and @is_at_live_edge(result.time) {
+    @is_live()
+  }
+
+  claim if (old self).is_live() and @has_live_window() {
+    @is_at_live_edge(result.time) or result.time.is_earliest()
+  }
+
   // A placeholder lasts until its axis first follows some data.
   claim @has_placeholder(:time)
     == ((old self).has_placeholder(:time)

@@ -10,6 +10,7 @@ pub data Glide { left: Period = 0s }
 pub fn Glide.step(edit self, elapsed: Period) -> F64 {
   claim @left == max(old @left - elapsed, 0s)
   claim if @left == 0s { result == 0.0 }
+  claim result.is_finite()
 
   before = @left
   @left = max(before - elapsed, 0s)

@@ -108,6 +108,25 @@ pub spec fn Viewport.is_at_newest(self, span: TimeRange) -> Bool {
   }
 }
 
+// Whether the chart is on the clock, and its live window starts no earlier than the first Moment.
+pub spec fn Viewport.has_live_window(self) -> Bool {
+  @clock is some(now)
+    and now - @options.delay - (now - @options.delay - @time_axis.window) == @time_axis.window
+}
+
+// Whether the chart is on the clock, and the span ends exactly at the live edge.
+pub spec fn Viewport.is_at_live_edge(self, span: TimeRange) -> Bool {
+  @clock is some(now) and span.to == now - @options.delay
+}
+
+// Whether the last frame ended at the live edge, and time has been following on the clock since.
+pub spec fn Viewport.is_live(self) -> Bool {
+  @time_axis.is_carried
+    and @time_axis.range.to == @time_axis.goal.to
+    and @clock is some(now)
+    and @time_axis.goal.to <= now - @options.delay
+}
+
 // Where a series' live window begins. That window ends at the live edge or, off the clock, at the
 // newest sample that would be shown if this series were.
 pub spec fn Viewport.live_start(self, name: Str) -> Moment {

@@ -20,6 +20,7 @@ pub type TimeAxis {
 }
   claim @mode is :following or @glide.is_done()
   claim not @glide.is_done() or @range == @goal
+  claim @mode is :following or not @is_carried
 
 pub fn TimeAxis.new(window: Width) -> TimeAxis {
   range = TimeRange.ending_at(Moment.epoch(), window)

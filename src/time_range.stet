@@ -30,6 +30,9 @@ pub spec fn TimeRange.ends_at(self, to: Moment, width: Width) -> Bool {
   @has(to) and if to - (to - width) == width { @to == to and @width() == width }
 }
 
+// Whether the range starts at the first Moment, which may have pushed its end later.
+pub spec fn TimeRange.is_earliest(self) -> Bool { @from - 1us == @from }
+
 pub fn TimeRange.has(self, time: Moment) -> Bool { @from <= time <= @to }
 
 pub fn TimeRange.width(self) -> Width { @to - @from }
@@ -59,6 +62,10 @@ pub fn TimeRange.zoomed(self, factor: F64, anchor: F64) -> TimeRange {
 
 // Returns the range on the way to the goal that has this share of the distance still to go.
 pub fn TimeRange.toward(self, goal: TimeRange, share_left: F64) -> TimeRange {
+  claim if @to == goal.to and share_left.is_finite() {
+    result.to == goal.to or result.is_earliest()
+  }
+
   if share_left == 0.0 { return goal }
   if share_left == 1.0 { return self }
 
@@ -69,5 +76,7 @@ pub fn TimeRange.toward(self, goal: TimeRange, share_left: F64) -> TimeRange {
 
 // Like a Duration's own arithmetic, this stops at the longest Duration.
 fn scaled(length: Duration, factor: F64) -> Duration {
+  claim if length == 0s and factor.is_finite() { result == 0s }
+
   (F64(length.micros()) * factor).round().to_int_clamped() * 1us
 }
