@@ -277,6 +277,50 @@ pub fn a_view_at_the_live_edge_stays_there(
   )
 }
 
+spec fn starts_move(call: Call) -> Bool { breaks_step(call) or call is :set_window(_) }
+
+fn make_in_step(edit chart: Viewport, call: Call) {
+  claim if (old chart).is_in_step() and not starts_move(call) {
+    chart.is_in_step()
+      and chart.time_arrives_in().micros()
+        == max((old chart).time_arrives_in().micros() - micros_in(call), 0)
+  }
+
+  make(edit chart, call)
+}
+
+// Take a frame that's following on the clock. Once the easing time has passed, every frame is the
+// live window, at any frame rate and whatever samples and readings come.
+pub fn the_view_catches_up_with_the_clock(
+  edit chart: Viewport,
+  calls: [Call],
+  elapsed: (Period, Period),
+) -> ProofOnly<Bool> {
+  claim result
+
+  first = chart.frame(elapsed.0)
+  spec start = chart
+  for at, call in calls {
+    invariant if start.is_in_step() and every earlier in calls[..at] { not starts_move(earlier) } {
+      chart.is_in_step()
+        and chart.time_arrives_in().micros()
+          <= max(start.settings().ease.micros() - calls[..at].sum(micros_in), 0)
+    }
+
+    make_in_step(edit chart, call)
+  }
+
+  last = chart.frame(elapsed.1)
+  proof_only(
+    if first.time_mode is :following
+        and start.reading() is not none
+        and (every call in calls { not starts_move(call) })
+        and calls.sum(micros_in) + elapsed.1.micros() >= start.settings().ease.micros() {
+      chart.reading() is not none and chart.is_at_newest(last.time)
+    }
+  )
+}
+
 // Whether a call asks outright for an axis to stop following.
 spec fn stops(call: Call, axis: Axis) -> Bool {
   match call {

@@ -340,6 +340,17 @@ pub fn Viewport.frame(edit self, elapsed: Period) -> Frame {
     @is_at_live_edge(result.time) or result.time.is_earliest()
   }
 
+  // Neither the clock's advance nor a sample starts a move, or puts off its end.
+  claim @is_in_step() == (result.time_mode is :following and @clock is not none)
+  claim if (old self).is_in_step() {
+    @time_arrives_in() == max((old self).time_arrives_in() - elapsed, 0s)
+  }
+
+  claim @time_arrives_in() <= @options.ease
+  claim if result.time_mode is :following and @time_arrives_in() == 0s {
+    @is_at_newest(result.time)
+  }
+
   // A placeholder lasts until its axis first follows some data.
   claim @has_placeholder(:time)
     == ((old self).has_placeholder(:time)

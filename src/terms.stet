@@ -127,6 +127,14 @@ pub spec fn Viewport.is_live(self) -> Bool {
     and @time_axis.goal.to <= now - @options.delay
 }
 
+// Whether time has been following on the clock, with the same window, ever since the last frame.
+pub spec fn Viewport.is_in_step(self) -> Bool {
+  @time_axis.is_carried and @clock is not none and @time_axis.goal.width() == @time_axis.window
+}
+
+// How long the time axis still needs to finish its move.
+pub spec fn Viewport.time_arrives_in(self) -> Period { @time_axis.glide.left }
+
 // Where a series' live window begins. That window ends at the live edge or, off the clock, at the
 // newest sample that would be shown if this series were.
 pub spec fn Viewport.live_start(self, name: Str) -> Moment {
