@@ -16,7 +16,7 @@ import ./src/overflow { accounts_for, fits, overflow_within }
 import ./src/scale { has_room, is_lively, is_snug }
 import ./src/series {
   Series, beyond, count_at, count_unseen, drops_only_before, forget_all_after, has_time,
-  keeps_one_before, mark_all_seen, newest_time, until,
+  is_newest_until, keeps_one_before, mark_all_seen, newest_time, until,
 }
 import ./src/spikes { extent_without_spikes, is_ordinary, leaves_out_few, only_spikes_overflow }
 import ./src/stale { stale_at }
@@ -243,6 +243,25 @@ pub fn Viewport.forget_before(edit self, cutoff: Moment) {
     }
   }
 
+  // No series becomes stale, stops being stale, or is stale since another time. That goes for later
+  // readings too, and for a hidden series once it's shown.
+  claim every name: Text {
+    every since: Moment {
+      @is_stale_since(name, since) == (old self).is_stale_since(name, since)
+    }
+  }
+
+  claim every name: Text {
+    every since: Moment {
+      every later: Moment {
+        if @clock is some(now) and later >= now {
+          is_newest_until(@samples_of(name), since, later)
+            == is_newest_until((old self).samples_of(name), since, later)
+        }
+      }
+    }
+  }
+
   // An unseen sample stops counting just when it's dropped.
   claim every name: Text {
     every time: Moment {
@@ -416,6 +435,18 @@ pub fn Viewport.frame(edit self, elapsed: Period) -> Frame {
     :following => 0
     :inspecting => @shown.values().sum(line => line.unseen().size)
   }
+
+  // The list has just the stale series, once each and in order of name.
+  claim every entry in result.stale { @is_stale_since(entry.series, entry.since) }
+  claim every name: Text {
+    every since: Moment {
+      if @is_stale_since(name, since) {
+        any entry in result.stale { entry.series == name and entry.since == since }
+      }
+    }
+  }
+
+  claim every i in 1..result.stale.size { result.stale[i - 1].series < result.stale[i].series }
 
   claim result.time == @time_axis.range and result.values == @value_axis.range
   claim result.time_mode == @time_axis.mode and result.value_mode == @value_axis.mode

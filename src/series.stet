@@ -30,6 +30,13 @@ pub spec fn has_time(samples: [Sample], time: Moment) -> Bool {
   any sample in samples { sample.time == time }
 }
 
+// Whether `since` is the time of the latest sample that's at or before `now`.
+pub spec fn is_newest_until(samples: [Sample], since: Moment, now: Moment) -> Bool {
+  since <= now
+    and has_time(samples, since)
+    and every sample in samples { sample.time <= since or sample.time > now }
+}
+
 pub spec fn count_at(samples: [Sample], time: Moment) -> Int {
   samples.count(sample => sample.time == time)
 }
@@ -207,6 +214,8 @@ pub fn Series.across(self, span: TimeRange) -> [Sample] {
 
 // Returns the time of the latest sample that's at or before this time.
 pub fn Series.newest_until(self, time: Moment) -> Moment? {
+  claim every since: Moment { (result == since) == is_newest_until(@samples, since, time) }
+
   @samples[..count_until(@samples, time)].last()?.time
 }
 

@@ -135,6 +135,15 @@ pub spec fn Viewport.is_in_step(self) -> Bool {
 // How long the time axis still needs to finish its move.
 pub spec fn Viewport.time_arrives_in(self) -> Period { @time_axis.glide.left }
 
+// Whether a series is shown, and its newest sample at or before the clock has this time, which is
+// more than the stale limit before the clock.
+pub spec fn Viewport.is_stale_since(self, name: Str, since: Moment) -> Bool {
+  @is_shown(name)
+    and @clock is some(now)
+    and is_newest_until(@samples_of(name), since, now)
+    and now - since > @options.stale_limit
+}
+
 // Where a series' live window begins. That window ends at the live edge or, off the clock, at the
 // newest sample that would be shown if this series were.
 pub spec fn Viewport.live_start(self, name: Str) -> Moment {
