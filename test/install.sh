@@ -30,6 +30,14 @@ begin() {
   cd user/project
 }
 
+# Builds and runs the README's nth example.
+run_example() {
+  awk -v n="$1" '/^```/ { inside = /stet/ && ++seen == n; next } inside' "$package/README.md" \
+    > src/main.stet
+  passes build
+  tmp/main > "$scratch/printed"
+}
+
 echo "Adding the package succeeds."
 mkdir "$scratch/user"
 cd "$scratch/user"
@@ -40,10 +48,8 @@ passes add "$package" charts/viewport
 if grep -qi 'not proved' "$scratch/log"; then fail "stet add left something unproved"; fi
 cp -Rp "$scratch/user" "$scratch/installed"
 
-begin "The README's example runs."
-sed -n '/^```stet$/,/^```$/p' "$package/README.md" | grep -v '^```' > src/main.stet
-passes build
-tmp/main > "$scratch/printed"
+begin "The README's examples run."
+run_example 1
 diff - "$scratch/printed" <<'END'
 39 to 51
 above 900
@@ -54,6 +60,13 @@ above 900
 0.97 0.50
 1.00 0.08
 1 new
+END
+run_example 2
+diff - "$scratch/printed" <<'END'
+1s behind
+disk is stale
+1s behind
+disk is stale
 END
 
 begin "A program can rely on a settled frame being snug."
