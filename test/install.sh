@@ -4,31 +4,7 @@
 
 set -eu
 
-package=$PWD
-scratch=$(mktemp -d)
-trap 'rm -rf "$scratch"' EXIT
-export STET_CACHE="$scratch/user/cache"
-
-fail() {
-  cat "$scratch/log"
-  echo "$1"
-  exit 1
-}
-
-# Runs a stet command, which has to pass.
-passes() {
-  stet "$@" > "$scratch/log" 2>&1 || fail "stet $* ended with status $?"
-  tail -n 1 "$scratch/log" | grep -q "^$1: passed" || fail "stet $* didn't say that it passed"
-}
-
-# Goes back to just after the install, so that no case is helped by what another has proved.
-begin() {
-  echo "$1"
-  cd "$scratch"
-  rm -rf user
-  cp -Rp installed user
-  cd user/project
-}
+. test/setup.inc
 
 # Builds and runs the README's nth example.
 run_example() {
@@ -37,16 +13,6 @@ run_example() {
   passes build
   tmp/main > "$scratch/printed"
 }
-
-echo "Adding the package succeeds."
-mkdir "$scratch/user"
-cd "$scratch/user"
-stet new project tool empty > /dev/null
-cd project
-passes add "$package" charts/viewport
-[ "$(tail -n 1 "$scratch/log")" = "add: passed." ] || fail "stet add passed with a remark"
-if grep -qi 'not proved' "$scratch/log"; then fail "stet add left something unproved"; fi
-cp -Rp "$scratch/user" "$scratch/installed"
 
 begin "The README's examples run."
 run_example 1
@@ -108,9 +74,6 @@ fn main() {
 END
 passes prove
 passes release
-
-begin "Every claim of the installed copy is proved."
-passes prove deps
 
 # Between them the laws make every call, so this proves the package's claims as a user's own
 # `stet prove` does, without the longer search that `add` and `prove deps` fall back on.
