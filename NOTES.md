@@ -25,11 +25,11 @@ None.
 - Hiding or removing a series refits the vertical range at once, with no quiet spell, even if the series has nothing in view. So does handing that axis back to the data.
 - Off the clock, the view may trail a busy stream, since each newer sample starts its move again. So catching up after a gap can take longer than `ease`.
 - Off the clock, the right edge heads for the newest shown sample. So the chart stops when the stream does, and a sample that's dated far in the future takes the view with it until `forget_after` drops it.
-- On the clock, it heads for the live edge, which is the latest reading minus the delay, even with no samples. The view is first carried forward by the clock's advance, unless time was held or the chart was off the clock at any point since the last frame.
+- If time was held or the chart was off the clock at any point since the last frame, the clock's advance is eased, even though no frame saw the break.
 - A reading moves nothing until the next frame, so a gesture or `line` after it still goes by the last frame.
 - Changing the window eases only the left edge of a view that has reached the live edge. `follow` does nothing to a view that's already following.
-- A shown series is stale if its newest sample at or before the clock is more than the stale limit before it. The list is in the order of the names' bytes, so "B" comes before "a".
-- On the clock, forgetting keeps all from the sample just before the live window onward, in every series and either mode. It goes by the clock as it is, so a rewind doesn't bring back what was forgotten, and a series with nothing left that early isn't listed as stale.
+- The stale list is in the order of the names' bytes, so "B" comes before "a".
+- Forgetting goes by the clock as it is. So a rewind doesn't bring back what was forgotten, and a series with nothing left that early isn't listed as stale.
 - Both ends of a range are inside it.
 - Before any data, the view is the window that ends in 1970, from 0 to 1. That's a placeholder, and so is what a pan, a zoom, a hold or the clock makes of it. The first data that an axis follows replaces it with no easing. For time, that's any shown sample, even one outside the live window.
 - With nothing in view, the vertical range stays where it was heading. With no shown samples at all, so does time while it's off the clock, even if the clock took it there.
