@@ -1,14 +1,14 @@
 # Notes
 
 ## Open questions
-None.
+- Should a floor that equals the ceiling be the caller's mistake? Only one above it is, but no range fits between equal limits, so rules 4 and 16 clash. For now it's accepted and rule 4 wins: the range is the thinnest one that has that value, and passes one limit by a trillionth of it, or by 1e-300 at 0. The same goes for a floor at the largest float, or a ceiling at the lowest.
 
 ## Rules that must always hold
 1. No sample goes missing from my chart. Each one of a shown series in the visible time span is inside the vertical range or reported as overflow, even while the range is moving.
 2. New data never moves an axis that I set by hand.
 3. A series that I hid has no effect on the scaling.
 4. A range never has zero height or width.
-5. The vertical range makes room for new data promptly, and unless I ask, only gives room up after a quiet spell.
+5. The vertical range makes room for new data promptly, as far as the floor and the ceiling allow, and unless I ask, only gives room up after a quiet spell.
 6. While I'm studying the chart, the unseen count includes every sample of a shown series that the view hasn't reached since it arrived.
 7. A sample that the view has reached never counts again.
 8. Adding the package to my project, as the README says, succeeds.
@@ -19,6 +19,8 @@ None.
 13. Once a following view has reached the live edge, every frame ends exactly there until I steer time or take it off the clock, whatever samples come.
 14. The clock never moves an axis that I set by hand, and nor does going on or off it.
 15. Forgetting old samples never changes which series are stale, or since when.
+16. Unless I've steered the vertical axis, no frame goes below the floor or above the ceiling. Rule 4 comes first if they leave no height at all.
+17. A chart with neither limit scales as if there were no such options, and a program that doesn't use them needs no change.
 
 ## Other rules
 - The vertical range still scales while only time is held. It fits the samples in the held span, with the usual quiet spell, so data that arrives outside that span never moves it.
@@ -31,11 +33,13 @@ None.
 - The stale list is in the order of the names' bytes, so "B" comes before "a".
 - Forgetting goes by the clock as it is. So a rewind doesn't bring back what was forgotten, and a series with nothing left that early isn't listed as stale.
 - Both ends of a range are inside it.
-- Before any data, the view is the window that ends in 1970, from 0 to 1. That's a placeholder, and so is what a pan, a zoom, a hold or the clock makes of it. The first data that an axis follows replaces it with no easing. For time, that's any shown sample, even one outside the live window.
+- Before any data, the view is the window that ends in 1970, from 0 to 1, cut back to the floor and the ceiling. That's a placeholder, and so is what a pan, a zoom, a hold or the clock makes of it. The first data that an axis follows replaces it with no easing. For time, that's any shown sample, even one outside the live window.
+- `min_height` doesn't apply to the placeholder, even one that's cut. If the limits leave none of 0 to 1, it keeps its height of 1 and starts at the nearer limit, as far as the other allows. So a floor of 5 gives 5 to 6, and a ceiling of 0 gives -1 to 0.
 - With nothing in view, the vertical range stays where it was heading. With no shown samples at all, so does time while it's off the clock, even if the clock took it there.
-- A flat line gets the margin as a share of its value on each side, or 1 if it's at 0, unless `min_height` is set.
+- A flat line gets the margin as a share of its value on each side, or 1 if it's at 0, unless `min_height` is set. Data that's all beyond one limit is a flat line at that limit.
+- A spike takes no room even if it's beyond a limit, so it doesn't take the range to that limit.
 - An expansion moves only the edge that was crossed. A shrink fits all that was in view during the quiet spell.
-- A range is at least a trillionth as tall as its edges are large, even if it's set by hand, and at least a microsecond wide. Zooming in stops there, and data that's flatter than that is drawn across the middle.
+- A range is at least a trillionth as tall as its edges are large, even if it's set by hand, and at least a microsecond wide. Zooming in stops there, and data that's flatter than that is drawn across the middle. Only a floor and a ceiling that are closer than that make a thinner range.
 - Gestures aren't eased, and start from what the last frame showed. A pan of 0 or a zoom of 1 leaves the axis following.
 - Zooming time stops it following, and panning back to the newest sample doesn't start it again.
 - Two far samples in a row on the same side, or with one sample between them, aren't lone. So a real jump is overflow until the next sample confirms it.
