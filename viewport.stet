@@ -517,7 +517,12 @@ pub fn Viewport.frame(edit self, elapsed: Period) -> Frame {
   }
 }
 
+// Spikes are judged by the real values, and only then does what's left count as within the limits.
 fn room_needed(shown: Map<Text, Series>, span: TimeRange, settings: Options) -> Extent? {
+  real_extent(shown, span, settings)?.clamped(settings.limits())
+}
+
+fn real_extent(shown: Map<Text, Series>, span: TimeRange, settings: Options) -> Extent? {
   match settings.spikes {
     :fit => extent_within(shown, span)
     :overflow => extent_without_spikes(shown, span, settings.spike_distance)

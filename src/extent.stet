@@ -23,7 +23,12 @@ pub fn Extent.half_height(self) -> F64 { @high / 2.0 - @low / 2.0 }
 
 pub fn Extent.is_inside(self, range: ValueRange) -> Bool { range.has(@low) and range.has(@high) }
 
-// Returns the range that shows this extent with a margin on each side.
+// Returns the extent that the values would have if each that's beyond a limit were at that limit.
+pub fn Extent.clamped(self, limits: ValueRange) -> Extent {
+  Extent { low: @low.clamp(limits.low, limits.high), high: @high.clamp(limits.low, limits.high) }
+}
+
+// Returns the range that shows this extent with a margin on each side, cut back to the limits.
 pub fn Extent.fitted(self, options: Options) -> ValueRange {
   claim @is_inside(result)
 
@@ -36,19 +41,20 @@ pub fn Extent.fitted(self, options: Options) -> ValueRange {
 
   least = max(options.min_height, least_height_at(@high))
   room = max(margin, least / 2.0 - @half_height())
-  ValueRange.covering(lowered(@low, room), raised(@high, room))
+  ValueRange.covering(lowered(@low, room), raised(@high, room)).cut_to(options.limits())
 }
 
-// Returns the range, with each edge that this extent has crossed moved out past it.
-pub fn Extent.stretching(self, range: ValueRange, margin: F64) -> ValueRange {
+// Returns the range, with each edge that this extent has crossed moved out past it, as far as the
+// limits allow.
+pub fn Extent.stretching(self, range: ValueRange, options: Options) -> ValueRange {
   claim @is_inside(result) and result.covers(range)
 
   // The margin is a share of the whole range, so a steady climb needs ever fewer expansions, and
   // leaves time for a quiet spell.
-  room = (max(@high, range.high) / 2.0 - min(@low, range.low) / 2.0) * margin * 2.0
+  room = (max(@high, range.high) / 2.0 - min(@low, range.low) / 2.0) * options.margin * 2.0
   low = if @low < range.low { lowered(@low, room) } else { range.low }
   high = if @high > range.high { raised(@high, room) } else { range.high }
-  ValueRange.covering(low, high)
+  ValueRange.covering(low, high).cut_to(options.limits())
 }
 
 fn lowered(edge: F64, room: F64) -> F64 { edge.min_ignoring_nan(edge - room) }

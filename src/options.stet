@@ -1,4 +1,6 @@
+import ./series { Finite }
 import ./time_range { Width }
+import ./value_range { ValueRange }
 
 // Without some margin, every new high would move the range.
 pub type Margin = F64 where 0.01 <= it <= 1.0
@@ -32,4 +34,20 @@ pub data Options {
   delay: Period = 0s,
   // On the clock, a series is stale once it has gone more than this long without a sample.
   stale_limit: Period = 10s,
+  // Scaling never takes the range below the floor or above the ceiling. A sample beyond one counts
+  // as if it were at that limit, and is reported as overflow.
+  floor: Finite? = none,
+  ceiling: Finite? = none,
+} where are_in_order(floor, ceiling), "the floor can't be above the ceiling"
+
+fn are_in_order(floor: Finite?, ceiling: Finite?) -> Bool {
+  if floor is some(low) and ceiling is some(high) { low <= high } else { true }
+}
+
+// Returns the tallest range that scaling may use. A range has to have some height, so if the limits
+// leave none, this is the thinnest one that has their value.
+pub fn Options.limits(self) -> ValueRange {
+  low = @floor else -F64.max_value()
+  high = @ceiling else F64.max_value()
+  ValueRange.of(low, high) else ValueRange.covering(low, high)
 }

@@ -115,7 +115,7 @@ pub fn Scale.update(edit self, in_view: Extent?, elapsed: Period, options: Optio
   needed = in_view else return
   var goal = @goal else needed.fitted(options)
   if not needed.is_inside(goal) {
-    goal = needed.stretching(goal, options.margin)
+    goal = needed.stretching(goal, options)
   } else if spell_so_far is some(earlier) {
     spell = Spell { length: earlier.length + elapsed, needed: earlier.needed.joined(needed) }
     prove if identical(earlier.needed, needed) { identical(spell.needed, needed) }

@@ -1,8 +1,11 @@
 // Ranges on the vertical axis. Any finite F64 can be an edge, so the distance between two edges may
 // overflow, and the arithmetic here works on half of it.
 
+import ./series { Finite }
+
 // A range is at least this tall relative to its edges, which leaves thousands of floats inside it
-// to draw with, and lets a small zoom or pan have an effect.
+// to draw with, and lets a small zoom or pan have an effect. Only a floor and a ceiling that are
+// closer together make a thinner one.
 const least_relative_height = 1e-12
 const least_height = 1e-300
 
@@ -11,6 +14,11 @@ pub type ValueRange { pub readonly low: F64, pub readonly high: F64 }
   claim @low < @high and @low.is_finite() and @high.is_finite()
 
 ValueRange is Equal
+
+// Returns the range with just these edges, however thin, or none if it would have no height.
+pub fn ValueRange.of(low: Finite, high: Finite) -> ValueRange? {
+  if low < high { ValueRange { low, high } } else { none }
+}
 
 // Returns the range from low to high. It stops at the largest floats, and is made taller if it
 // would be too thin to draw.
@@ -28,7 +36,7 @@ pub fn ValueRange.covering(low: F64, high: F64) -> ValueRange {
   if top > 0.0 {
     ValueRange { low: min(bottom, just_below(top)), high: top }
   } else {
-    ValueRange { low: bottom, high: max(top, -just_below(-bottom)) }
+    ValueRange { low: bottom, high: max(top, just_above(bottom)) }
   }
 }
 
@@ -53,11 +61,14 @@ fn nearest_finite(value: F64) -> F64 {
 }
 
 fn just_below(edge: F64) -> F64 {
-  claim if edge >= 0.0 and edge.is_finite() { result < edge and result.is_finite() }
+  claim if edge.is_finite() { result < edge }
+  claim if edge >= 0.0 and edge.is_finite() { result.is_finite() }
 
   // nextafter shows that the result is below the edge however the subtraction rounds.
-  edge.nextafter(-1.0).min_ignoring_nan(edge - least_height_at(edge))
+  edge.nextafter(-F64.infinity()).min_ignoring_nan(edge - least_height_at(edge))
 }
+
+fn just_above(edge: F64) -> F64 { -just_below(-edge) }
 
 pub fn ValueRange.has(self, value: F64) -> Bool { @low <= value <= @high }
 
@@ -116,6 +127,20 @@ pub fn ValueRange.zoomed(self, factor: F64, anchor: F64) -> ValueRange {
   below = @half_height() * anchor / allowed
   above = @half_height() * (1.0 - anchor) / allowed
   ValueRange.covering(pivot - below - below, pivot + above + above)
+}
+
+// Returns the range with each edge that's beyond the limits cut back to them. If that leaves it too
+// thin to draw, the other edge makes that up, as far as the limits allow.
+pub fn ValueRange.cut_to(self, limits: ValueRange) -> ValueRange {
+  if @low < limits.low {
+    high = max(@high, just_above(limits.low))
+    ValueRange { low: limits.low, high: min(high, limits.high) }
+  } else if @high > limits.high {
+    low = min(@low, just_below(limits.high))
+    ValueRange { low: max(low, limits.low), high: limits.high }
+  } else {
+    self
+  }
 }
 
 // Returns the range on the way to the goal that has this share of the distance still to go.

@@ -1,0 +1,109 @@
+// Checks the floor and the ceiling.
+
+import viewport { Frame, Options, Side, Viewport }
+import ./helpers { edges, feed, second }
+
+const percent = Options { floor: 0.0, ceiling: 100.0 }
+
+// Returns a chart with a sample each second from time 0, which has yet to take a frame.
+fn chart_of(values: [F64], options: Options = percent) -> Viewport {
+  var chart = Viewport(options)
+  feed(edit chart, "cpu", 0, values) catch _ { panic("the values are finite") }
+  chart
+}
+
+fn first_frame(values: [F64], options: Options = percent) -> Frame {
+  var chart = chart_of(values, options)
+  chart.frame(250ms)
+}
+
+// The edges to nine places, which hides any rounding.
+fn rounded(frame: Frame) -> (F64, F64) {
+  (frame.values.low.round_to(9), frame.values.high.round_to(9))
+}
+
+// Each marker's side, count and peak.
+fn markers(frame: Frame) -> List<(Side, Int, F64)> {
+  frame.overflow.map(it => (it.side, it.count, F64(it.peak.value)))
+}
+
+test "a fit is cut back to the limits, and is never pulled out to them" {
+  expect edges(first_frame([1.0, 99.0])) == (0.0, 100.0)
+  expect edges(first_frame([40.0, 50.0])) == (39.0, 51.0)
+  expect edges(first_frame([2.0, 202.0], Options { floor: 0.0 })) == (0.0, 222.0)
+  expect edges(first_frame([2.0, 202.0], Options { ceiling: 210.0 })) == (-18.0, 210.0)
+  expect edges(first_frame([2.0, 202.0], Options {})) == (-18.0, 222.0)
+}
+
+test "an expansion eases to the limit, and stops there" {
+  var chart = chart_of([40.0, 50.0])
+  _ = chart.frame(250ms)
+  chart.add("cpu", second(2), 98.0)
+  expect edges(chart.frame(125ms)) == (39.0, 93.875)
+  expect edges(chart.frame(125ms)) == (39.0, 100.0)
+
+  feed(edit chart, "cpu", 3, [100.0, 130.0])
+  frame = chart.frame(250ms)
+  expect edges(frame) == (39.0, 100.0) and frame.is_settled
+  expect markers(frame) == [(:above, 1, 130.0)]
+}
+
+test "a sample beyond a limit is scaled as if at it, and keeps its real value" {
+  var chart = chart_of([40.0, 900.0, 50.0])
+  above = chart.frame(250ms)
+  expect edges(above) == (34.0, 100.0) and markers(above) == [(:above, 1, 900.0)]
+  expect chart.line("cpu").map(it => F64(it.value)) == [40.0, 900.0, 50.0]
+
+  below = first_frame([-500.0, 50.0])
+  expect edges(below) == (0.0, 55.0) and markers(below) == [(:below, 1, -500.0)]
+}
+
+test "data that's all beyond one limit is a flat line at it" {
+  expect edges(first_frame([900.0, 950.0])) == (90.0, 100.0)
+  expect edges(first_frame([-7.0, -3.0])) == (0.0, 1.0)
+}
+
+test "a sample that stays beyond a limit doesn't put off a shrink" {
+  var chart = chart_of([0.0, 100.0])
+  _ = chart.frame(250ms)
+  feed(edit chart, "cpu", 100, [90.0, 900.0])
+  expect edges(chart.frame(250ms)) == (0.0, 100.0)
+  expect edges(chart.frame(3s)) == (89.0, 100.0)
+}
+
+test "spikes are judged by their real values" {
+  var chart =
+    chart_of([60.0, 62.0, 90.0, 900.0, 75.0, 60.0], Options { ..percent, spikes: :overflow })
+  spiked = chart.frame(250ms)
+  expect rounded(spiked) == (57.0, 93.0) and markers(spiked) == [(:above, 1, 900.0)]
+
+  feed(edit chart, "cpu", 6, [900.0, 900.0])
+  jumped = chart.frame(250ms)
+  expect rounded(jumped) == (57.0, 100.0)
+  expect markers(jumped) == [(:above, 1, 900.0), (:above, 2, 900.0)]
+}
+
+test "a shrink goes by the height that's needed after the cut" {
+  var chart = chart_of([0.0, 100.0])
+  _ = chart.frame(250ms)
+  feed(edit chart, "cpu", 100, [0.0, 44.0])
+  expect edges(chart.frame(250ms)) == (0.0, 100.0)
+  expect edges(chart.frame(2s)) == (0.0, 100.0)
+  expect rounded(chart.frame(1s)) == (0.0, 48.4)
+}
+
+test "limits that leave no height give the thinnest range that has their value" {
+  largest = F64.max_value()
+  (options, value) = each(
+    (Options { floor: 5.0, ceiling: 5.0 }, 5.0),
+    (Options { floor: -5.0, ceiling: -5.0 }, -5.0),
+    (Options { floor: 0.0, ceiling: 0.0 }, 0.0),
+    (Options { floor: largest }, largest),
+    (Options { ceiling: -largest }, -largest),
+  )
+  frame = first_frame([-9.0, value, 9.0], options)
+  (low, high) = edges(frame)
+  expect low < high and (low == value or high == value)
+  expect high - low <= max(value.abs() * 1.01e-12, 1e-300)
+  expect frame.overflow.sum(it => it.count) == 2 and frame.is_settled
+}
