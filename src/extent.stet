@@ -41,7 +41,8 @@ pub fn Extent.fitted(self, options: Options) -> ValueRange {
 
   least = max(options.min_height, least_height_at(@high))
   room = max(margin, least / 2.0 - @half_height())
-  ValueRange.covering(lowered(@low, room), raised(@high, room)).cut_to(options.limits())
+  uncut = ValueRange.covering(lowered(@low, room), raised(@high, room))
+  uncut.cut_to(options.limits(), options.min_height)
 }
 
 // Returns the range, with each edge that this extent has crossed moved out past it, as far as the

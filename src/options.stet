@@ -17,7 +17,7 @@ pub data Options {
   // The room that's left above and below the data, as a share of its height.
   margin: Margin = 0.1,
   // Scaling never makes the range shorter than this, so that noise isn't blown up to fill the
-  // chart.
+  // chart. Only a floor and a ceiling that are closer together do.
   min_height: Amount = 0.0,
   // The range shrinks once the data and its margins have needed less than `shrink_below` of its
   // height for as long as `quiet_spell`.

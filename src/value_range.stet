@@ -129,14 +129,15 @@ pub fn ValueRange.zoomed(self, factor: F64, anchor: F64) -> ValueRange {
   ValueRange.covering(pivot - below - below, pivot + above + above)
 }
 
-// Returns the range with each edge that's beyond the limits cut back to them. If that leaves it too
-// thin to draw, the other edge makes that up, as far as the limits allow.
-pub fn ValueRange.cut_to(self, limits: ValueRange) -> ValueRange {
+// Returns the range with each edge that's beyond the limits cut back to them. If that leaves it
+// shorter than `least`, or too thin to draw, the other edge makes that up, as far as the limits
+// allow.
+pub fn ValueRange.cut_to(self, limits: ValueRange, least: Finite = 0.0) -> ValueRange {
   if @low < limits.low {
-    high = max(@high, just_above(limits.low))
+    high = max(@high, just_above(limits.low)).max_ignoring_nan(limits.low + least)
     ValueRange { low: limits.low, high: min(high, limits.high) }
   } else if @high > limits.high {
-    low = min(@low, just_below(limits.high))
+    low = min(@low, just_below(limits.high)).min_ignoring_nan(limits.high - least)
     ValueRange { low: max(low, limits.low), high: limits.high }
   } else {
     self

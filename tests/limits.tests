@@ -83,6 +83,21 @@ test "spikes are judged by their real values" {
   expect markers(jumped) == [(:above, 1, 900.0), (:above, 2, 900.0)]
 }
 
+test "the other edge makes up min_height, as far as the limits allow" {
+  tall = Options { ..percent, min_height: 10.0 }
+  expect edges(first_frame([1.0, 3.0], tall)) == (0.0, 10.0)
+  expect edges(first_frame([97.0, 99.0], tall)) == (90.0, 100.0)
+  expect edges(first_frame([1.0, 3.0], Options { ..tall, ceiling: 8.0 })) == (0.0, 8.0)
+  expect edges(first_frame([5.0, 7.0], Options { ..tall, ceiling: 8.0 })) == (0.0, 8.0)
+}
+
+test "the height that's made up counts as needed, so it can keep a range from shrinking" {
+  var chart = chart_of([0.0, 100.0], Options { ..percent, min_height: 60.0 })
+  _ = chart.frame(250ms)
+  feed(edit chart, "cpu", 100, [1.0, 3.0])
+  for _ in 0..3 { expect edges(chart.frame(1h)) == (0.0, 100.0) }
+}
+
 test "a shrink goes by the height that's needed after the cut" {
   var chart = chart_of([0.0, 100.0])
   _ = chart.frame(250ms)
