@@ -159,7 +159,7 @@ pub fn Viewport.new(options: Options = Options {}) -> Viewport {
     hidden: Map(),
     clock: none,
     time_axis: TimeAxis(options.window),
-    value_axis: ValueAxis(),
+    value_axis: ValueAxis(options.limits()),
   }
 }
 

@@ -22,8 +22,11 @@ pub type ValueAxis {
     @glide.is_done()
   }
 
-pub fn ValueAxis.new() -> ValueAxis {
-  ValueAxis { range: ValueRange.covering(0.0, 1.0), scale: Scale() }
+pub fn ValueAxis.new(limits: ValueRange) -> ValueAxis {
+  // If the limits would leave nothing of the placeholder, it keeps its height and moves inside
+  // them.
+  least = if limits.low >= 1.0 or limits.high <= 0.0 { 1.0 } else { 0.0 }
+  ValueAxis { range: ValueRange.covering(0.0, 1.0).cut_to(limits, least), scale: Scale() }
 }
 
 pub spec fn ValueAxis.has_seen(self, in_view: Extent?, options: Options) -> Bool {

@@ -122,3 +122,25 @@ test "limits that leave no height give the thinnest range that has their value" 
   expect high - low <= max(value.abs() * 1.01e-12, 1e-300)
   expect frame.overflow.sum(it => it.count) == 2 and frame.is_settled
 }
+
+test "the placeholder is cut back, and the first data replaces it with no easing" {
+  var chart = Viewport(Options { floor: 0.25 })
+  expect edges(chart.frame(250ms)) == (0.25, 1.0)
+  feed(edit chart, "cpu", 0, [0.3, 0.4])
+  expect rounded(chart.frame(16ms)) == (0.29, 0.41)
+}
+
+test "the placeholder is only ever cut, unless that would leave none of it" {
+  (options, expected) = each(
+    (percent, (0.0, 1.0)),
+    (Options { floor: -3.0, ceiling: 0.5 }, (0.0, 0.5)),
+    (Options { floor: 0.25, min_height: 10.0 }, (0.25, 1.0)),
+    (Options { floor: 1.0 }, (1.0, 2.0)),
+    (Options { floor: 5.0 }, (5.0, 6.0)),
+    (Options { floor: 5.0, ceiling: 5.5 }, (5.0, 5.5)),
+    (Options { ceiling: 0.0 }, (-1.0, 0.0)),
+    (Options { floor: -90.0, ceiling: -30.0 }, (-31.0, -30.0)),
+    (Options { floor: 1e20 }, (1e20, 1e20 + 1e8)),
+  )
+  expect edges(first_frame([], options)) == expected
+}
