@@ -97,7 +97,10 @@ pub fn ValueAxis.advance(edit self, in_view: Extent?, elapsed: Period, options: 
   goal = @scale.goal else return
   if before != goal and @is_placed { @glide.left = options.ease }
   @is_placed = true
-  @range = @range.toward(goal, @glide.step(elapsed))
+
+  // Rounding, or making a thin range taller, mustn't take an edge past a limit on the way. One that
+  // the person left beyond a limit eases back from there.
+  @range = @range.toward(goal, @glide.step(elapsed)).cut_to(options.limits().joined(@range))
 }
 
 // Holds a range that's worked out from the one on screen, so a placeholder is still a placeholder.

@@ -74,6 +74,10 @@ pub fn ValueRange.has(self, value: F64) -> Bool { @low <= value <= @high }
 
 pub fn ValueRange.covers(self, other: ValueRange) -> Bool { @has(other.low) and @has(other.high) }
 
+pub fn ValueRange.joined(self, other: ValueRange) -> ValueRange {
+  ValueRange { low: min(@low, other.low), high: max(@high, other.high) }
+}
+
 pub fn ValueRange.half_height(self) -> F64 {
   claim result >= 0.0 and result.is_finite()
   claim every low: F64 {
@@ -103,6 +107,8 @@ pub spec fn ValueRange.is_filled(self, low: F64, high: F64, share: F64) -> Bool 
 
 // Says where to draw a value, from 0 at the bottom to 1 at the top.
 pub fn ValueRange.fraction_of(self, value: F64) -> F64 {
+  // Halving could leave nothing of the height between a floor and a ceiling that are this close.
+  if @half_height() < F64.smallest_normal() { return (value - @low) / (@high - @low) }
   (value / 2.0 - @low / 2.0) / @half_height()
 }
 

@@ -1,5 +1,6 @@
 // Checks the floor and the ceiling.
 
+import random
 import viewport { Frame, Options, Side, Viewport }
 import ./helpers { edges, feed, second }
 
@@ -143,4 +144,57 @@ test "the placeholder is only ever cut, unless that would leave none of it" {
     (Options { floor: 1e20 }, (1e20, 1e20 + 1e8)),
   )
   expect edges(first_frame([], options)) == expected
+}
+
+test "a range that's set can go beyond the limits, and eases back inside them" {
+  var chart = chart_of([1.0, 99.0])
+  _ = chart.frame(250ms)
+  chart.set_value_range(-40.0, 180.0)
+  expect edges(chart.frame(250ms)) == (-40.0, 180.0)
+  chart.follow(:value)
+  expect edges(chart.frame(125ms)) == (-5.0, 110.0)
+  expect edges(chart.frame(125ms)) == (0.0, 100.0)
+}
+
+test "so can a pan or a zoom, which stays until there's data in view" {
+  var chart = chart_of([1.0, 99.0])
+  _ = chart.frame(250ms)
+  chart.zoom(:value, 0.5)
+  chart.pan(:value, 1.0)
+  expect edges(chart.frame(250ms)) == (150.0, 350.0)
+
+  chart.remove("cpu")
+  chart.follow(:value)
+  expect edges(chart.frame(1h)) == (150.0, 350.0)
+  feed(edit chart, "cpu", 2, [1.0, 99.0])
+  expect edges(chart.frame(125ms)) == (18.75, 131.25)
+  expect edges(chart.frame(125ms)) == (0.0, 100.0)
+}
+
+test "no frame of a move passes a limit, however thin its range" (seed: u64) {
+  var rng = random.new(seed)
+  floor = (rng.float() - 0.5) * 1000.0
+  height = floor.abs() * F64(10.0).powi(-rng.below(17))
+  ceiling = (floor + height).nextafter(F64.infinity())
+  var chart = Viewport(Options { floor, ceiling, window: 1s, quiet_spell: 100ms })
+  for n in 0..200 {
+    // Most samples are a hair from one limit or the other.
+    near = if n % 100 < 50 { floor } else { ceiling }
+    offset = (rng.float() - 0.3) * height * F64(10.0).powi(-rng.below(17))
+    if n % 5 == 0 { chart.add("cpu", second(n / 5), near + offset) }
+    (low, high) = edges(chart.frame(rng.below(100_000) * 1us))
+    expect floor <= low < high <= ceiling
+  }
+}
+
+test "limits that are next to each other are kept exactly, and can be drawn" {
+  floor = each(1.0, -1.0, 0.0, 1.5e-323, -F64.max_value())
+  ceiling = floor.nextafter(F64.infinity())
+  var chart = chart_of([floor, 9.0], Options { floor, ceiling })
+  _ = chart.frame(250ms)
+  chart.toggle("cpu")
+  chart.toggle("cpu")
+  range = chart.frame(16ms).values
+  expect range.low == floor and range.high == ceiling
+  expect range.fraction_of(floor) == 0.0 and range.fraction_of(ceiling) == 1.0
 }
