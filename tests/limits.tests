@@ -92,6 +92,11 @@ test "the other edge makes up min_height, as far as the limits allow" {
   expect edges(first_frame([5.0, 7.0], Options { ..tall, ceiling: 8.0 })) == (0.0, 8.0)
 }
 
+test "a cut doesn't leave a range too thin to draw" {
+  frame = first_frame([14.0, 9.999999999999998], Options { ceiling: 10.0 })
+  expect edges(frame) == (10.0 - 1e-11, 10.0)
+}
+
 test "the height that's made up counts as needed, so it can keep a range from shrinking" {
   var chart = chart_of([0.0, 100.0], Options { ..percent, min_height: 60.0 })
   _ = chart.frame(250ms)

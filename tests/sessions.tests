@@ -53,6 +53,8 @@ type Session {
   move_left: Duration = 0s,
   // Whether the view has reached the live edge, and hasn't been held or taken off the clock since.
   is_live: Bool = false,
+  // Whether a gesture has moved the vertical axis since it last arrived at some data.
+  is_steered: Bool = false,
 }
 
 fn Session.new(options: Options) -> Session {
@@ -236,7 +238,10 @@ fn Session.moved_by_hand(edit self, axis: Axis) {
   frame = scratch.frame(0s)
   match axis {
     :time => @last.time = frame.time
-    :value => @last.values = frame.values
+    :value => {
+      @last.values = frame.values
+      @is_steered = true
+    }
   }
 }
 
@@ -259,6 +264,7 @@ fn Session.draw(edit self, elapsed: Duration) {
   @check_unseen(frame)
   @check_easing(frame, elapsed)
   if elapsed >= @options.ease { @check_arrived(frame) }
+  @check_limits(frame, elapsed)
   if frame.is_settled {
     var scratch = copy @chart
     expect scratch.frame(1h) == frame and scratch.frame(1h) == frame
@@ -356,8 +362,24 @@ fn Session.check_easing(edit self, frame: Frame, elapsed: Duration) {
   }
 }
 
+fn Session.floor(self) -> F64 { @options.floor else -F64.infinity() }
+
+fn Session.ceiling(self) -> F64 { @options.ceiling else F64.infinity() }
+
+// Returns the value that a point counts as for scaling.
+fn Session.counted(self, point: Point) -> F64 { min(max(point.value, @floor()), @ceiling()) }
+
+// Only a gesture takes the range beyond a limit, and it's back once it has arrived at some data.
+fn Session.check_limits(edit self, frame: Frame, elapsed: Duration) {
+  has_data = @shown_points().any(it => frame.time.has(it.time))
+  if not @held.has(:value) and has_data and elapsed >= @options.ease { @is_steered = false }
+  if not @is_steered {
+    expect @floor() <= frame.values.low and frame.values.high <= @ceiling()
+  }
+}
+
 // Once the easing is over, a following axis shows the live edge or the newest sample, and all but
-// lone spikes.
+// lone spikes and what's beyond the limits.
 fn Session.check_arrived(self, frame: Frame) {
   newest = @shown_points().map(it => it.time).max()
   if not @held.has(:time) and (@live_edge() else newest) is some(end) {
@@ -365,19 +387,38 @@ fn Session.check_arrived(self, frame: Frame) {
   }
 
   if @held.has(:value) { return }
-  if @options.spikes == :fit { expect frame.overflow.is_empty() }
-  expect frame.overflow.all(marker => marker.count == 1)
-  ordinary = @ordinary_points(frame)
-  expect ordinary.all(it => side_of(it, frame) is none)
+  short_of_a_limit = frame.overflow.filter(marker => match marker.side {
+    :above => frame.values.high < @ceiling()
+    :below => frame.values.low > @floor()
+  })
 
-  // Spikes take no room, so a fresh fit is that of a chart which never had them.
+  if @options.spikes == :fit { expect short_of_a_limit.is_empty() }
+  expect short_of_a_limit.all(marker => marker.count == 1)
+  ordinary = @ordinary_points(frame)
+  expect ordinary.all(it => frame.values.has(@counted(it)))
+
+  // Spikes take no room, so a fresh fit is that of a chart which never had them, or any limits, but
+  // cut back.
   if ordinary.is_empty() { return }
-  var refitted = copy @chart, without_spikes = Viewport()
+  var refitted = copy @chart, without_spikes = Viewport(Options { min_height: @options.min_height })
   refitted.hold(:value)
   refitted.follow(:value)
   without_spikes.set_time_range(frame.time.from, frame.time.to)
-  for point in ordinary { without_spikes.add("all", point.time, point.value) }
-  expect refitted.frame(1h).values == without_spikes.frame(0s).values
+  for point in ordinary { without_spikes.add("all", point.time, @counted(point)) }
+  expect edges(refitted.frame(1h)) == @cut(edges(without_spikes.frame(0s)))
+}
+
+// Cuts a fitted range back to the limits, and makes up the minimum height at the other edge.
+fn Session.cut(self, fitted: (F64, F64)) -> (F64, F64) {
+  var low = fitted.0, high = fitted.1
+  if fitted.0 < @floor() { high = max(high, @floor() + @least_height(@floor())) }
+  if fitted.1 > @ceiling() { low = min(low, @ceiling() - @least_height(@ceiling())) }
+  (max(low, @floor()), min(high, @ceiling()))
+}
+
+// Whatever `min_height` is, a range is at least a trillionth as tall as its edges are large.
+fn Session.least_height(self, edge: F64) -> F64 {
+  max(@options.min_height, max(edge.abs() * 1e-12, 1e-300))
 }
 
 // Returns the points in view that aren't spikes. The rest of the data goes as high and as low as
@@ -433,11 +474,32 @@ fn Setup.options(self) -> Options {
   }
 }
 
-test "the rules hold for any steps" (steps: List<Step>, setup: Setup) {
-  var session = Session(setup.options())
+fn run_all(steps: [Step], options: Options) {
+  var session = Session(options)
   for step in steps { session.run(step) }
   session.run(:draw(16))
   session.run(:draw(1000))
+}
+
+test "the rules hold for any steps" (steps: List<Step>, setup: Setup) {
+  run_all(steps, setup.options())
+}
+
+// Most samples in a long session are from 0 to 10, so these limits are around and among them.
+fn with_limits(options: Options, edit rng: random.Rng) -> Options {
+  floor = [-300.0, 0.0, 0.5, 3.0][rng.below(4)]
+  ceiling = [4.0, 9.5, 10.0, 300.0][rng.below(4)]
+  base = Options { ..options, min_height: [0.0, 5.0, 20.0][rng.below(3)] }
+  match rng.below(4) {
+    0 => Options { ..base, floor }
+    1 => Options { ..base, ceiling }
+    else => Options { ..base, floor, ceiling }
+  }
+}
+
+test "the rules hold for any steps, with limits" (steps: List<Step>, setup: Setup, seed: u64) {
+  var rng = random.new(seed)
+  run_all(steps, with_limits(setup.options(), edit rng))
 }
 
 // Mostly samples and frames, as in real use, so that there's enough in view for spikes and spells.
@@ -465,6 +527,11 @@ fn likely_step(edit rng: random.Rng) -> Step {
 
 test "the rules hold through a long session" (seed: u64, setup: Setup) {
   var session = Session(setup.options()), rng = random.new(seed)
+  for _ in 0..200 { session.run(likely_step(edit rng)) }
+}
+
+test "the rules hold through a long session with limits" (seed: u64, setup: Setup) {
+  var rng = random.new(seed), session = Session(with_limits(setup.options(), edit rng))
   for _ in 0..200 { session.run(likely_step(edit rng)) }
 }
 
