@@ -87,6 +87,7 @@ pub type Viewport {
 }
   claim every name, _ in @hidden { not @shown.has(name) }
   claim @time_axis.glide.left <= @options.ease and @value_axis.glide.left <= @options.ease
+  claim @value_axis.scale.is_within(@options.limits())
 
   // Only the person's own gestures move or release an axis that they've set.
   claim every pub method except [pan, zoom, set_time_range, set_value_range, follow] {
@@ -336,11 +337,15 @@ pub fn Viewport.frame(edit self, elapsed: Period) -> Frame {
     accounts_for(result.overflow, name, line.samples, result.time, result.values)
   }
 
-  // Once the easing has had its time, only spikes or a range set by hand can leave anything out.
+  // Once the easing has had its time, only spikes, limits or a range set by hand can leave anything
+  // out.
   claim if result.value_mode is :following and (elapsed >= @options.ease or result.is_settled) {
-    match @options.spikes {
-      :fit => result.overflow.is_empty()
-      :overflow => only_spikes_overflow(@shown, result.time, result.values, @options.spike_distance)
+    @has_all_but_spikes(result.time, result.values)
+  }
+
+  claim if result.value_mode is :following and (elapsed >= @options.ease or result.is_settled) {
+    if @options.spikes is :fit and @options.floor is none and @options.ceiling is none {
+      result.overflow.is_empty()
     }
   }
 
@@ -382,12 +387,13 @@ pub fn Viewport.frame(edit self, elapsed: Period) -> Frame {
   // The target has room for new data at once.
   claim every value: F64 {
     if result.value_mode is :following and @needs_room_for(value) {
-      @target() is some(target) and target.has(value)
+      @target() is some(target) and target.has(@counted(value))
     }
   }
 
-  // Whatever counts as a spike, the target leaves out at most two of any eleven samples in a row.
-  claim if @target() is some(target) { leaves_out_few(@shown, @time_axis.goal, target) }
+  // Whatever counts as a spike, the target leaves out at most two of any eleven samples in a row,
+  // besides those beyond a limit that it has reached.
+  claim if @target() is some(target) { leaves_out_few(@shown, @time_axis.goal, @reach_of(target)) }
 
   // Room is only given up when a quiet spell has lasted its time, and never while the data's
   // lively.
@@ -475,6 +481,12 @@ pub fn Viewport.frame(edit self, elapsed: Period) -> Frame {
     room_for_the_samples_is_room_for_the_extent(self, range)
   }
 
+  prove every value: F64 {
+    if @needs_room_for(value) { in_view is some(needed) and needed.has(@counted(value)) }
+  } by {
+    room_for_the_extent_is_room_for_a_sample(self, value)
+  }
+
   prove if (old self).is_empty() { newest_time(@shown) is none and in_view is none } by {
     an_empty_chart_has_nothing_to_follow(self)
   }
@@ -486,16 +498,13 @@ pub fn Viewport.frame(edit self, elapsed: Period) -> Frame {
   // A frame that has arrived has room for all but spikes.
   prove if (elapsed >= @options.ease or (@time_axis.is_settled() and @value_axis.is_settled()))
       and @value_axis.mode is :following {
-    time == @time_axis.goal and match @options.spikes {
-      :fit => fits(@shown, time, values)
-      :overflow => only_spikes_overflow(@shown, time, values, @options.spike_distance)
-    }
+    time == @time_axis.goal and @has_all_but_spikes(time, values)
   } by {
     only_spikes_are_left_out(self, values)
   }
 
   prove every range: ValueRange {
-    if has_room(range, in_view) { leaves_out_few(@shown, @time_axis.goal, range) }
+    if has_room(range, in_view) { leaves_out_few(@shown, @time_axis.goal, @reach_of(range)) }
   } by {
     few_are_left_out(self, range)
   }
@@ -519,6 +528,8 @@ pub fn Viewport.frame(edit self, elapsed: Period) -> Frame {
 
 // Spikes are judged by the real values, and only then does what's left count as within the limits.
 fn room_needed(shown: Map<Text, Series>, span: TimeRange, settings: Options) -> Extent? {
+  claim has_room(settings.limits(), result)
+
   real_extent(shown, span, settings)?.clamped(settings.limits())
 }
 

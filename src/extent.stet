@@ -25,12 +25,15 @@ pub fn Extent.is_inside(self, range: ValueRange) -> Bool { range.has(@low) and r
 
 // Returns the extent that the values would have if each that's beyond a limit were at that limit.
 pub fn Extent.clamped(self, limits: ValueRange) -> Extent {
+  claim result.is_inside(limits)
+
   Extent { low: @low.clamp(limits.low, limits.high), high: @high.clamp(limits.low, limits.high) }
 }
 
 // Returns the range that shows this extent with a margin on each side, cut back to the limits.
 pub fn Extent.fitted(self, options: Options) -> ValueRange {
-  claim @is_inside(result)
+  claim options.limits().covers(result)
+  claim if @is_inside(options.limits()) { @is_inside(result) }
 
   margin = if @low == @high and options.min_height == 0.0 {
     // A flat line has no height to go by.
@@ -48,7 +51,9 @@ pub fn Extent.fitted(self, options: Options) -> ValueRange {
 // Returns the range, with each edge that this extent has crossed moved out past it, as far as the
 // limits allow.
 pub fn Extent.stretching(self, range: ValueRange, options: Options) -> ValueRange {
-  claim @is_inside(result) and result.covers(range)
+  claim options.limits().covers(result)
+  claim if @is_inside(options.limits()) { @is_inside(result) }
+  claim if options.limits().covers(range) { result.covers(range) }
 
   // The margin is a share of the whole range, so a steady climb needs ever fewer expansions, and
   // leaves time for a quiet spell.

@@ -34,6 +34,11 @@ pub spec fn has_room(range: ValueRange, in_view: Extent?) -> Bool {
   if in_view is some(needed) { needed.is_inside(range) }
 }
 
+// Whether the goal is within the limits, if there is one.
+pub spec fn Scale.is_within(self, limits: ValueRange) -> Bool {
+  if @goal is some(goal) { limits.covers(goal) }
+}
+
 // Whether the scale has already answered this data, with room or with a spell.
 pub spec fn Scale.has_seen(self, in_view: Extent?, options: Options) -> Bool {
   needed = in_view else return @quiet is none
@@ -52,6 +57,10 @@ pub spec fn Scale.wait(self, in_view: Extent?, step: Period, options: Options) -
 }
 
 pub fn Scale.update(edit self, in_view: Extent?, elapsed: Period, options: Options) {
+  proved require @is_within(options.limits()) and has_room(options.limits(), in_view)
+
+  claim @is_within(options.limits())
+
   // There's room for the data at once.
   claim if in_view is some(needed) { @goal is some(goal) and needed.is_inside(goal) }
 
@@ -134,6 +143,8 @@ pub fn Scale.update(edit self, in_view: Extent?, elapsed: Period, options: Optio
 }
 
 fn is_dwarfed(needed: Extent, range: ValueRange, options: Options) -> Bool {
+  proved require needed.is_inside(options.limits())
+
   claim if is_lively(needed, range, options) { not result }
   claim if identical(range, needed.fitted(options)) { not result }
 

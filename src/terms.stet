@@ -192,30 +192,46 @@ spec fn Viewport.needs_room_for(self, value: F64) -> Bool {
   }
 }
 
-// Whether every such sample is inside the range.
-pub spec fn Viewport.has_room(self, range: ValueRange) -> Bool {
-  every value: F64 { not @needs_room_for(value) or range.has(value) }
+// The value that a sample counts as for scaling, which is the limit if it's beyond one.
+spec fn Viewport.counted(self, value: F64) -> F64 {
+  value.clamp(@options.limits().low, @options.limits().high)
 }
 
-// Whether two such samples are at least `shrink_below` of the range's height apart.
+// The real values that count as inside a range, which go on past any limit that it has reached.
+spec fn Viewport.reach_of(self, range: ValueRange) -> ValueRange { range.opened(@options.limits()) }
+
+// Whether every shown sample in the span counts as inside the range, or is a lone spike.
+spec fn Viewport.has_all_but_spikes(self, span: TimeRange, range: ValueRange) -> Bool {
+  match @options.spikes {
+    :fit => fits(@shown, span, @reach_of(range))
+    :overflow => only_spikes_overflow(@shown, span, @reach_of(range), @options.spike_distance)
+  }
+}
+
+// Whether every sample that needs room counts as inside the range.
+pub spec fn Viewport.has_room(self, range: ValueRange) -> Bool {
+  every value: F64 { not @needs_room_for(value) or range.has(@counted(value)) }
+}
+
+// Whether two such samples count as at least `shrink_below` of the range's height apart.
 pub spec fn Viewport.is_lively(self, range: ValueRange) -> Bool {
   any low: F64 {
     any high: F64 {
       @needs_room_for(low)
         and @needs_room_for(high)
-        and range.is_filled(low, high, @options.shrink_below)
+        and range.is_filled(@counted(low), @counted(high), @options.shrink_below)
     }
   }
 }
 
-// Whether what's in view, with its margins and without spikes, needs at least `shrink_below` of the
-// range's height. Any range will do for an empty view.
+// Whether what's in view, with its margins and without spikes, and cut back to the limits, needs at
+// least `shrink_below` of the range's height. Any range will do for an empty view.
 pub spec fn Viewport.is_snug(self, range: ValueRange) -> Bool {
   (every value: F64 { not @needs_room_for(value) }) or any needed: Extent {
     @needs_room_for(needed.low)
       and @needs_room_for(needed.high)
       and (every value: F64 { not @needs_room_for(value) or needed.has(value) })
-      and is_snug(needed, range, @options)
+      and is_snug(needed.clamped(@options.limits()), range, @options)
   }
 }
 

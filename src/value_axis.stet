@@ -40,6 +40,10 @@ pub spec fn ValueAxis.wait(self, in_view: Extent?, step: Period, options: Option
 }
 
 pub fn ValueAxis.advance(edit self, in_view: Extent?, elapsed: Period, options: Options) {
+  proved require @scale.is_within(options.limits()) and has_room(options.limits(), in_view)
+
+  claim @scale.is_within(options.limits())
+
   // The data has its room within the easing time.
   claim if @mode is :following and in_view is some(needed) and @glide.is_done() {
     needed.is_inside(@range)

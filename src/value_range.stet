@@ -78,6 +78,15 @@ pub fn ValueRange.joined(self, other: ValueRange) -> ValueRange {
   ValueRange { low: min(@low, other.low), high: max(@high, other.high) }
 }
 
+// The values that this range has room for, if one beyond a limit counts as being at that limit. So
+// an edge that has reached its limit is opened as far as it can go.
+pub spec fn ValueRange.opened(self, limits: ValueRange) -> ValueRange {
+  ValueRange {
+    low: if @low <= limits.low { -F64.max_value() } else { @low },
+    high: if @high >= limits.high { F64.max_value() } else { @high },
+  }
+}
+
 pub fn ValueRange.half_height(self) -> F64 {
   claim result >= 0.0 and result.is_finite()
   claim every low: F64 {
@@ -139,6 +148,12 @@ pub fn ValueRange.zoomed(self, factor: F64, anchor: F64) -> ValueRange {
 // shorter than `least`, or too thin to draw, the other edge makes that up, as far as the limits
 // allow.
 pub fn ValueRange.cut_to(self, limits: ValueRange, least: Finite = 0.0) -> ValueRange {
+  claim limits.covers(result)
+  claim if limits.covers(self) { identical(result, self) }
+
+  // Nothing that's within the limits is cut off.
+  claim result.low <= max(@low, limits.low) and result.high >= min(@high, limits.high)
+
   if @low < limits.low {
     high = max(@high, just_above(limits.low)).max_ignoring_nan(limits.low + least)
     ValueRange { low: limits.low, high: min(high, limits.high) }

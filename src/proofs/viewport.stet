@@ -3,10 +3,17 @@
 
 part of viewport
 
-proof fn only_spikes_are_left_out(chart: Viewport, range: ValueRange) {
-  require if room_needed(chart.shown, chart.time_axis.goal, chart.options) is some(needed) {
-    needed.is_inside(range)
-  }
+proof fn the_real_extent_is_in_reach(chart: Viewport, range: ValueRange) {
+  require has_room(range, room_needed(chart.shown, chart.time_axis.goal, chart.options))
+
+  claim has_room(
+    chart.reach_of(range),
+    real_extent(chart.shown, chart.time_axis.goal, chart.options),
+  )
+}
+
+proof fn only_spikes_are_outside(chart: Viewport, range: ValueRange) {
+  require has_room(range, real_extent(chart.shown, chart.time_axis.goal, chart.options))
 
   claim match chart.options.spikes {
     :fit => fits(chart.shown, chart.time_axis.goal, range)
@@ -15,10 +22,23 @@ proof fn only_spikes_are_left_out(chart: Viewport, range: ValueRange) {
   }
 }
 
+proof fn only_spikes_are_left_out(chart: Viewport, range: ValueRange) {
+  require if room_needed(chart.shown, chart.time_axis.goal, chart.options) is some(needed) {
+    needed.is_inside(range)
+  }
+
+  claim chart.has_all_but_spikes(chart.time_axis.goal, range)
+
+  the_real_extent_is_in_reach(chart, range)
+  only_spikes_are_outside(chart, chart.reach_of(range))
+}
+
 proof fn few_are_left_out(chart: Viewport, range: ValueRange) {
   require has_room(range, room_needed(chart.shown, chart.time_axis.goal, chart.options))
 
-  claim leaves_out_few(chart.shown, chart.time_axis.goal, range)
+  claim leaves_out_few(chart.shown, chart.time_axis.goal, chart.reach_of(range))
+
+  the_real_extent_is_in_reach(chart, range)
 }
 
 proof fn is_snug_around_the_samples(chart: Viewport, range: ValueRange) {
@@ -34,12 +54,32 @@ proof fn lively_samples_make_a_lively_extent(chart: Viewport, range: ValueRange)
 
   claim room_needed(chart.shown, chart.time_axis.goal, chart.options) is some(needed)
     and is_lively(needed, range, chart.options)
+
+  // Without this, it's a long search.
+  prove every value: F64 {
+    if chart.needs_room_for(value) {
+      room_needed(chart.shown, chart.time_axis.goal, chart.options) is some(needed)
+        and needed.has(chart.counted(value))
+    }
+  } by {
+    room_for_the_extent_is_room_for_a_sample(chart, value)
+  }
 }
 
 proof fn room_for_the_samples_is_room_for_the_extent(chart: Viewport, range: ValueRange) {
   require chart.has_room(range)
 
   claim has_room(range, room_needed(chart.shown, chart.time_axis.goal, chart.options))
+}
+
+proof fn room_for_the_extent_is_room_for_a_sample(chart: Viewport, value: F64) {
+  require chart.needs_room_for(value)
+
+  claim room_needed(chart.shown, chart.time_axis.goal, chart.options) is some(needed)
+    and needed.has(chart.counted(value))
+
+  prove real_extent(chart.shown, chart.time_axis.goal, chart.options) is some(real)
+    and real.has(value)
 }
 
 proof fn an_empty_chart_has_nothing_to_follow(chart: Viewport) {
