@@ -125,11 +125,18 @@ pub fn hidden_series_change_no_call(edit a: Viewport, edit b: Viewport, call: Ca
   }
 
   if call is :add_all(name, batch) { return add_to_both(edit a, edit b, name, batch) }
+  if call is :frame(elapsed) { return draw_both(edit a, edit b, elapsed) }
   make(edit a, call)
   make(edit b, call)
 }
 
-// This case is a long search when it's proved along with the others.
+// These two cases are a long search when they're proved along with the others.
+fn draw_both(edit a: Viewport, edit b: Viewport, elapsed: Period) {
+  claim if are_alike(old a, old b) { are_alike(a, b) }
+
+  _ = hidden_series_change_no_frame(edit a, edit b, elapsed)
+}
+
 fn add_to_both(edit a: Viewport, edit b: Viewport, name: Str, batch: [(Moment, F64)]) {
   claim if are_alike(old a, old b) { are_alike(a, b) }
 
@@ -382,6 +389,39 @@ pub fn a_loading_chart_goes_to_its_data(
     }
 
     make_while_loading(edit chart, call)
+  }
+
+  chart.frame(elapsed)
+}
+
+// Whether a call may put the vertical range somewhere of the person's choosing.
+spec fn moves_values(call: Call) -> Bool {
+  call is :pan(:value, _) | :zoom(:value, _, _) | :set_value_range(_, _)
+}
+
+fn make_within_limits(edit chart: Viewport, call: Call) {
+  claim identical(chart.settings(), (old chart).settings())
+  claim if (old chart).is_within_limits() and not moves_values(call) { chart.is_within_limits() }
+
+  make(edit chart, call)
+}
+
+// Take a new chart through any calls that don't pan, zoom or set the vertical axis. No frame goes
+// below the floor or above the ceiling, unless they leave no height for one.
+pub fn no_frame_goes_beyond_the_limits(options: Options, calls: [Call], elapsed: Period) -> Frame {
+  claim if options.leaves_height() and every call in calls { not moves_values(call) } {
+    (if options.floor is some(floor) { result.values.low >= floor })
+      and (if options.ceiling is some(ceiling) { result.values.high <= ceiling })
+  }
+
+  var chart = Viewport(options)
+  for at, call in calls {
+    invariant identical(chart.settings(), options)
+    invariant if every earlier in calls[..at] { not moves_values(earlier) } {
+      chart.is_within_limits()
+    }
+
+    make_within_limits(edit chart, call)
   }
 
   chart.frame(elapsed)

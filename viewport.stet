@@ -99,6 +99,11 @@ pub type Viewport {
     stays(:time, old self, self) and stays(:value, old self, self)
   }
 
+  // Only the person's own gestures take the vertical range beyond the limits.
+  claim every pub method except [pan, zoom, set_value_range] {
+    if (old self).is_within_limits() { @is_within_limits() }
+  }
+
   // Only a frame or a set range replaces a placeholder, and nothing brings one back.
   claim every pub method except [frame, set_time_range, set_value_range] {
     every axis: Axis { @has_placeholder(axis) == (old self).has_placeholder(axis) }
@@ -151,7 +156,7 @@ pub type Viewport {
 pub fn Viewport.new(options: Options = Options {}) -> Viewport {
   claim identical(result.options, options) and result.time_axis.window == options.window
   claim result.time_axis.mode is :following and result.value_axis.mode is :following
-  claim result.reading() is none
+  claim result.reading() is none and result.is_within_limits()
   claim result.is_empty() and every axis: Axis { result.has_placeholder(axis) }
 
   Viewport {
@@ -389,6 +394,17 @@ pub fn Viewport.frame(edit self, elapsed: Period) -> Frame {
     if result.value_mode is :following and @needs_room_for(value) {
       @target() is some(target) and target.has(@counted(value))
     }
+  }
+
+  // Wherever a move starts, it ends within the limits.
+  claim if @target() is not none
+      and (result.is_settled or elapsed >= @options.ease or @arrives_in() == 0s) {
+    @is_within_limits()
+  }
+
+  claim if @is_within_limits() and @options.leaves_height() {
+    (if @options.floor is some(floor) { result.values.low >= floor })
+      and (if @options.ceiling is some(ceiling) { result.values.high <= ceiling })
   }
 
   // Whatever counts as a spike, the target leaves out at most two of any eleven samples in a row,

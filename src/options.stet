@@ -44,9 +44,22 @@ fn are_in_order(floor: Finite?, ceiling: Finite?) -> Bool {
   if floor is some(low) and ceiling is some(high) { low <= high } else { true }
 }
 
+// Whether any range fits between the floor and the ceiling. One that's left out is as far out as a
+// float can be.
+pub spec fn Options.leaves_height(self) -> Bool {
+  (@floor else -F64.max_value()) < (@ceiling else F64.max_value())
+}
+
 // Returns the tallest range that scaling may use. A range has to have some height, so if the limits
 // leave none, this is the thinnest one that has their value.
 pub fn Options.limits(self) -> ValueRange {
+  claim if @leaves_height() {
+    result.low == (@floor else -F64.max_value()) and result.high == (@ceiling else F64.max_value())
+  }
+
+  claim if @floor is some(floor) { result.has(floor) }
+  claim if @ceiling is some(ceiling) { result.has(ceiling) }
+
   low = @floor else -F64.max_value()
   high = @ceiling else F64.max_value()
   ValueRange.of(low, high) else ValueRange.covering(low, high)

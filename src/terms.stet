@@ -173,6 +173,10 @@ pub spec fn Viewport.has_only_recent(self, name: Str, cutoff: Moment) -> Bool {
   }
 }
 
+// Whether the vertical range is within the floor and the ceiling, or is as near that as a range can
+// be if they leave no height.
+pub spec fn Viewport.is_within_limits(self) -> Bool { @options.limits().covers(@value_axis.range) }
+
 // The vertical range that the chart is easing to, or has reached. There's none while that axis is
 // held, or is waiting for data to fit afresh.
 pub spec fn Viewport.target(self) -> ValueRange? { @value_axis.scale.goal }

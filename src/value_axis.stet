@@ -23,6 +23,8 @@ pub type ValueAxis {
   }
 
 pub fn ValueAxis.new(limits: ValueRange) -> ValueAxis {
+  claim limits.covers(result.range)
+
   // If the limits would leave nothing of the placeholder, it keeps its height and moves inside
   // them.
   least = if limits.low >= 1.0 or limits.high <= 0.0 { 1.0 } else { 0.0 }
@@ -43,6 +45,7 @@ pub fn ValueAxis.advance(edit self, in_view: Extent?, elapsed: Period, options: 
   proved require @scale.is_within(options.limits()) and has_room(options.limits(), in_view)
 
   claim @scale.is_within(options.limits())
+  claim if options.limits().covers(old @range) { options.limits().covers(@range) }
 
   // The data has its room within the easing time.
   claim if @mode is :following and in_view is some(needed) and @glide.is_done() {
