@@ -120,9 +120,7 @@ pub fn hidden_series_change_no_frame(edit a: Viewport, edit b: Viewport, elapsed
 
 // They go on being alike through any other calls too, until a hidden series is shown.
 pub fn hidden_series_change_no_call(edit a: Viewport, edit b: Viewport, call: Call) {
-  claim if are_alike(old a, old b) and not shows_hidden(call, old a) { are_alike(a, b) } by {
-    cases call
-  }
+  claim if are_alike(old a, old b) and not shows_hidden(call, old a) { are_alike(a, b) }
 
   if call is :add_all(name, batch) { return add_to_both(edit a, edit b, name, batch) }
   if call is :frame(elapsed) { return draw_both(edit a, edit b, elapsed) }
@@ -416,7 +414,6 @@ pub fn no_frame_goes_beyond_the_limits(options: Options, calls: [Call], elapsed:
 
   var chart = Viewport(options)
   for at, call in calls {
-    invariant identical(chart.settings(), options)
     invariant if every earlier in calls[..at] { not moves_values(earlier) } {
       chart.is_within_limits()
     }

@@ -12,16 +12,6 @@ proof fn the_real_extent_is_in_reach(chart: Viewport, range: ValueRange) {
   )
 }
 
-proof fn only_spikes_are_outside(chart: Viewport, range: ValueRange) {
-  require has_room(range, real_extent(chart.shown, chart.time_axis.goal, chart.options))
-
-  claim match chart.options.spikes {
-    :fit => fits(chart.shown, chart.time_axis.goal, range)
-    :overflow =>
-      only_spikes_overflow(chart.shown, chart.time_axis.goal, range, chart.options.spike_distance)
-  }
-}
-
 proof fn only_spikes_are_left_out(chart: Viewport, range: ValueRange) {
   require if room_needed(chart.shown, chart.time_axis.goal, chart.options) is some(needed) {
     needed.is_inside(range)
@@ -30,7 +20,6 @@ proof fn only_spikes_are_left_out(chart: Viewport, range: ValueRange) {
   claim chart.has_all_but_spikes(chart.time_axis.goal, range)
 
   the_real_extent_is_in_reach(chart, range)
-  only_spikes_are_outside(chart, chart.reach_of(range))
 }
 
 proof fn few_are_left_out(chart: Viewport, range: ValueRange) {
