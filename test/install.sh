@@ -35,6 +35,21 @@ disk is stale
 disk is stale
 END
 
+begin "A floor above the ceiling panics."
+cat > src/main.stet <<'END'
+import charts/viewport { Options, Viewport }
+
+fn main() {
+  var chart = Viewport(Options { floor: F64(Env.args().size), ceiling: 1.0 })
+  Console.print("{chart.frame(16ms).values.high}")
+}
+END
+passes build
+[ "$(tmp/main one)" = 1 ] || fail "a floor at the ceiling wasn't accepted"
+status=0
+tmp/main one two > "$scratch/log" 2>&1 || status=$?
+[ "$status" = 101 ] || fail "a floor above the ceiling ended with status $status"
+
 begin "A program can rely on a settled frame being snug."
 cat > src/main.stet <<'END'
 import charts/viewport { Frame, Viewport }
