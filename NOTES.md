@@ -1,7 +1,7 @@
 # Notes
 
 ## Open questions
-- Should a floor that equals the ceiling be the caller's mistake? Only one above it is, but no range fits between equal limits, so rules 4 and 16 clash. For now it's accepted and rule 4 wins: the range is the thinnest one that has that value, and passes one limit by a trillionth of it, or by 1e-300 at 0. The same goes for a floor at the largest float, or a ceiling at the lowest.
+None.
 
 ## Rules that must always hold
 1. No sample goes missing from my chart. Each one of a shown series in the visible time span is inside the vertical range or reported as overflow, even while the range is moving.
@@ -37,6 +37,7 @@
 - `min_height` doesn't apply to the placeholder, even one that's cut. If the limits leave none of 0 to 1, it keeps its height of 1 and starts at the nearer limit, as far as the other allows. So a floor of 5 gives 5 to 6, and a ceiling of 0 gives -1 to 0.
 - With nothing in view, the vertical range stays where it was heading. With no shown samples at all, so does time while it's off the clock, even if the clock took it there.
 - A flat line gets the margin as a share of its value on each side, or 1 if it's at 0, unless `min_height` is set. Data that's all beyond one limit is a flat line at that limit.
+- Between a floor and a ceiling that are equal, the range is the thinnest one that has that value. It passes one limit by a trillionth of it, or by 1e-300 at 0. The same goes for a floor at the largest float, or a ceiling at the lowest.
 - A spike takes no room even if it's beyond a limit, so it doesn't take the range to that limit.
 - An expansion moves only the edge that was crossed. A shrink fits all that was in view during the quiet spell.
 - A range is at least a trillionth as tall as its edges are large, even if it's set by hand, and at least a microsecond wide. Zooming in stops there, and data that's flatter than that is drawn across the middle. Only a floor and a ceiling that are closer than that make a thinner range.
