@@ -8,6 +8,10 @@ import ./value_range { ValueRange }
 // that the range doesn't shrink to fit a lull and expand again at the next peak.
 pub data Spell { length: Period, needed: Extent }
 
+spec fn Spell.with_view(self, in_view: Extent?) -> Extent {
+  if in_view is some(needed) { @needed.joined(needed) } else { @needed }
+}
+
 // The goal is none until there has been some data.
 pub type Scale { pub readonly goal: ValueRange? = none, pub readonly quiet: Spell? = none }
   claim if @quiet is some(spell) { @goal is some(goal) and spell.needed.is_inside(goal) }
@@ -89,6 +93,21 @@ pub fn Scale.update(edit self, in_view: Extent?, elapsed: Period, options: Optio
   }
 
   claim if @quiet is some(spell) { in_view is some(needed) and spell.needed.covers(needed) }
+
+  // Only data that needs the room ends a spell without a shrink.
+  claim if old @quiet is some(earlier)
+      and old @goal is some(before)
+      and has_room(before, in_view)
+      and is_dwarfed(earlier.with_view(in_view), before, options) {
+    if earlier.length + elapsed < options.quiet_spell {
+      @quiet is some(spell) and spell.length == earlier.length + elapsed
+    } else {
+      identical(@goal, earlier.with_view(in_view).fitted(options))
+    }
+  }
+
+  // An empty view begins no spell.
+  claim if in_view is none and old @quiet is none { identical(self, old self) }
 
   // A range that dwarfs the data is always on its way to shrinking.
   claim if in_view is some(needed) and @goal is some(goal) and @quiet is none {

@@ -1,5 +1,6 @@
 // Checks the quiet spell when the view empties between samples.
 
+import random
 import viewport { Frame, Options, Viewport }
 import ./helpers { edges, frame_at, second }
 
@@ -74,5 +75,85 @@ test "whatever ends a spell also ends one that's running on an empty view" {
 
     frame = tick(edit chart, ms, if ms == 5000 { [5.0] } else { [] })
     expect edges(frame) == tall and frame.is_settled == not (5000 <= ms < 7500)
+  }
+}
+
+fn any_timing(edit rng: random.Rng) -> Options {
+  Options { window: (1 + rng.below(40)) * 100ms, quiet_spell: rng.below(6000) * 1ms, ease: 0s }
+}
+
+test "calm data gets its range after one quiet spell, however seldom it comes" (seed: u64) {
+  var rng = random.new(seed)
+  options = any_timing(edit rng)
+  rarity = 1 + rng.below(200)
+  var chart = with_a_burst(options)
+  _ = tick(edit chart, 0, [])
+
+  // The burst is out of view by the first of these frames, and the spell begins there.
+  for ms in 0..20_000 by 100 {
+    has_sample = ms == 0 or rng.below(rarity) == 0
+    frame = tick(edit chart, 5000 + ms, if has_sample { [1.0 + rng.float() * 10.0] } else { [] })
+    is_due = ms > 0 and ms * 1ms >= options.quiet_spell
+    if is_due { expect frame.values.high < 20.0 } else { expect edges(frame) == tall }
+  }
+}
+
+// A plain model of the quiet spell, for a chart with no easing.
+type Model { options: Options, range: (F64, F64) = tall, spell: Spell? = none }
+type Spell { length: Duration, seen: List<F64> }
+
+// Returns the range that a new chart gives these values.
+fn fit_of(values: [F64]) -> (F64, F64) {
+  var chart = Viewport()
+  for value in values { chart.add("all", second(0), value) }
+  edges(chart.frame(0s))
+}
+
+fn Model.is_too_tall_for(self, values: [F64]) -> Bool {
+  (low, high) = fit_of(values)
+  high - low < (@range.1 - @range.0) * @options.shrink_below
+}
+
+fn Model.check(edit self, frame: Frame, in_view: [F64], elapsed: Duration) {
+  earlier = @spell.take()
+  if in_view.any(value => not (@range.0 <= value <= @range.1)) {
+    expect frame.values.has(@range.0) and frame.values.has(@range.1)
+    @range = edges(frame)
+  } else if earlier is some(spell) and @is_too_tall_for(spell.seen + in_view) {
+    longer = Spell { length: spell.length + elapsed, seen: spell.seen + in_view }
+    if longer.length < @options.quiet_spell {
+      @spell = longer
+    } else {
+      @range = fit_of(longer.seen)
+    }
+  }
+
+  if @spell is none and not in_view.is_empty() and @is_too_tall_for(in_view) {
+    @spell = Spell { length: 0s, seen: copy in_view }
+  }
+
+  expect edges(frame) == @range and frame.is_settled == (@spell is none)
+}
+
+test "spells follow a plain model, whatever empties the view" (seed: u64) {
+  var rng = random.new(seed), model = Model { options: any_timing(edit rng) }
+  var chart = with_a_burst(model.options), now = second(0)
+  _ = tick(edit chart, 0, [])
+  rarity = 1 + rng.below(20)
+  for _ in 0..200 {
+    elapsed = [0ms, 100ms, 300ms, 2s][rng.below(4)]
+    now += elapsed
+    if rng.below(rarity) == 0 { chart.add("cpu", now, (rng.float() * 7.0).exp()) }
+    match rng.below(40) {
+      0 => chart.forget_after(now - 5s)
+      1 => chart.pan(:time, rng.float() * 6.0 - 3.0)
+      2..=5 => chart.follow(:time)
+      else => {}
+    }
+
+    chart.set_clock(now)
+    frame = chart.frame(elapsed)
+    in_view = chart.line("cpu").filter(it => frame.time.has(it.time)).map(it => it.value)
+    model.check(frame, in_view, elapsed)
   }
 }
