@@ -21,6 +21,7 @@ None.
 15. Forgetting old samples never changes which series are stale, or since when.
 16. Unless I've steered the vertical axis, no frame goes below the floor or above the ceiling. Rule 4 comes first if they leave no height at all.
 17. A chart with neither limit scales as if there were no such options, and a program that doesn't use them needs no change.
+18. A range that's too tall for my data shrinks after the quiet spell, however seldom samples come.
 
 ## Other rules
 - The vertical range still scales while only time is held. It fits the samples in the held span, with the usual quiet spell, so data that arrives outside that span never moves it.
@@ -35,7 +36,7 @@ None.
 - Both ends of a range are inside it.
 - Before any data, the view is the window that ends in 1970, from 0 to 1, cut back to the floor and the ceiling. That's a placeholder, and so is what a pan, a zoom, a hold or the clock makes of it. The first data that an axis follows replaces it with no easing. For time, that's any shown sample, even one outside the live window.
 - `min_height` doesn't apply to the placeholder, even one that's cut. If the limits leave none of 0 to 1, it keeps its height of 1 and starts at the nearer limit, as far as the other allows. So a floor of 5 gives 5 to 6, and a ceiling of 0 gives -1 to 0.
-- With nothing in view, the vertical range stays where it was heading. With no shown samples at all, so does time while it's off the clock, even if the clock took it there.
+- With nothing in view, the vertical range stays where it was heading, unless a quiet spell has already begun. With no shown samples at all, time stays where it was heading while it's off the clock, even if the clock took it there.
 - A flat line gets the margin as a share of its value on each side, or 1 if it's at 0, unless `min_height` is set. Data that's all beyond one limit is a flat line at that limit.
 - Between a floor and a ceiling that are equal, the range is the thinnest one that has that value. It passes one limit by a trillionth of it, or by 1e-300 at 0. The same goes for a floor at the largest float, or a ceiling at the lowest.
 - A spike takes no room even if it's beyond a limit, so it doesn't take the range to that limit.

@@ -45,7 +45,7 @@ pub spec fn Scale.is_within(self, limits: ValueRange) -> Bool {
 
 // Whether the scale has already answered this data, with room or with a spell.
 pub spec fn Scale.has_seen(self, in_view: Extent?, options: Options) -> Bool {
-  needed = in_view else return @quiet is none
+  needed = in_view else return true
   @goal is some(goal)
     and needed.is_inside(goal)
     and (@quiet is not none or not is_dwarfed(needed, goal, options))
@@ -74,8 +74,7 @@ pub fn Scale.update(edit self, in_view: Extent?, elapsed: Period, options: Optio
       and (goal.covers(before)
         or (old @quiet is some(spell)
           and spell.length + elapsed >= options.quiet_spell
-          and in_view is some(needed)
-          and needed.is_inside(before)))
+          and has_room(before, in_view)))
   }
 
   // Short of a shrink, a range that has room for the data stays as it is.
@@ -92,7 +91,7 @@ pub fn Scale.update(edit self, in_view: Extent?, elapsed: Period, options: Optio
       and identical(@goal, old @goal)
   }
 
-  claim if @quiet is some(spell) { in_view is some(needed) and spell.needed.covers(needed) }
+  claim if @quiet is some(spell) and in_view is some(needed) { spell.needed.covers(needed) }
 
   // Only data that needs the room ends a spell without a shrink.
   claim if old @quiet is some(earlier)
@@ -140,7 +139,9 @@ pub fn Scale.update(edit self, in_view: Extent?, elapsed: Period, options: Optio
   }
 
   spell_so_far = @quiet.take()
-  needed = in_view else return
+
+  // An empty view adds nothing to what a spell has seen, and doesn't end it.
+  needed = in_view else spell_so_far?.needed else return
   var goal = @goal else needed.fitted(options)
   if not needed.is_inside(goal) {
     goal = needed.stretching(goal, options)

@@ -20,7 +20,8 @@ fn tick(edit chart: Viewport, ms: Int, values: [F64]) -> Frame {
 }
 
 fn is_between(frame: Frame, from: (F64, F64), to: (F64, F64)) -> Bool {
-  from.0 < frame.values.low < to.0 and to.1 < frame.values.high < from.1
+  min(from.0, to.0) < frame.values.low < max(from.0, to.0)
+    and min(from.1, to.1) < frame.values.high < max(from.1, to.1)
 }
 
 test "the range shrinks though the view empties between samples" {
