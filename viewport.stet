@@ -13,7 +13,7 @@ import ./src/forgetting { forget_all_before, is_behind, live_start_of, start_of_
 import ./src/mode
 import ./src/options
 import ./src/overflow { accounts_for, fits, overflow_within }
-import ./src/scale { has_room, is_lively, is_snug }
+import ./src/scale { has_room, is_lively, is_snug, runs_on }
 import ./src/series {
   Series, beyond, count_at, count_unseen, drops_only_before, forget_all_after, has_time,
   is_newest_until, keeps_one_before, mark_all_seen, newest_time, until,
@@ -87,7 +87,7 @@ pub type Viewport {
 }
   claim every name, _ in @hidden { not @shown.has(name) }
   claim @time_axis.glide.left <= @options.ease and @value_axis.glide.left <= @options.ease
-  claim @value_axis.scale.is_within(@options.limits())
+  claim @value_axis.scale.suits(@options)
 
   // Only the person's own gestures move or release an axis that they've set.
   claim every pub method except [pan, zoom, set_time_range, set_value_range, follow] {
@@ -431,7 +431,13 @@ pub fn Viewport.frame(edit self, elapsed: Period) -> Frame {
     @quiet_for() == 0s
   }
 
-  claim if result.is_settled { @quiet_for() == 0s }
+  // An empty view neither begins a spell nor ends one, and no frame is settled while one is
+  // running.
+  claim if @has_nothing_in_view() {
+    runs_on(old @value_axis.scale, @value_axis.scale, elapsed, @options)
+  }
+
+  claim if result.is_settled { @quiet_for() == 0s and @value_axis.scale.quiet is none }
   claim if @target() is some(target)
       and (result.is_settled or elapsed >= @options.ease or @arrives_in() == 0s) {
     result.values == target

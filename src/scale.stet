@@ -38,9 +38,27 @@ pub spec fn has_room(range: ValueRange, in_view: Extent?) -> Bool {
   if in_view is some(needed) { needed.is_inside(range) }
 }
 
-// Whether the goal is within the limits, if there is one.
-pub spec fn Scale.is_within(self, limits: ValueRange) -> Bool {
-  if @goal is some(goal) { limits.covers(goal) }
+// Whether the goal is within the limits, if there is one, and is too tall for all that a spell has
+// seen.
+pub spec fn Scale.suits(self, options: Options) -> Bool {
+  if @goal is some(goal) {
+    options.limits().covers(goal)
+      and if @quiet is some(spell) { is_dwarfed(spell.needed, goal, options) }
+  }
+}
+
+// What a frame with nothing in view does. A spell runs on, and ends by fitting all that it has
+// seen.
+pub spec fn runs_on(before: Scale, after: Scale, elapsed: Period, options: Options) -> Bool {
+  spell = before.quiet else return identical(after, before)
+  if spell.length + elapsed < options.quiet_spell {
+    identical(after.goal, before.goal)
+      and after.quiet is some(later)
+      and later.length == spell.length + elapsed
+      and identical(later.needed, spell.needed)
+  } else {
+    identical(after.goal, spell.needed.fitted(options)) and after.quiet is none
+  }
 }
 
 // Whether the scale has already answered this data, with room or with a spell.
@@ -61,9 +79,9 @@ pub spec fn Scale.wait(self, in_view: Extent?, step: Period, options: Options) -
 }
 
 pub fn Scale.update(edit self, in_view: Extent?, elapsed: Period, options: Options) {
-  proved require @is_within(options.limits()) and has_room(options.limits(), in_view)
+  proved require @suits(options) and has_room(options.limits(), in_view)
 
-  claim @is_within(options.limits())
+  claim @suits(options)
 
   // There's room for the data at once.
   claim if in_view is some(needed) { @goal is some(goal) and needed.is_inside(goal) }
@@ -105,8 +123,7 @@ pub fn Scale.update(edit self, in_view: Extent?, elapsed: Period, options: Optio
     }
   }
 
-  // An empty view begins no spell.
-  claim if in_view is none and old @quiet is none { identical(self, old self) }
+  claim if in_view is none { runs_on(old self, self, elapsed, options) }
 
   // A range that dwarfs the data is always on its way to shrinking.
   claim if in_view is some(needed) and @goal is some(goal) and @quiet is none {

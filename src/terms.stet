@@ -196,6 +196,10 @@ spec fn Viewport.needs_room_for(self, value: F64) -> Bool {
   }
 }
 
+spec fn Viewport.has_nothing_in_view(self) -> Bool {
+  every _, line in @shown { line.within(@time_axis.goal).is_empty() }
+}
+
 // The value that a sample counts as for scaling, which is the limit if it's beyond one.
 spec fn Viewport.counted(self, value: F64) -> F64 {
   value.clamp(@options.limits().low, @options.limits().high)

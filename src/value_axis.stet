@@ -4,7 +4,7 @@ import ./extent { Extent }
 import ./glide { Glide }
 import ./mode { Mode }
 import ./options { Options, Period }
-import ./scale { Scale, has_room, is_lively, is_snug }
+import ./scale { Scale, has_room, is_lively, is_snug, runs_on }
 import ./value_range { ValueRange }
 
 pub type ValueAxis {
@@ -42,9 +42,9 @@ pub spec fn ValueAxis.wait(self, in_view: Extent?, step: Period, options: Option
 }
 
 pub fn ValueAxis.advance(edit self, in_view: Extent?, elapsed: Period, options: Options) {
-  proved require @scale.is_within(options.limits()) and has_room(options.limits(), in_view)
+  proved require @scale.suits(options) and has_room(options.limits(), in_view)
 
-  claim @scale.is_within(options.limits())
+  claim @scale.suits(options)
   claim if options.limits().covers(old @range) { options.limits().covers(@range) }
 
   // The data has its room within the easing time.
@@ -79,6 +79,8 @@ pub fn ValueAxis.advance(edit self, in_view: Extent?, elapsed: Period, options: 
         or (in_view is some(needed) and is_lively(needed, goal, options))) {
     @scale.quiet_for() == 0s
   }
+
+  claim if in_view is none { runs_on(old @scale, @scale, elapsed, options) }
 
   // While there's room and no shrink is due, the move carries on, and isn't started again.
   claim if (old @scale).goal is some(before)
