@@ -11,7 +11,7 @@ None.
 5. The vertical range makes room for new data promptly, as far as the floor and the ceiling allow, and unless I ask, only gives room up after a quiet spell.
 6. While I'm studying the chart, the unseen count includes every sample of a shown series that the view hasn't reached since it arrived.
 7. A sample that the view has reached never counts again.
-8. Adding the package to my project, as the README says, succeeds.
+8. Adding the package to my project, as the README says, succeeds. So does adding a library that's built on it.
 9. All that the README calls proved is proved in my project too, with the ordinary commands, on a machine that has never proved it.
 10. Of any eleven samples in a row that one series has in view, at most two are left out of the scaling as spikes.
 11. While time is following, a chart that I keep forgetting old samples from doesn't keep growing, whether or not it's drawn. On the clock that takes readings, since samples beyond the live edge are kept.

@@ -6,7 +6,7 @@ import ./value_range { ValueRange }
 pub type Margin = F64 where 0.01 <= it <= 1.0
 pub type Share = F64 where 0.0 <= it < 1.0
 pub type Period = Duration where it >= 0s
-pub type Amount = F64 where 0.0 <= it <= F64.max_value()
+pub type Amount = F64 where it >= 0.0 and it.is_finite()
 
 // What to do about a lone sample that's far from the rest.
 pub type Spikes = fit | overflow

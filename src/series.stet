@@ -12,8 +12,7 @@ pub type Series {
   // The unseen samples, after `seen` others that are waiting to be dropped in bulk.
   backlog: List<Sample> = [],
   seen: Size = 0,
-}
-  claim @seen <= @backlog.size
+} where seen <= backlog.size
   claim is_in_order(@samples) and is_in_order(@unseen())
 
   // Only what's stored can be unseen.
@@ -130,7 +129,8 @@ pub fn Series.forget_before(edit self, cutoff: Moment, view_start: Moment) {
 
 // Returns how many of the unseen samples are among the first `cut` samples.
 fn unseen_before_cut(unseen: [Sample], samples: [Sample], cut: Size) -> Size {
-  proved require is_in_order(unseen) and is_in_order(samples) and 0 < cut < samples.size
+  require 0 < cut < samples.size
+  proved require is_in_order(unseen) and is_in_order(samples)
   proved require every time: Moment { count_at(unseen, time) <= count_at(samples, time) }
 
   claim result <= unseen.size
@@ -142,7 +142,7 @@ fn unseen_before_cut(unseen: [Sample], samples: [Sample], cut: Size) -> Size {
   // The cut can fall among samples with the same time. The last of them to come are the ones that
   // are kept, and also the ones that may be unseen.
   oldest = samples[cut].time
-  surplus = count_until(unseen, oldest) - (count_until(samples, oldest) - cut)
+  surplus = count_until(unseen, oldest) - count_until(samples[cut..], oldest)
   lost = max(count_before(unseen, oldest), surplus)
   prove every time: Moment {
     count_at(unseen[lost..], time) == min(count_at(unseen, time), count_at(samples[cut..], time))
@@ -186,7 +186,7 @@ pub fn Series.mark_seen(edit self, edge: Moment) {
 // Drops the earliest unseen samples. It moves the rest only once they're far outnumbered, so that
 // a view can scroll through a long backlog without copying it at every frame.
 fn Series.drop_unseen(edit self, count: Size) {
-  proved require count <= @unseen().size
+  require count <= @unseen().size
 
   claim identical(@samples, old @samples) and identical(@unseen(), (old self).unseen()[count..])
 
@@ -203,13 +203,18 @@ pub fn Series.within(self, span: TimeRange) -> [Sample] {
     }
   }
 
-  @samples[count_before(@samples, span.from)..count_until(@samples, span.to)]
+  reached = @samples[..count_until(@samples, span.to)]
+  reached[count_before(reached, span.from)..]
 }
 
 // Returns the samples in the span and the nearest one on each side of it.
 pub fn Series.across(self, span: TimeRange) -> [Sample] {
-  first = max(count_before(@samples, span.from) - 1, 0)
-  @samples[first..min(count_until(@samples, span.to) + 1, @samples.size)]
+  spec first = max(count_before(@samples, span.from) - 1, 0)
+
+  claim identical(result, @samples[first..min(count_until(@samples, span.to) + 1, @samples.size)])
+
+  reached = @samples.first_items(count_until(@samples, span.to) + 1)
+  reached[max(count_before(reached, span.from) - 1, 0)..]
 }
 
 // Returns the time of the latest sample that's at or before this time.
@@ -273,9 +278,11 @@ pub fn count_unseen(all: Map<Text, Series>) -> Int {
 
 // Merges a batch into the samples from `start` on.
 fn merge(edit samples: List<Sample>, start: Size, batch: [Sample]) {
-  proved require start <= samples.size and is_in_order(samples[start..])
+  require start <= samples.size
+  proved require is_in_order(samples[start..])
 
-  claim start <= samples.size and is_in_order(samples[start..])
+  claim start <= samples.size
+  claim is_in_order(samples[start..])
   claim is_permutation(samples[start..], (old samples)[start..] + batch)
 
   earliest = batch.min_by(sample => sample.time) else return

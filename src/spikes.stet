@@ -260,4 +260,13 @@ fn include_bulk(edit bulk: Extent?, samples: [Sample]) {
   }
 }
 
-fn median(a: Finite, b: Finite, c: Finite) -> Finite { max(min(a, b), min(max(a, b), c)) }
+fn median(a: Finite, b: Finite, c: Finite) -> Finite { higher(lower(a, b), lower(higher(a, b), c)) }
+
+// Unlike `min` and `max`, these need no claim to show that the result is finite.
+fn lower(a: Finite, b: Finite) -> Finite {
+  if a < b { a } else { b }
+}
+
+fn higher(a: Finite, b: Finite) -> Finite {
+  if a > b { a } else { b }
+}

@@ -3,8 +3,7 @@
 pub type Width = Duration where it > 0s
 
 // The times from the left of a chart to its right, including both.
-pub type TimeRange { pub readonly from: Moment, pub readonly to: Moment }
-  claim @from < @to
+pub type TimeRange { pub readonly from: Moment, pub readonly to: Moment } where from < to
 
 TimeRange is Equal
 
