@@ -288,6 +288,9 @@ pub fn Viewport.forget_before(edit self, cutoff: Moment) {
     every name: Text { @has_only_recent(name, cutoff) }
   }
 
+  // What's been dropped or seen doesn't go on taking up memory.
+  claim every name: Text { @is_lean(name) }
+
   newest = newest_time(@shown)
   forget_all_before(edit @shown, cutoff, @time_axis, @live_edge(), newest)
   forget_all_before(edit @hidden, cutoff, @time_axis, @live_edge(), newest)

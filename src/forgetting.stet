@@ -50,6 +50,7 @@ spec fn forgets(
         == min(count_at(before.unseen(), time), count_at(after.samples, time))
     })
     and (every i in 1..after.samples.size { after.samples[i].time >= limit })
+    and after.is_lean()
 }
 
 pub fn forget_all_before(

@@ -73,6 +73,11 @@ pub fn Series.new() -> Series { Series {} }
 // Returns the samples that no frame's right edge has reached since they arrived.
 pub fn Series.unseen(self) -> [Sample] { @backlog[@seen..] }
 
+// Whether its lists have at most one spare slot for every two that are in use.
+pub spec fn Series.is_lean(self) -> Bool {
+  2 * (@samples.size + @backlog.size) <= 3 * (@samples.size + @unseen().size)
+}
+
 // Adds a sample in its place by time, after any others that have the same time.
 pub fn Series.add(edit self, sample: Sample) {
   claim is_permutation(@samples, old @samples + [sample])
@@ -112,6 +117,7 @@ pub fn Series.forget_before(edit self, cutoff: Moment, view_start: Moment) {
 
   claim keeps_one_before(old @samples, @samples, view_start)
   claim every i in 1..@samples.size { @samples[i].time >= min(cutoff, view_start) }
+  claim @is_lean()
 
   before_line = max(count_before(@samples, view_start) - 1, 0)
   cut = min(count_before(@samples, cutoff), before_line)

@@ -19,6 +19,12 @@ pub spec fn Viewport.unseen_of(self, name: Str) -> [Sample] {
   if @hidden.get(name) is some(found) { found.unseen() } else { [] }
 }
 
+// Whether a series has at most one spare slot for every two that are in use.
+spec fn Viewport.is_lean(self, name: Str) -> Bool {
+  if @shown.get(name) is some(found) { return found.is_lean() }
+  if @hidden.get(name) is some(found) { found.is_lean() }
+}
+
 // The 0 is never used, since a batch with such a value is refused.
 spec fn samples_in(batch: [(Moment, F64)]) -> [Sample] {
   batch.map(((time, value)) => Sample { time, value: Finite.of(value) else 0.0 })
