@@ -14,7 +14,7 @@ None.
 8. Adding the package to my project, as the README says, succeeds. So does adding a library that's built on it.
 9. All that the README calls proved is proved in my project too, with the ordinary commands, on a machine that has never proved it.
 10. Of any eleven samples in a row that one series has in view, at most two are left out of the scaling as spikes.
-11. While time is following, a chart that I keep forgetting old samples from doesn't keep growing, whether or not it's drawn. On the clock that takes readings, since samples beyond the live edge are kept.
+11. While time is following, a chart that I keep forgetting old samples from stays within a few times the memory that its kept samples need, whether or not it's drawn. On the clock that takes readings, since samples beyond the live edge are kept.
 12. Forgetting old samples never takes one from a view that I'm holding, or from the live window, even while time is inspecting.
 13. Once a following view has reached the live edge, every frame ends exactly there until I steer time or take it off the clock, whatever samples come.
 14. The clock never moves an axis that I set by hand, and nor does going on or off it.

@@ -81,7 +81,11 @@ fn forget_before(
 ) {
   claim forgets(old series, series, cutoff, axis, live_edge, newest_shown)
 
-  last = series.samples.last() else return
+  last = series.samples.last() else {
+    series = Series()  // A rewind that empties a series leaves it its memory.
+    return
+  }
+
   live =
     TimeRange.ending_at(live_edge else max(last.time, newest_shown else last.time), axis.window)
   view_start = match axis.mode {

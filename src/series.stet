@@ -121,16 +121,19 @@ pub fn Series.forget_before(edit self, cutoff: Moment, view_start: Moment) {
 
   before_line = max(count_before(@samples, view_start) - 1, 0)
   cut = min(count_before(@samples, cutoff), before_line)
-  if cut == 0 { return }
-
-  @drop_unseen(unseen_before_cut(@unseen(), @samples, cut))
-  @samples.remove_range(0, cut)
-  prove every span: TimeRange {
-    if span.from >= view_start { identical(@across(span), (old self).across(span)) }
-  } by {
-    searches_in_tail(old @samples, @samples, cut, span.from)
-    searches_in_tail(old @samples, @samples, cut, span.to)
+  if cut > 0 {
+    @drop_unseen(unseen_before_cut(@unseen(), @samples, cut))
+    @samples.remove_range(0, cut)
+    prove every span: TimeRange {
+      if span.from >= view_start { identical(@across(span), (old self).across(span)) }
+    } by {
+      searches_in_tail(old @samples, @samples, cut, span.from)
+      searches_in_tail(old @samples, @samples, cut, span.to)
+    }
   }
+
+  // With no frames, the backlog is as long as the series, so it can't wait to be far outnumbered.
+  if @seen > @unseen().size / 8 { @backlog.remove_range(0, replace(edit @seen, 0)) }
 }
 
 // Returns how many of the unseen samples are among the first `cut` samples.
