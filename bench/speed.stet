@@ -89,7 +89,65 @@ fn stream_live() {
   pair.check("forgetting at every sample")
 }
 
+// The things that decide which of a series' lists are long.
+data Use { is_on_clock: Bool, is_drawn: Bool, is_hidden: Bool, is_bunched: Bool }
+
+fn every_use() -> List<Use> {
+  List.filled_by(16, bits => Use {
+    is_on_clock: (bits & 1) != 0,
+    is_drawn: (bits & 2) != 0,
+    is_hidden: (bits & 4) != 0,
+    is_bunched: (bits & 8) != 0,
+  })
+}
+
+// Bunched samples come a hundred at a time.
+fn Use.time_of(self, n: Int) -> Moment {
+  ms(if @is_bunched { n - n % 100 } else { n })
+}
+
+fn Use.chart(self) -> Viewport {
+  var chart = Viewport(Options { window: 100ms })
+  if @is_hidden { chart.hide("a") }
+  chart
+}
+
+// Short runs are easily disturbed, so this goes by the best of three.
+fn check_alike<E>(what: Str, time_of: fn(Bool) -> Duration fails E) fails E | TooSlow {
+  var plain = Duration.from_seconds(3600), hard = plain
+  for _ in 0..3 {
+    plain = min(plain, time_of(false))
+    hard = min(hard, time_of(true))
+  }
+
+  check(what, hard, plain * 4 + 100ms)
+}
+
+fn time_to_stream(use: Use, kept: Int, period: Int) -> Duration {
+  var chart = use.chart()
+  for n in 0..kept { chart.add("a", use.time_of(n), value_at(n)) }
+  timed(() => {
+    for n in kept..kept + 100_000 {
+      chart.add("a", use.time_of(n), value_at(n))
+      if use.is_on_clock { chart.set_clock(ms(n)) }
+      if n % period == 0 { chart.forget_before(ms(n - kept)) }
+      if use.is_drawn and n % 16 == 0 { _ = chart.frame(16ms) }
+    }
+  })
+}
+
+fn keeping_more_makes_forgetting_no_slower() {
+  for use in every_use() {
+    for period in [1, 16, 1000] {
+      check_alike("forgetting every {period} ms with {use}", keeps_more => {
+        time_to_stream(use, if keeps_more { 300_000 } else { 1000 }, period)
+      })
+    }
+  }
+}
+
 fn main() {
+  keeping_more_makes_forgetting_no_slower()
   stream_live()
   replay_an_hour()
 }
