@@ -342,7 +342,7 @@ fn Viewport.live_edge(self) -> Moment? { (try @clock) - @options.delay }
 // Brings the axes up to date, and returns what to draw. `elapsed` is the time since the last frame.
 pub fn Viewport.frame(edit self, elapsed: Period) -> Frame {
   claim every name, line in @shown {
-    accounts_for(result.overflow, name, line.samples, result.time, result.values)
+    accounts_for(result.overflow, name, line.samples(), result.time, result.values)
   }
 
   // Once the easing has had its time, only spikes, limits or a range set by hand can leave anything

@@ -37,19 +37,19 @@ spec fn forgets(
   live_edge: Moment?,
   newest_shown: Moment?,
 ) -> Bool {
-  live_start = live_start_of(before.samples, axis, live_edge, newest_shown)
+  live_start = live_start_of(before.samples(), axis, live_edge, newest_shown)
   start = start_of_kept(axis, live_start)
   limit = min(cutoff, start)
   (is_behind(axis, live_start) or identical(after.across(axis.range), before.across(axis.range)))
     and ((axis.mode is :inspecting and live_edge is none)
-      or keeps_one_before(before.samples, after.samples, start))
-    and drops_only_before(before.samples, after.samples, limit)
+      or keeps_one_before(before.samples(), after.samples(), start))
+    and drops_only_before(before.samples(), after.samples(), limit)
     and drops_only_before(before.unseen(), after.unseen(), limit)
     and (every time: Moment {
       count_at(after.unseen(), time)
-        == min(count_at(before.unseen(), time), count_at(after.samples, time))
+        == min(count_at(before.unseen(), time), count_at(after.samples(), time))
     })
-    and (every i in 1..after.samples.size { after.samples[i].time >= limit })
+    and (every i in 1..after.samples().size { after.samples()[i].time >= limit })
     and after.is_lean()
 }
 
@@ -81,7 +81,7 @@ fn forget_before(
 ) {
   claim forgets(old series, series, cutoff, axis, live_edge, newest_shown)
 
-  last = series.samples.last() else {
+  last = series.samples().last() else {
     series = Series()  // A rewind that empties a series leaves it its memory.
     return
   }

@@ -44,7 +44,7 @@ pub fn overflow_within(
   span: TimeRange,
   range: ValueRange,
 ) -> List<Overflow> {
-  claim every name, series in all { accounts_for(result, name, series.samples, span, range) }
+  claim every name, series in all { accounts_for(result, name, series.samples(), span, range) }
   claim every marker in result {
     span.has(marker.peak.time) and not range.has(marker.peak.value)
   }

@@ -2,26 +2,26 @@
 
 part proofs/series
 
+import ./buffer { Buffer }
 import ./time_range { TimeRange }
 
 pub type Finite = F64 where it.is_finite()
 pub data Sample { time: Moment, value: Finite }
 
 pub type Series {
-  pub readonly samples: List<Sample> = [],
-  // The unseen samples, after `seen` others that are waiting to be dropped in bulk.
-  backlog: List<Sample> = [],
-  seen: Size = 0,
-} where seen <= backlog.size
-  claim is_in_order(@samples) and is_in_order(@unseen())
+  stored: Buffer<Sample> = Buffer(),
+  // The unseen samples.
+  backlog: Buffer<Sample> = Buffer(),
+}
+  claim is_in_order(@samples()) and is_in_order(@unseen())
 
   // Only what's stored can be unseen.
-  claim every time: Moment { count_at(@unseen(), time) <= count_at(@samples, time) }
+  claim every time: Moment { count_at(@unseen(), time) <= count_at(@samples(), time) }
 
   // Short of being seen, a time leaves the unseen list only with the last sample that has it.
   claim every pub method except [mark_seen] {
     every sample in (old self).unseen() {
-      if has_time(@samples, sample.time) { has_time(@unseen(), sample.time) }
+      if has_time(@samples(), sample.time) { has_time(@unseen(), sample.time) }
     }
   }
 
@@ -70,70 +70,73 @@ pub spec fn keeps_one_before(before: [Sample], after: [Sample], time: Moment) ->
 
 pub fn Series.new() -> Series { Series {} }
 
+pub fn Series.samples(self) -> [Sample] { @stored.items() }
+
 // Returns the samples that no frame's right edge has reached since they arrived.
-pub fn Series.unseen(self) -> [Sample] { @backlog[@seen..] }
+pub fn Series.unseen(self) -> [Sample] { @backlog.items() }
 
 // Whether its lists have at most one spare slot for every two that are in use.
 pub spec fn Series.is_lean(self) -> Bool {
-  2 * (@samples.size + @backlog.size) <= 3 * (@samples.size + @unseen().size)
+  2 * (@stored.spare() + @backlog.spare()) <= @samples().size + @unseen().size
 }
 
 // Adds a sample in its place by time, after any others that have the same time.
 pub fn Series.add(edit self, sample: Sample) {
-  claim is_permutation(@samples, old @samples + [sample])
+  claim is_permutation(@samples(), (old self).samples() + [sample])
   claim is_permutation(@unseen(), (old self).unseen() + [sample])
 
-  @samples.insert(count_until(@samples, sample.time), sample)
-  @backlog.insert(@seen + count_until(@unseen(), sample.time), sample)
+  @stored.insert(count_until(@samples(), sample.time), sample)
+  @backlog.insert(count_until(@unseen(), sample.time), sample)
 }
 
 // Does what adding each in turn would, but moves the later samples only once.
 pub fn Series.add_all(edit self, batch: [Sample]) {
-  claim is_permutation(@samples, old @samples + batch)
+  claim is_permutation(@samples(), (old self).samples() + batch)
   claim is_permutation(@unseen(), (old self).unseen() + batch)
 
-  merge(edit @samples, 0, batch)
-  merge(edit @backlog, @seen, batch)
+  merge(edit @stored, batch)
+  merge(edit @backlog, batch)
 }
 
 // Drops the samples before the cutoff, apart from those that `across` needs for a view that starts
 // at view_start or later.
 pub fn Series.forget_before(edit self, cutoff: Moment, view_start: Moment) {
-  claim every sample in old @samples {
+  claim every sample in (old self).samples() {
     if sample.time >= min(cutoff, view_start) {
-      any kept in @samples { identical(kept, sample) }
+      any kept in @samples() { identical(kept, sample) }
     }
   }
 
-  claim drops_only_before(old @samples, @samples, min(cutoff, view_start))
+  claim drops_only_before((old self).samples(), @samples(), min(cutoff, view_start))
   claim drops_only_before((old self).unseen(), @unseen(), min(cutoff, view_start))
   claim every time: Moment {
-    count_at(@unseen(), time) == min(count_at((old self).unseen(), time), count_at(@samples, time))
+    count_at(@unseen(), time)
+      == min(count_at((old self).unseen(), time), count_at(@samples(), time))
   }
 
   claim every span: TimeRange {
     if span.from >= view_start { identical(@across(span), (old self).across(span)) }
   }
 
-  claim keeps_one_before(old @samples, @samples, view_start)
-  claim every i in 1..@samples.size { @samples[i].time >= min(cutoff, view_start) }
+  claim keeps_one_before((old self).samples(), @samples(), view_start)
+  claim every i in 1..@samples().size { @samples()[i].time >= min(cutoff, view_start) }
   claim @is_lean()
 
-  before_line = max(count_before(@samples, view_start) - 1, 0)
-  cut = min(count_before(@samples, cutoff), before_line)
+  before_line = max(count_before(@samples(), view_start) - 1, 0)
+  cut = min(count_before(@samples(), cutoff), before_line)
   if cut > 0 {
-    @drop_unseen(unseen_before_cut(@unseen(), @samples, cut))
-    @samples.remove_range(0, cut)
+    @backlog.drop_first(unseen_before_cut(@unseen(), @samples(), cut))
+    @stored.drop_first(cut)
     prove every span: TimeRange {
       if span.from >= view_start { identical(@across(span), (old self).across(span)) }
     } by {
-      searches_in_tail(old @samples, @samples, cut, span.from)
-      searches_in_tail(old @samples, @samples, cut, span.to)
+      searches_in_tail((old self).samples(), @samples(), cut, span.from)
+      searches_in_tail((old self).samples(), @samples(), cut, span.to)
     }
   }
 
-  // With no frames, the backlog is as long as the series, so it can't wait to be far outnumbered.
-  if @seen > @unseen().size / 8 { @backlog.remove_range(0, replace(edit @seen, 0)) }
+  @stored.trim()
+  @backlog.trim()
 }
 
 // Returns how many of the unseen samples are among the first `cut` samples.
@@ -167,90 +170,84 @@ fn unseen_before_cut(unseen: [Sample], samples: [Sample], cut: Size) -> Size {
 }
 
 pub fn Series.forget_after(edit self, cutoff: Moment) {
-  claim identical(@samples, until(old @samples, cutoff))
+  claim identical(@samples(), until((old self).samples(), cutoff))
   claim identical(@unseen(), until((old self).unseen(), cutoff))
 
-  proof until_is_the_head(@samples, count_until(@samples, cutoff), cutoff)
+  proof until_is_the_head(@samples(), count_until(@samples(), cutoff), cutoff)
   proof until_is_the_head(@unseen(), count_until(@unseen(), cutoff), cutoff)
-  @backlog.truncate(@seen + count_until(@unseen(), cutoff))
-  @samples.truncate(count_until(@samples, cutoff))
+  @backlog.truncate(count_until(@unseen(), cutoff))
+  @stored.truncate(count_until(@samples(), cutoff))
 }
 
 // Whether `mark_seen` has nothing left to do.
 pub spec fn Series.is_marked(self, edge: Moment) -> Bool {
-  @seen <= 16 * (@backlog.size - @seen) and every sample in @unseen() { sample.time > edge }
+  every sample in @unseen() { sample.time > edge }
 }
 
 pub fn Series.mark_seen(edit self, edge: Moment) {
-  claim identical(@samples, old @samples)
+  claim identical(@samples(), (old self).samples())
   claim identical(@unseen(), beyond((old self).unseen(), edge))
   claim @is_marked(edge)
   claim if (old self).is_marked(edge) { identical(self, old self) }
 
   reached = count_until(@unseen(), edge)
   proof beyond_is_the_tail(@unseen(), reached, edge)
-  @drop_unseen(reached)
-}
-
-// Drops the earliest unseen samples. It moves the rest only once they're far outnumbered, so that
-// a view can scroll through a long backlog without copying it at every frame.
-fn Series.drop_unseen(edit self, count: Size) {
-  require count <= @unseen().size
-
-  claim identical(@samples, old @samples) and identical(@unseen(), (old self).unseen()[count..])
-
-  @seen += count
-  if @seen > 16 * (@backlog.size - @seen) { @backlog = @backlog.split_off(replace(edit @seen, 0)) }
+  @backlog.drop_first(reached)
 }
 
 pub fn Series.within(self, span: TimeRange) -> [Sample] {
   claim is_in_order(result)
   claim every sample in result { span.has(sample.time) }
-  claim every sample in @samples {
+  claim every sample in @samples() {
     if span.has(sample.time) {
       any found in result { identical(found, sample) }
     }
   }
 
-  reached = @samples[..count_until(@samples, span.to)]
+  reached = @samples()[..count_until(@samples(), span.to)]
   reached[count_before(reached, span.from)..]
 }
 
 // Returns the samples in the span and the nearest one on each side of it.
 pub fn Series.across(self, span: TimeRange) -> [Sample] {
-  spec first = max(count_before(@samples, span.from) - 1, 0)
+  spec first = max(count_before(@samples(), span.from) - 1, 0)
 
-  claim identical(result, @samples[first..min(count_until(@samples, span.to) + 1, @samples.size)])
+  claim identical(
+    result,
+    @samples()[first..min(count_until(@samples(), span.to) + 1, @samples().size)],
+  )
 
-  reached = @samples.first_items(count_until(@samples, span.to) + 1)
+  reached = @samples().first_items(count_until(@samples(), span.to) + 1)
   reached[max(count_before(reached, span.from) - 1, 0)..]
 }
 
 // Returns the time of the latest sample that's at or before this time.
 pub fn Series.newest_until(self, time: Moment) -> Moment? {
-  claim every since: Moment { (result == since) == is_newest_until(@samples, since, time) }
+  claim every since: Moment {
+    (result == since) == is_newest_until(@samples(), since, time)
+  }
 
-  @samples[..count_until(@samples, time)].last()?.time
+  @samples()[..count_until(@samples(), time)].last()?.time
 }
 
 // Returns the time of the latest sample in any of these series.
 pub fn newest_time(all: Map<Text, Series>) -> Moment? {
   claim every _, series in all {
-    every sample in series.samples { result is some(newest) and sample.time <= newest }
+    every sample in series.samples() { result is some(newest) and sample.time <= newest }
   }
 
   claim if result is some(newest) {
-    any _, series in all { has_time(series.samples, newest) }
+    any _, series in all { has_time(series.samples(), newest) }
   }
 
-  all.filter_map((_, series) => series.samples.last()?.time).max()
+  all.filter_map((_, series) => series.samples().last()?.time).max()
 }
 
 pub fn forget_all_after(edit all: Map<Text, Series>, cutoff: Moment) {
   claim every name: Text {
     all.has(name) == (old all).has(name)
       and if all.get(name) is some(now) and (old all).get(name) is some(before) {
-        identical(now.samples, until(before.samples, cutoff))
+        identical(now.samples(), until(before.samples(), cutoff))
           and identical(now.unseen(), until(before.unseen(), cutoff))
       }
   }
@@ -262,7 +259,7 @@ pub fn mark_all_seen(edit all: Map<Text, Series>, edge: Moment) {
   claim every name: Text {
     all.has(name) == (old all).has(name)
       and if all.get(name) is some(now) and (old all).get(name) is some(before) {
-        identical(now.samples, before.samples)
+        identical(now.samples(), before.samples())
           and identical(now.unseen(), beyond(before.unseen(), edge))
       }
   }
@@ -285,17 +282,14 @@ pub fn count_unseen(all: Map<Text, Series>) -> Int {
   total
 }
 
-// Merges a batch into the samples from `start` on.
-fn merge(edit samples: List<Sample>, start: Size, batch: [Sample]) {
-  require start <= samples.size
-  proved require is_in_order(samples[start..])
+fn merge(edit samples: Buffer<Sample>, batch: [Sample]) {
+  proved require is_in_order(samples.items())
 
-  claim start <= samples.size
-  claim is_in_order(samples[start..])
-  claim is_permutation(samples[start..], (old samples)[start..] + batch)
+  claim is_in_order(samples.items())
+  claim is_permutation(samples.items(), (old samples).items() + batch)
 
   earliest = batch.min_by(sample => sample.time) else return
-  var tail = samples.split_off(start + count_until(samples[start..], earliest.time))
+  var tail = samples.split_off(count_until(samples.items(), earliest.time))
   tail.extend(batch)
   tail.sort_by(sample => sample.time)
   samples.append(tail)

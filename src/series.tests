@@ -1,7 +1,9 @@
 fn at(n: Int) -> Sample { Sample { time: Moment.epoch() + n * 1s, value: 1.0 } }
 
 // How many samples' worth of memory the lists are using.
-fn Series.slots_used(self) -> Int { @samples.size + @backlog.size }
+fn Series.slots_used(self) -> Int {
+  @stored.spare() + @stored.size() + @backlog.spare() + @backlog.size()
+}
 
 test "a series that's never drawn levels off at under three times what it keeps" {
   var series = Series()

@@ -10,13 +10,13 @@ pub data Stale { series: Text, since: Moment }
 pub fn stale_at(all: Map<Text, Series>, now: Moment, limit: Period) -> List<Stale> {
   claim every stale in result {
     all.get(stale.series) is some(series)
-      and is_newest_until(series.samples, stale.since, now)
+      and is_newest_until(series.samples(), stale.since, now)
       and now - stale.since > limit
   }
 
   claim every name, series in all {
     every since: Moment {
-      if is_newest_until(series.samples, since, now) and now - since > limit {
+      if is_newest_until(series.samples(), since, now) and now - since > limit {
         any stale in result { stale.series == name and stale.since == since }
       }
     }

@@ -9,8 +9,8 @@ pub spec fn Viewport.reading(self) -> Moment? { @clock }
 
 // All that a series holds, whether it's shown or hidden.
 pub spec fn Viewport.samples_of(self, name: Str) -> [Sample] {
-  if @shown.get(name) is some(found) { return found.samples }
-  if @hidden.get(name) is some(found) { found.samples } else { [] }
+  if @shown.get(name) is some(found) { return found.samples() }
+  if @hidden.get(name) is some(found) { found.samples() } else { [] }
 }
 
 // The samples of a series that are still unseen, whether it's shown or hidden.
@@ -106,9 +106,9 @@ pub spec fn Viewport.is_empty(self) -> Bool {
 pub spec fn Viewport.is_at_newest(self, span: TimeRange) -> Bool {
   if @clock is some(now) { return span.ends_at(now - @options.delay, @time_axis.window) }
   every _, line in @shown {
-    every sample in line.samples {
+    every sample in line.samples() {
       sample.time <= span.to and any _, other in @shown {
-        any newest in other.samples { span.ends_at(newest.time, @time_axis.window) }
+        any newest in other.samples() { span.ends_at(newest.time, @time_axis.window) }
       }
     }
   }
