@@ -122,8 +122,9 @@ pub fn Series.forget_before(edit self, cutoff: Moment, view_start: Moment) {
   claim every i in 1..@samples().size { @samples()[i].time >= min(cutoff, view_start) }
   claim @is_lean()
 
-  before_line = max(count_before(@samples(), view_start) - 1, 0)
-  cut = min(count_before(@samples(), cutoff), before_line)
+  older = count_before(@samples(), min(cutoff, view_start))
+  line_starts_later = @samples().get(older) is some(next) and next.time < view_start
+  cut = if line_starts_later { older } else { max(older - 1, 0) }
   if cut > 0 {
     @backlog.drop_first(unseen_before_cut(@unseen(), @samples(), cut))
     @stored.drop_first(cut)
@@ -301,7 +302,7 @@ fn count_before(samples: [Sample], time: Moment) -> Size {
   claim result <= samples.size
   claim every i, sample in samples { (i < result) == (sample.time < time) }
 
-  samples.partition_point(sample => sample.time < time)
+  worth_searching(samples, time).partition_point(sample => sample.time < time)
 }
 
 fn count_until(samples: [Sample], time: Moment) -> Size {
@@ -312,5 +313,11 @@ fn count_until(samples: [Sample], time: Moment) -> Size {
 
   // A stream's samples nearly always belong at the end.
   if samples.last() is some(last) and last.time <= time { return samples.size }
-  samples.partition_point(sample => sample.time <= time)
+  worth_searching(samples, time).partition_point(sample => sample.time <= time)
+}
+
+// A chart that forgets often looks for a time that's among its first few samples, however many it
+// keeps.
+fn worth_searching(samples: [Sample], time: Moment) -> [Sample] {
+  if samples.size > 3 and samples[3].time > time { samples[..3] } else { samples }
 }
