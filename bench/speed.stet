@@ -89,6 +89,34 @@ fn stream_live() {
   pair.check("forgetting at every sample")
 }
 
+// Returns how long it took. The pages hold the milliseconds from 0 up to the length.
+fn load_pages(
+  edit chart: Viewport,
+  length_ms: Int,
+  page_size: Int,
+  is_newest_first: Bool,
+) -> Duration {
+  timed(() => {
+    for done in 0..length_ms by page_size {
+      first = if is_newest_first { length_ms - done - page_size } else { done }
+      chart.add_all("a", batch(first, first + page_size))
+    }
+  })
+}
+
+fn load_history(length_ms: Int, page_size: Int) {
+  check_alike("loading pages of {page_size}, newest first", is_newest_first => {
+    var chart = Viewport()
+    chart.set_time_range(ms(-2), ms(-1))
+    took = load_pages(edit chart, length_ms, page_size, is_newest_first)
+    if chart.frame(0s).unseen != length_ms { panic("the unseen count is wrong") }
+    chart.set_time_range(ms(0), ms(length_ms))
+    line = chart.line("a").map(sample => (sample.time, F64(sample.value)))
+    if line != batch(0, length_ms) { panic("the line is wrong") }
+    took
+  })
+}
+
 // The things that decide which of a series' lists are long.
 data Use { is_on_clock: Bool, is_drawn: Bool, is_hidden: Bool, is_bunched: Bool }
 
@@ -147,6 +175,8 @@ fn keeping_more_makes_forgetting_no_slower() {
 }
 
 fn main() {
+  load_history(1_000_000, 100)
+  load_history(3_600_000, 1000)
   keeping_more_makes_forgetting_no_slower()
   stream_live()
   replay_an_hour()
