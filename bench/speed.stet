@@ -117,6 +117,52 @@ fn load_history(length_ms: Int, page_size: Int) {
   })
 }
 
+// Where the view is as each page arrives.
+type View = undrawn | following | hidden | before_all | on_the_page | after_the_page
+
+fn look(edit chart: Viewport, view: View, first: Int, end: Int) {
+  match view {
+    :undrawn => return
+    :following => {}
+    :hidden => chart.hide("a")
+    :before_all => chart.set_time_range(ms(-2), ms(-1))
+    :on_the_page => chart.set_time_range(ms(first), ms(end))
+    :after_the_page => chart.set_time_range(ms(end), ms(end + 1))
+  }
+
+  _ = chart.frame(16ms)
+}
+
+// A page of one sample goes through `add`. Newest first, live samples keep coming too.
+fn time_to_page(view: View, page_size: Int, is_newest_first: Bool) -> Duration {
+  length_ms = 200_000
+  var chart = Viewport(Options { window: 10ms })
+  timed(() => {
+    for done in 0..length_ms by page_size {
+      first = if is_newest_first { length_ms - done - page_size } else { done }
+      if page_size == 1 {
+        chart.add("a", ms(first), value_at(first))
+      } else {
+        chart.add_all("a", batch(first, first + page_size).reversed())
+      }
+
+      if is_newest_first { chart.add("a", ms(length_ms + done), 1.0) }
+      chart.forget_before(ms(0))
+      look(edit chart, view, first, first + page_size)
+    }
+  })
+}
+
+fn older_samples_cost_what_newer_ones_do() {
+  for view in View.all {
+    for page_size in [100, 10, 1] {
+      check_alike("loading pages of {page_size} with the view {view}", is_newest_first => {
+        time_to_page(view, page_size, is_newest_first)
+      })
+    }
+  }
+}
+
 // The things that decide which of a series' lists are long.
 data Use { is_on_clock: Bool, is_drawn: Bool, is_hidden: Bool, is_bunched: Bool }
 
@@ -175,6 +221,7 @@ fn keeping_more_makes_forgetting_no_slower() {
 }
 
 fn main() {
+  older_samples_cost_what_newer_ones_do()
   load_history(1_000_000, 100)
   load_history(3_600_000, 1000)
   keeping_more_makes_forgetting_no_slower()
