@@ -22,6 +22,7 @@ None.
 16. Unless I've steered the vertical axis, no frame goes below the floor or above the ceiling. Rule 4 comes first if they leave no height at all.
 17. A chart with neither limit scales as if there were no such options, and a program that doesn't use them needs no change.
 18. A range that's too tall for my data shrinks after the quiet spell, however seldom samples come.
+19. How often I forget and the order in which I load history never lose a sample that I'm keeping, or make the unseen count wrong.
 
 ## Other rules
 - The vertical range still scales while only time is held. It fits the samples in the held span, with the usual quiet spell, so data that arrives outside that span never moves it.

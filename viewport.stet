@@ -186,8 +186,8 @@ pub fn Viewport.add(edit self, name: Str, time: Moment, value: F64) fails Proble
   home.get_or_insert(name, Series()).add(Sample { time, value })
 }
 
-// Adds a batch of times and values, or none of them if any value is refused. For history that's
-// older than what the series holds, this is much faster than adding one sample at a time.
+// Adds a batch of times and values, or none of them if any value is refused. For samples that
+// land among those that the series holds, this is much faster than adding one at a time.
 pub fn Viewport.add_all(edit self, name: Str, batch: [(Moment, F64)]) fails Problem {
   claim fails == batch.any(((_, value)) => not value.is_finite())
   claim if succeeds {

@@ -1,8 +1,13 @@
-// A list that can drop its first items without moving the rest each time. Unlike a Deque's, its
-// items are always one slice.
+// A list that can drop and add items at its front without moving the rest each time. Unlike a
+// Deque's, its items are always one slice.
 
-// The slots before `start` are spare.
-pub type Buffer<T: Plain> { slots: List<T> = [], start: Size = 0 } where start <= slots.size
+pub type Buffer<T: Plain> {
+  slots: List<T> = [],
+  // The slots before this are spare.
+  start: Size = 0,
+  // How many spare slots `prepend` last set aside, which `trim` leaves for it.
+  room: Size = 0,
+} where start <= slots.size
 
 pub fn Buffer.new() -> Buffer<T> { Buffer {} }
 
@@ -17,7 +22,21 @@ pub fn Buffer.insert(edit self, at: Size, item: T) {
 
   claim identical(@items(), (old self).items()[..at] + [item] + (old self).items()[at..])
 
-  @slots.insert(@start + at, item)
+  if at == 0 and @size() > 0 { @prepend([item]) } else { @slots.insert(@start + at, item) }
+}
+
+// When this has to move the items, it makes room for a third as many again.
+pub fn Buffer.prepend(edit self, more: [T]) {
+  claim identical(@items(), more + (old self).items())
+
+  if more.size > @start {
+    @room = @size() / 3
+    @slots.replace_range(0, @start, List.filled(@room + more.size, more[0]))
+    @start = @room + more.size
+  }
+
+  @slots[@start - more.size..@start].copy_from(more)
+  @start -= more.size
 }
 
 pub fn Buffer.append(edit self, take more: List<T>) {
@@ -54,14 +73,17 @@ pub fn Buffer.drop_first(edit self, count: Size) {
 
   if count == 0 { return }
   @start += count
-  if @start > 16 * @size() { @slots = @slots.split_off(replace(edit @start, 0)) }
+  if @start > 16 * @size() { self = Buffer { slots: @slots.split_off(@start) } }
 }
 
-// Frees the spare slots if there are enough to be worth it. However often it's called, it moves at
-// most eight items for each one that has been dropped.
+// Frees the spare slots if there are enough to be worth it. However often it's called, it moves
+// only about ten items for each one that has been dropped.
 pub fn Buffer.trim(edit self) {
   claim identical(@items(), (old self).items())
   claim 2 * @spare() <= @size()
 
-  if @start > @size() / 8 { @slots.remove_range(0, replace(edit @start, 0)) }
+  if @start > min(@room, @size() / 3) + @size() / 8 {
+    @slots.remove_range(0, replace(edit @start, 0))
+    @room = 0
+  }
 }

@@ -89,7 +89,7 @@ pub fn Series.add(edit self, sample: Sample) {
   @backlog.insert(count_until(@unseen(), sample.time), sample)
 }
 
-// Does what adding each in turn would, but moves the later samples only once.
+// Does what adding each in turn would, but moves the later samples at most once.
 pub fn Series.add_all(edit self, batch: [Sample]) {
   claim is_permutation(@samples(), (old self).samples() + batch)
   claim is_permutation(@unseen(), (old self).unseen() + batch)
@@ -288,6 +288,10 @@ fn merge(edit samples: Buffer<Sample>, batch: [Sample]) {
 
   claim is_in_order(samples.items())
   claim is_permutation(samples.items(), (old samples).items() + batch)
+
+  if samples.items().first() is some(first) and batch.all(sample => sample.time < first.time) {
+    return samples.prepend(batch.sorted_by(sample => sample.time))
+  }
 
   earliest = batch.min_by(sample => sample.time) else return
   var tail = samples.split_off(count_until(samples.items(), earliest.time))

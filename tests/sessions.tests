@@ -547,6 +547,21 @@ test "the rules hold through a long session that's mostly on the clock" (seed: u
   }
 }
 
+// The sessions above seldom add anything that's older than all that a series holds.
+test "the rules hold while history is paged in and forgotten" (seed: u64, setup: Setup) {
+  var session = Session(setup.options()), rng = random.new(seed)
+  for _ in 0..80 {
+    oldest = session.points_of(:a).first().map(it => it.time.seconds() - session.clock) else 0
+    page = List.filled_by(rng.below(6), _ => i8(max(oldest - 1 - rng.below(3), -128)))
+    session.run(match rng.below(10) {
+      0..=2 => :add_all(:a, page)
+      3 => :add(:a, page.first() else 0, 1.0)
+      4 => :forget_before(i8((oldest + rng.below(8)).clamp(-128, 0)))
+      else => likely_step(edit rng)
+    })
+  }
+}
+
 // The sessions above seldom have three far samples close together.
 test "the rules hold for a stream that's full of far samples" (seed: u64, distance: Distance) {
   var session = Session(Options { spikes: :overflow, spike_distance: F64(distance) })
