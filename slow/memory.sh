@@ -1,20 +1,24 @@
 #!/bin/sh
-# Measures a long-running chart's peak memory. That depends on the machine, so run this by hand,
-# from the project's top. It needs GNU time.
+# Measures a long-running chart's memory. That depends on the machine, so run this by hand, on Linux
+# and from the project's top.
 
 set -eu
 
 stet build slow/memory.stet -o tmp/memory > /dev/null
+status=0
 
-# Takes a limit in MB, and the program's arguments.
-peaks_under() {
-  limit=$1
-  shift
-  env time -f %M -o tmp/peak tmp/memory "$@" > /dev/null
-  peak=$(($(cat tmp/peak) * 1024 / 1000000))
-  echo "${1:-undrawn}: $peak MB, of $limit MB allowed"
-  [ "$peak" -lt "$limit" ]
+# Takes a story in memory.stet, and a limit in MB.
+stays_under() {
+  used=$(tmp/memory "$1")
+  echo "$1: $used MB, of $2 MB allowed"
+  [ "$used" -lt "$2" ] || status=1
 }
 
-peaks_under 90 drawn
-peaks_under 200
+# These go by the peak, with 55 MB of samples kept.
+stays_under drawn 90
+stays_under undrawn 200
+
+# These go by what's left once the chart keeps a tenth of that, or less.
+stays_under slowed 35
+stays_under rewound 35
+exit "$status"
