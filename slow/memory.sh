@@ -18,7 +18,7 @@ stays_under() {
 stays_under drawn 90
 stays_under undrawn 200
 
-# These go by what's left once the chart keeps a tenth of that, or less.
-stays_under slowed 35
-stays_under rewound 35
+# These keep ten times that, and then go by what's left once they're down to 55 MB or less.
+stays_under slowed 200
+stays_under rewound 200
 exit "$status"

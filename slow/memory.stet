@@ -10,7 +10,7 @@ fn stream(edit chart: Viewport, first_day: Int, end_day: Int, rate: Int, is_draw
   for seconds in first_day * 86_400..end_day * 86_400 {
     now = Moment.epoch() + seconds * 1s
     for name in names {
-      for n in 0..rate { chart.add(name, now + n * 100ms, F64(n)) }
+      for n in 0..rate { chart.add(name, now + n * 1s / rate, F64(n)) }
     }
 
     chart.set_clock(now)
@@ -32,12 +32,12 @@ fn main() {
     stream(edit chart, 0, 17, 10, is_drawn: story == "drawn")
     "VmHWM"
   } else {
-    stream(edit chart, 0, 2, 10)
+    stream(edit chart, 0, 2, 100)
     if story == "rewound" {
       chart.forget_after(Moment.epoch() + 25h)
       chart.forget_before(Moment.epoch())
     } else {
-      stream(edit chart, 2, 4, 1)
+      stream(edit chart, 2, 4, 10)
     }
 
     "VmRSS"

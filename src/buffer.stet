@@ -7,6 +7,8 @@ pub type Buffer<T: Plain> {
   start: Size = 0,
   // How many spare slots `prepend` last set aside, which `trim` leaves for it.
   room: Size = 0,
+  // The most slots that there were before the list was shortened. It still has their memory.
+  longest: Size = 0,
 } where start <= slots.size
 
 pub fn Buffer.new() -> Buffer<T> { Buffer {} }
@@ -60,6 +62,7 @@ pub fn Buffer.truncate(edit self, count: Size) {
 
   claim identical(@items(), (old self).items()[..count])
 
+  @longest = max(@longest, @slots.size)
   @slots.truncate(@start + count)
 }
 
@@ -73,7 +76,7 @@ pub fn Buffer.drop_first(edit self, count: Size) {
 
   if count == 0 { return }
   @start += count
-  if @start > 16 * @size() { self = Buffer { slots: @slots.split_off(@start) } }
+  if @start > 16 * @size() { @move_to_new_list() }
 }
 
 // Frees the spare slots if there are enough to be worth it. However often it's called, it moves
@@ -82,8 +85,14 @@ pub fn Buffer.trim(edit self) {
   claim identical(@items(), (old self).items())
   claim 2 * @spare() <= @size()
 
-  if @start > min(@room, @size() / 3) + @size() / 8 {
-    @slots.remove_range(0, replace(edit @start, 0))
-    @room = 0
+  if @longest > @slots.size + @slots.size / 2 {
+    @move_to_new_list()
+  } else if @start > min(@room, @size() / 3) + @size() / 8 {
+    // Staying in this list saves holding two at once, and growing the new one.
+    longest = max(@longest, @slots.size)
+    @slots.remove_range(0, @start)
+    self = Buffer { slots: @slots.take(), longest }
   }
 }
+
+fn Buffer.move_to_new_list(edit self) { self = Buffer { slots: @slots.split_off(@start) } }
