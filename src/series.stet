@@ -156,11 +156,13 @@ fn unseen_before_cut(unseen: [Sample], samples: [Sample], cut: Size) -> Size {
   // are kept, and also the ones that may be unseen.
   oldest = samples[cut].time
   surplus = count_until(unseen, oldest) - count_until(samples[cut..], oldest)
+  prove count_until(samples[cut..], oldest) == count_until(samples, oldest) - cut
   lost = max(count_before(unseen, oldest), surplus)
   prove every time: Moment {
     count_at(unseen[lost..], time) == min(count_at(unseen, time), count_at(samples[cut..], time))
   } by {
     count_in_tail(unseen, lost, time)
+    count_in_tail(samples, cut, time)
   }
 
   prove every i in 0..lost { unseen[i].time <= samples[cut - 1].time } by {

@@ -27,6 +27,12 @@ pub fn stale_at(all: Map<Text, Series>, now: Moment, limit: Period) -> List<Stal
   var found = List<Stale>()
   for name, series in all {
     invariant every stale in found { not _rest.has(stale.series) }
+    invariant every stale in found {
+      all.get(stale.series) is some(its)
+        and its.newest_until(now) == stale.since
+        and now - stale.since > limit
+    }
+
     invariant every j in 0..found.size {
       every i in 0..j { found[i].series != found[j].series }
     }
