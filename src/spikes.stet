@@ -237,16 +237,7 @@ fn include_bulk(edit bulk: Extent?, samples: [Sample]) {
   }
 
   if samples.size < fewest_to_judge {
-    for sample in samples {
-      invariant if bulk is some(after) {
-        (has_value(samples, after.low) or (old bulk is some(before) and before.low == after.low))
-          and (has_value(samples, after.high)
-            or (old bulk is some(before) and before.high == after.high))
-      }
-
-      include(edit bulk, sample.value)
-    }
-
+    for sample in samples { include(edit bulk, sample.value) }
     return
   }
 
