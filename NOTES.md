@@ -1,7 +1,7 @@
 # Notes
 
 ## Open questions
-None.
+- Should the memory that a pause took be given back? REVIEWS.md left that to the owner, who said that such points stay as they are, but rule 11 covers a chart that's following again. For now rule 11 wins, and forgetting gives it back.
 
 ## Rules that must always hold
 1. No sample goes missing from my chart. Each one of a shown series in the visible time span is inside the vertical range or reported as overflow, even while the range is moving.
