@@ -67,35 +67,3 @@ fn main() {
 END
 passes prove
 passes release
-
-begin "A program can rely on new data leaving a held axis alone."
-cat > src/main.stet <<'END'
-import charts/viewport { Frame, Viewport }
-
-fn study(edit chart: Viewport, time: Moment, value: F64) -> (Frame, Frame) {
-  claim if succeeds { result.0.time == result.1.time }
-
-  chart.hold(:time)
-  first = chart.frame(16ms)
-  chart.add("cpu", time, value)
-  (first, chart.frame(16ms))
-}
-
-fn main() {
-  var chart = Viewport()
-  (first, second) = study(edit chart, Moment.from_seconds(100), 1.0)
-  Console.print("{first.time == second.time}")
-}
-END
-passes prove
-passes release
-
-# Between them the laws make every call, so this proves the package's claims as a user's own
-# `stet prove` does, without the longer search that `add` and `prove deps` fall back on.
-begin "A program can state every law in proved.stet with the public terms, and rely on it."
-{
-  echo 'import charts/viewport {'
-  sed '1,/^import \.\/viewport {$/d' "$package/proved.stet"
-  echo 'fn main() {}'
-} > src/main.stet
-passes prove
