@@ -117,6 +117,18 @@ test "a gesture that makes no sense is refused" {
   expect chart.frame(0s) == before
 }
 
+test "a problem says what's wrong when it's printed" {
+  var chart = Viewport(), printed = List<Text>()
+  chart.add("cpu", second(0), F64.nan()) catch problem { printed.push("{problem}") }
+  chart.zoom(each(Axis.all), 0.0) catch problem { printed.push("{problem}") }
+  chart.set_value_range(5.0, 5.0) catch problem { printed.push("{problem}") }
+  expect printed == [
+    "the number is infinite or NaN",
+    "a zoom factor has to be more than 0",
+    "a range has to end after it starts",
+  ]
+}
+
 test "data outside a held time span moves neither axis" (arrivals: List<(u8, Bool, i32)>) {
   spikes = each(Spikes.all)
   var quiet = Viewport(Options { spikes })

@@ -9,6 +9,11 @@ pub fn feed(edit chart: Viewport, name: Str, first_second: Int, values: [F64]) {
 
 pub fn edges(frame: Frame) -> (F64, F64) { (frame.values.low, frame.values.high) }
 
+// The edges to nine places, which hides any rounding.
+pub fn rounded(frame: Frame) -> (F64, F64) {
+  (frame.values.low.round_to(9), frame.values.high.round_to(9))
+}
+
 // Adds a sample at each second from the first to the last: 40 at even times, and 50 at odd ones.
 pub fn feed_wavy(edit chart: Viewport, name: Str, first: Int, last: Int) {
   for n in first..=last {

@@ -1,5 +1,5 @@
-import viewport { Options, Viewport }
-import ./helpers { feed, second }
+import viewport { Options, Sample, Viewport }
+import ./helpers { feed, rounded, second, span }
 
 // Each second from 0 to 9 has its own number as its value, and the view starts at 7s.
 fn ten_seconds() -> Viewport {
@@ -23,6 +23,17 @@ test "a batch is the same as its samples one at a time" (batch: List<(i8, u8)>) 
   together.add_all("cpu", samples)
   for (time, value) in samples { singly.add("cpu", time, value) }
   expect together.frame(0s) == singly.frame(0s) and stored(together) == stored(singly)
+}
+
+test "batches that overlap are all unseen, and keep ties in the order that they came" {
+  var chart = Viewport()
+  chart.set_time_range(second(-10), second(-9))
+  chart.add_all("cpu", [(second(10), 1.0), (second(11), 2.0)])
+  chart.add_all("cpu", [(second(10), 3.0), (second(9), 4.0)])
+  chart.add_all("cpu", [(second(8), 5.0), (second(7), 6.0), (second(8), 7.0)])
+  expect chart.frame(250ms).unseen == 7
+  chart.set_time_range(second(0), second(20))
+  expect chart.line("cpu").map(sample => sample.value) == [6.0, 5.0, 7.0, 4.0, 1.0, 3.0, 2.0]
 }
 
 test "a batch with a bad value adds nothing" {
@@ -69,6 +80,24 @@ test "a rewind reaches hidden series too" {
   chart.hide("cpu")
   chart.forget_after(second(2))
   expect stored(chart) == [0.0, 1.0, 2.0]
+}
+
+test "a hidden series that's been emptied is still hidden, and takes new samples" {
+  var chart = Viewport()
+  feed(edit chart, "a", 0, [40.0, 50.0])
+  chart.add("b", second(5), 900.0)
+  chart.hide("b")
+  _ = chart.frame(250ms)
+  chart.forget_after(second(2))
+  chart.forget_before(second(2))
+
+  chart.add("b", second(3), 60.0)
+  hidden = chart.frame(250ms)
+  expect not chart.is_shown("b") and span(hidden).1 == 1s and rounded(hidden) == (39.0, 51.0)
+  chart.show("b")
+  shown = chart.frame(250ms)
+  expect span(shown).1 == 3s and rounded(shown) == (39.0, 62.1)
+  expect chart.line("b") == [Sample { time: second(3), value: 60.0 }]
 }
 
 test "an unseen sample that forgetting keeps still counts" {

@@ -1,5 +1,5 @@
 import viewport { Options, Viewport }
-import ./helpers { edges, feed, second }
+import ./helpers { edges, feed, rounded, second }
 
 fn small_and_large() -> Viewport {
   var chart = Viewport(Options { ease: 0s })
@@ -15,6 +15,19 @@ test "hiding a series gives up its room with no quiet spell" {
   expect not chart.is_shown("large") and chart.line("large").is_empty()
   frame = chart.frame(0s)
   expect edges(frame) == (-1.0, 11.0) and frame.overflow.is_empty()
+}
+
+test "hiding a series refits the range even if it has nothing in view" {
+  var chart = Viewport(Options { window: 10s })
+  chart.add("old", second(0), 5.0)
+  feed(edit chart, "a", 100, [0.0, 100.0])
+  expect rounded(chart.frame(250ms)) == (-10.0, 110.0)
+  feed(edit chart, "a", 120, [0.0, 60.0])
+  for elapsed in [250ms, 1h] { expect rounded(chart.frame(elapsed)) == (-10.0, 110.0) }
+
+  chart.hide("old")
+  frame = chart.frame(250ms)
+  expect rounded(frame) == (-6.0, 66.0) and frame.is_settled
 }
 
 test "a hidden series moves neither axis until it's shown again" {

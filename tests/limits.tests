@@ -2,7 +2,7 @@
 
 import random
 import viewport { Frame, Options, Side, Viewport }
-import ./helpers { edges, feed, second }
+import ./helpers { edges, feed, frame_at, rounded, second }
 
 const percent = Options { floor: 0.0, ceiling: 100.0 }
 
@@ -16,11 +16,6 @@ fn chart_of(values: [F64], options: Options = percent) -> Viewport {
 fn first_frame(values: [F64], options: Options = percent) -> Frame {
   var chart = chart_of(values, options)
   chart.frame(250ms)
-}
-
-// The edges to nine places, which hides any rounding.
-fn rounded(frame: Frame) -> (F64, F64) {
-  (frame.values.low.round_to(9), frame.values.high.round_to(9))
 }
 
 // Each marker's side, count and peak.
@@ -70,6 +65,20 @@ test "a sample that stays beyond a limit doesn't put off a shrink" {
   feed(edit chart, "cpu", 100, [90.0, 900.0])
   expect edges(chart.frame(250ms)) == (0.0, 100.0)
   expect edges(chart.frame(3s)) == (89.0, 100.0)
+}
+
+test "a spell that saw only a sample beyond a limit shrinks to that limit once it's out of view" {
+  var chart = Viewport(Options { ..percent, window: 2s })
+  for value in [0.0, 100.0] { chart.add("cpu", second(0), value) }
+  expect rounded(frame_at(edit chart, 0s, 250ms)) == (0.0, 100.0)
+
+  chart.add("cpu", second(5), 900.0)
+  marked = frame_at(edit chart, 5s, 250ms)
+  expect rounded(marked) == (0.0, 100.0) and markers(marked) == [(:above, 1, 900.0)]
+  empty = frame_at(edit chart, 7.5s, 2.5s)
+  expect rounded(empty) == (0.0, 100.0) and empty.overflow.is_empty() and not empty.is_settled
+  shrunk = frame_at(edit chart, 8s, 500ms)
+  expect rounded(shrunk) == (90.0, 100.0) and shrunk.is_settled
 }
 
 test "spikes are judged by their real values" {

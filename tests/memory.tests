@@ -2,7 +2,7 @@
 
 import random
 import viewport { Options, Viewport }
-import ./helpers { feed, feed_wavy, on_the_clock, second, stale }
+import ./helpers { feed, feed_wavy, frame_at, on_the_clock, rounded, second, span, stale }
 
 // Adds a sample at each second from the first to the last.
 fn stream(edit chart: Viewport, name: Str, first: Int, last: Int) {
@@ -169,4 +169,16 @@ test "a chart on the clock that isn't drawn frees memory only as it gets reading
   expect left_after(9990, chart, "a") == (39, 9999)
   chart.set_clock(second(5000))
   expect left_after(9990, chart, "a") == (4939, 9999)
+}
+
+test "rewinding the clock doesn't bring back what was forgotten" {
+  var chart = Viewport()
+  stream(edit chart, "cpu", 0, 200)
+  _ = frame_at(edit chart, 200s, 250ms)
+  chart.forget_before(second(150))
+
+  chart.clear_clock()
+  frame = frame_at(edit chart, 100s, 250ms)
+  expect span(frame) == (40s, 100s) and rounded(frame) == (0.9, 1.1) and frame.stale.is_empty()
+  expect chart.line("cpu").map(sample => sample.time) == [second(139)]
 }

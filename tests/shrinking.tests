@@ -1,6 +1,6 @@
 import random
 import viewport { Options, Spikes, Viewport }
-import ./helpers { edges, feed, second }
+import ./helpers { edges, feed, rounded, second }
 
 // A chart of two samples at a time, whose range is -100 to 1100.
 fn after_a_burst() -> Viewport {
@@ -40,6 +40,22 @@ test "a jump to another level starts the spell again" {
   feed(edit chart, "cpu", 4, [900.0, 910.0])
   expect edges(chart.frame(3s)) == (-100.0, 1100.0)
   expect edges(chart.frame(3s)) == (899.0, 911.0)
+}
+
+test "making room starts the spell again" {
+  var chart = Viewport(Options { window: 1s })
+  feed(edit chart, "cpu", 0, [0.0, 100.0])
+  expect rounded(chart.frame(250ms)) == (-10.0, 110.0)
+  feed(edit chart, "cpu", 10, [100.0, 101.0])
+  for elapsed in [250ms, 2s] { expect rounded(chart.frame(elapsed)) == (-10.0, 110.0) }
+
+  chart.add("cpu", second(12), 120.0)
+  for elapsed in [250ms, 2999ms] { expect rounded(chart.frame(elapsed)) == (-10.0, 133.0) }
+
+  starting = chart.frame(1ms)
+  expect starting.values.low > -10.0 and starting.values.high < 133.0 and not starting.is_settled
+  shrunk = chart.frame(250ms)
+  expect rounded(shrunk) == (99.1, 121.9) and shrunk.is_settled
 }
 
 test "the range shrinks to all that the spell saw" {

@@ -25,6 +25,13 @@ test "shown series are listed by name, going by their samples up to the clock" {
   expect stale(chart.frame(16ms)) == [("b", 100)]
 }
 
+test "the list is in the order of the names' bytes" {
+  var chart = Viewport()
+  for name in ["a", "B", "é", "10", "9"] { chart.add(name, second(0), 1.0) }
+  expect stale(frame_at(edit chart, 11s, 250ms))
+    == [("10", 0), ("9", 0), ("B", 0), ("a", 0), ("é", 0)]
+}
+
 test "an earlier reading revives nothing, and nothing is stale off the clock" {
   var chart = on_the_clock()
   for now in [120s, 105s] { expect stale(frame_at(edit chart, now)) == [("a", 100)] }
