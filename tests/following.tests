@@ -1,5 +1,5 @@
 import viewport { Options, Viewport }
-import ./helpers { feed, second }
+import ./helpers { feed, second, values_of }
 
 test "the view ends at the newest sample of any series" {
   var chart = Viewport(Options { window: 10s })
@@ -16,14 +16,14 @@ test "a late sample takes its place in the line, and doesn't pull the view back"
   }
 
   expect chart.frame(0s).time.to == second(9)
-  expect chart.line("cpu").map(sample => sample.value) == [4.0, 1.0, 3.0, 2.0]
+  expect values_of(chart.line("cpu")) == [4.0, 1.0, 3.0, 2.0]
 }
 
 test "a line starts one sample before the view" {
   var chart = Viewport(Options { window: 2s })
   feed(edit chart, "cpu", 0, [0.0, 1.0, 2.0, 3.0, 4.0, 5.0])
   _ = chart.frame(0s)
-  expect chart.line("cpu").map(sample => sample.value) == [2.0, 3.0, 4.0, 5.0]
+  expect values_of(chart.line("cpu")) == [2.0, 3.0, 4.0, 5.0]
   expect chart.line("unknown").is_empty()
 }
 

@@ -1,5 +1,5 @@
 import viewport { Options, Sample, Viewport }
-import ./helpers { feed, rounded, second, span }
+import ./helpers { feed, rounded, second, span, stored, values_of }
 
 // Each second from 0 to 9 has its own number as its value, and the view starts at 7s.
 fn ten_seconds() -> Viewport {
@@ -7,12 +7,6 @@ fn ten_seconds() -> Viewport {
   feed(edit chart, "cpu", 0, List.filled_by(10, i => F64(i)))
   _ = chart.frame(0s)
   chart
-}
-
-fn stored(take chart: Viewport) -> List<F64> {
-  chart.show("cpu")
-  chart.set_time_range(second(-1000), second(1000))
-  chart.line("cpu").map(sample => sample.value)
 }
 
 test "a batch is the same as its samples one at a time" (batch: List<(i8, u8)>) {
@@ -33,7 +27,7 @@ test "batches that overlap are all unseen, and keep ties in the order that they 
   chart.add_all("cpu", [(second(8), 5.0), (second(7), 6.0), (second(8), 7.0)])
   expect chart.frame(250ms).unseen == 7
   chart.set_time_range(second(0), second(20))
-  expect chart.line("cpu").map(sample => sample.value) == [6.0, 5.0, 7.0, 4.0, 1.0, 3.0, 2.0]
+  expect values_of(chart.line("cpu")) == [6.0, 5.0, 7.0, 4.0, 1.0, 3.0, 2.0]
 }
 
 test "a batch with a bad value adds nothing" {
@@ -46,7 +40,7 @@ test "old samples are forgotten, whether or not they're hidden" {
   var chart = ten_seconds()
   if each(false, true) { chart.hide("cpu") }
   chart.forget_before(second(5))
-  expect stored(chart) == [5.0, 6.0, 7.0, 8.0, 9.0]
+  expect values_of(stored(chart)) == [5.0, 6.0, 7.0, 8.0, 9.0]
 }
 
 test "what someone is studying isn't forgotten" {
@@ -54,8 +48,8 @@ test "what someone is studying isn't forgotten" {
   chart.set_time_range(second(3), second(4))
   before = chart.frame(0s)
   chart.forget_before(second(8))
-  expect chart.line("cpu").map(sample => sample.value) == [2.0, 3.0, 4.0, 5.0]
-  expect chart.frame(0s) == before and stored(chart)[0] == 2.0
+  expect values_of(chart.line("cpu")) == [2.0, 3.0, 4.0, 5.0]
+  expect chart.frame(0s) == before and stored(chart)[0].value == 2.0
 }
 
 test "the view comes back from a timestamp far in the future" {
@@ -79,7 +73,7 @@ test "a rewind reaches hidden series too" {
   var chart = ten_seconds()
   chart.hide("cpu")
   chart.forget_after(second(2))
-  expect stored(chart) == [0.0, 1.0, 2.0]
+  expect values_of(stored(chart)) == [0.0, 1.0, 2.0]
 }
 
 test "a hidden series that's been emptied is still hidden, and takes new samples" {
@@ -108,7 +102,7 @@ test "an unseen sample that forgetting keeps still counts" {
   chart.set_time_range(second(12), second(13))
   chart.forget_before(second(12))
   chart.set_time_range(second(8), second(9))
-  expect stored(copy chart) == [11.0, 12.0, 13.0] and chart.frame(0s).unseen == 3
+  expect values_of(stored(chart)) == [11.0, 12.0, 13.0] and chart.frame(0s).unseen == 3
 }
 
 test "of unseen samples with the same time, only the one that's kept counts" {
@@ -116,5 +110,5 @@ test "of unseen samples with the same time, only the one that's kept counts" {
   for value in [20.0, 21.0, 22.0] { chart.add("cpu", second(6), value) }
   chart.forget_before(second(7))
   chart.set_time_range(second(0), second(1))
-  expect stored(copy chart) == [22.0, 7.0, 8.0, 9.0] and chart.frame(0s).unseen == 1
+  expect values_of(stored(chart)) == [22.0, 7.0, 8.0, 9.0] and chart.frame(0s).unseen == 1
 }

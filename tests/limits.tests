@@ -2,21 +2,9 @@
 
 import random
 import viewport { Frame, Options, Side, Viewport }
-import ./helpers { edges, feed, frame_at, rounded, second }
+import ./helpers { chart_of, edges, feed, first_frame, frame_at, rounded, second, values_of }
 
 const percent = Options { floor: 0.0, ceiling: 100.0 }
-
-// Returns a chart with a sample each second from time 0, which has yet to take a frame.
-fn chart_of(values: [F64], options: Options = percent) -> Viewport {
-  var chart = Viewport(options)
-  feed(edit chart, "cpu", 0, values) catch _ { panic("the values are finite") }
-  chart
-}
-
-fn first_frame(values: [F64], options: Options = percent) -> Frame {
-  var chart = chart_of(values, options)
-  chart.frame(250ms)
-}
 
 // Each marker's side, count and peak.
 fn markers(frame: Frame) -> List<(Side, Int, F64)> {
@@ -24,15 +12,15 @@ fn markers(frame: Frame) -> List<(Side, Int, F64)> {
 }
 
 test "a fit is cut back to the limits, and is never pulled out to them" {
-  expect edges(first_frame([1.0, 99.0])) == (0.0, 100.0)
-  expect edges(first_frame([40.0, 50.0])) == (39.0, 51.0)
+  expect edges(first_frame([1.0, 99.0], percent)) == (0.0, 100.0)
+  expect edges(first_frame([40.0, 50.0], percent)) == (39.0, 51.0)
   expect edges(first_frame([2.0, 202.0], Options { floor: 0.0 })) == (0.0, 222.0)
   expect edges(first_frame([2.0, 202.0], Options { ceiling: 210.0 })) == (-18.0, 210.0)
-  expect edges(first_frame([2.0, 202.0], Options {})) == (-18.0, 222.0)
+  expect edges(first_frame([2.0, 202.0])) == (-18.0, 222.0)
 }
 
 test "an expansion eases to the limit, and stops there" {
-  var chart = chart_of([40.0, 50.0])
+  var chart = chart_of([40.0, 50.0], percent)
   _ = chart.frame(250ms)
   chart.add("cpu", second(2), 98.0)
   expect edges(chart.frame(125ms)) == (39.0, 93.875)
@@ -45,22 +33,22 @@ test "an expansion eases to the limit, and stops there" {
 }
 
 test "a sample beyond a limit is scaled as if at it, and keeps its real value" {
-  var chart = chart_of([40.0, 900.0, 50.0])
+  var chart = chart_of([40.0, 900.0, 50.0], percent)
   above = chart.frame(250ms)
   expect edges(above) == (34.0, 100.0) and markers(above) == [(:above, 1, 900.0)]
-  expect chart.line("cpu").map(it => F64(it.value)) == [40.0, 900.0, 50.0]
+  expect values_of(chart.line("cpu")) == [40.0, 900.0, 50.0]
 
-  below = first_frame([-500.0, 50.0])
+  below = first_frame([-500.0, 50.0], percent)
   expect edges(below) == (0.0, 55.0) and markers(below) == [(:below, 1, -500.0)]
 }
 
 test "data that's all beyond one limit is a flat line at it" {
-  expect edges(first_frame([900.0, 950.0])) == (90.0, 100.0)
-  expect edges(first_frame([-7.0, -3.0])) == (0.0, 1.0)
+  expect edges(first_frame([900.0, 950.0], percent)) == (90.0, 100.0)
+  expect edges(first_frame([-7.0, -3.0], percent)) == (0.0, 1.0)
 }
 
 test "a sample that stays beyond a limit doesn't put off a shrink" {
-  var chart = chart_of([0.0, 100.0])
+  var chart = chart_of([0.0, 100.0], percent)
   _ = chart.frame(250ms)
   feed(edit chart, "cpu", 100, [90.0, 900.0])
   expect edges(chart.frame(250ms)) == (0.0, 100.0)
@@ -114,7 +102,7 @@ test "the height that's made up counts as needed, so it can keep a range from sh
 }
 
 test "a shrink goes by the height that's needed after the cut" {
-  var chart = chart_of([0.0, 100.0])
+  var chart = chart_of([0.0, 100.0], percent)
   _ = chart.frame(250ms)
   feed(edit chart, "cpu", 100, [0.0, 44.0])
   expect edges(chart.frame(250ms)) == (0.0, 100.0)
@@ -161,7 +149,7 @@ test "the placeholder is only ever cut, unless that would leave none of it" {
 }
 
 test "a range that's set can go beyond the limits, and eases back inside them" {
-  var chart = chart_of([1.0, 99.0])
+  var chart = chart_of([1.0, 99.0], percent)
   _ = chart.frame(250ms)
   chart.set_value_range(-40.0, 180.0)
   expect edges(chart.frame(250ms)) == (-40.0, 180.0)
@@ -171,7 +159,7 @@ test "a range that's set can go beyond the limits, and eases back inside them" {
 }
 
 test "so can a pan or a zoom, which stays until there's data in view" {
-  var chart = chart_of([1.0, 99.0])
+  var chart = chart_of([1.0, 99.0], percent)
   _ = chart.frame(250ms)
   chart.zoom(:value, 0.5)
   chart.pan(:value, 1.0)

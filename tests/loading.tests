@@ -1,9 +1,7 @@
 // Checks gestures on a chart that has yet to show any data.
 
 import viewport { Axis, Frame, Viewport }
-import ./helpers { edges, feed, second }
-
-fn seconds_of(frame: Frame) -> (Int, Int) { (frame.time.from.seconds(), frame.time.to.seconds()) }
+import ./helpers { edges, feed, second, span }
 
 test "a chart that's scrolled while it's loading goes to its data" {
   var chart = Viewport()
@@ -15,12 +13,12 @@ test "a chart that's scrolled while it's loading goes to its data" {
   if not samples_come_first { feed(edit chart, "cpu", 1000, [40.0, 50.0]) }
 
   loaded = chart.frame(16ms)
-  expect seconds_of(loaded) == (941, 1001) and edges(loaded) == (39.0, 51.0)
+  expect span(loaded) == (941s, 1001s) and edges(loaded) == (39.0, 51.0)
   expect loaded.time_mode == :following and loaded.value_mode == :following
 
   chart.pan(:time, -0.5)
   panned = chart.frame(16ms)
-  expect seconds_of(panned) == (911, 971) and panned.time_mode == :inspecting
+  expect span(panned) == (911s, 971s) and panned.time_mode == :inspecting
 }
 
 test "a loading chart still refuses a gesture that makes no sense" {
@@ -37,7 +35,7 @@ test "a placeholder that's held can be zoomed" {
   feed(edit chart, "cpu", 1000, [40.0, 50.0])
   chart.zoom(:time, 2.0, 1.0)
   frame = chart.frame(16ms)
-  expect seconds_of(frame) == (-30, 0) and edges(frame) == (0.0, 1.0)
+  expect span(frame) == (-30s, 0s) and edges(frame) == (0.0, 1.0)
   expect frame.time_mode == :inspecting and frame.unseen == 2
 }
 
@@ -47,7 +45,7 @@ test "one axis can be loading while the other isn't" {
   chart.follow(:time)
   for axis in Axis.all { chart.pan(axis, 0.5) }
   frame = chart.frame(16ms)
-  expect seconds_of(frame) == (5, 15) and frame.time_mode == :inspecting
+  expect span(frame) == (5s, 15s) and frame.time_mode == :inspecting
   expect edges(frame) == (0.0, 1.0) and frame.value_mode == :following
 }
 

@@ -2,7 +2,9 @@
 
 import random
 import viewport { Options, Viewport }
-import ./helpers { feed, feed_wavy, frame_at, on_the_clock, rounded, second, span, stale }
+import ./helpers {
+  feed, feed_wavy, frame_at, on_the_clock, rounded, second, seconds_of, span, stale, stored,
+}
 
 // Adds a sample at each second from the first to the last.
 fn stream(edit chart: Viewport, name: Str, first: Int, last: Int) {
@@ -20,12 +22,9 @@ fn drawn_once() -> Viewport {
 // Returns the first and last seconds that a series has left after forgetting.
 fn left_after(cutoff: Int, take chart: Viewport, name: Str = "cpu") -> (Int, Int) {
   chart.forget_before(second(cutoff))
-  chart.show(name)
-  chart.set_time_range(second(-1), second(1_000_000))
-  line = chart.line(name)
-  first = line[0].time.seconds()
-  last = line[line.size - 1].time.seconds()
-  expect line.size == last - first + 1
+  seconds = seconds_of(stored(chart, name))
+  (first, last) = (seconds[0], seconds[seconds.size - 1])
+  expect seconds.size == last - first + 1
   (first, last)
 }
 
@@ -107,12 +106,6 @@ test "a hidden series' samples don't change what a shown one keeps" {
   expect left_after(9990, chart) == (38, 99)
 }
 
-fn seconds_stored(take chart: Viewport, name: Str) -> List<Int> {
-  chart.show(name)
-  chart.set_time_range(second(-1), second(1_000_000))
-  chart.line(name).map(sample => sample.time.seconds())
-}
-
 // Its last frame showed 40s to 100s. Since then, "b" has come and gone, and "a" has run on.
 fn undrawn_until_10_000() -> Viewport {
   var chart = on_the_clock()
@@ -134,8 +127,8 @@ test "on the clock, forgetting goes by the latest reading" {
   }
 
   chart.forget_before(second(9990))
-  expect seconds_stored(chart, "a") == List.filled_by(61, i => 9939 + i) + [50_000]
-  expect seconds_stored(chart, "b") == [50]
+  expect seconds_of(stored(chart, "a")) == List.filled_by(61, i => 9939 + i) + [50_000]
+  expect seconds_of(stored(chart, "b")) == [50]
   expect stale(chart.frame(16ms)) == [("b", 50)]
 }
 
@@ -143,8 +136,8 @@ test "on the clock, a held view still keeps all from there onward" {
   var chart = undrawn_until_10_000()
   chart.hold(:time)
   chart.forget_before(second(9990))
-  expect seconds_stored(chart, "a") == List.filled_by(9961, i => 39 + i) + [50_000]
-  expect seconds_stored(chart, "b") == List.filled_by(12, i => 39 + i)
+  expect seconds_of(stored(chart, "a")) == List.filled_by(9961, i => 39 + i) + [50_000]
+  expect seconds_of(stored(chart, "b")) == List.filled_by(12, i => 39 + i)
 }
 
 test "a view that's held beyond the clock doesn't lose the sample that a series is stale since" {

@@ -1,5 +1,5 @@
 import viewport { Options, Viewport }
-import ./helpers { edges, feed, second }
+import ./helpers { edges, feed, first_frame, second }
 
 test "the range is 0 to 1 until the first data replaces it" {
   var chart = Viewport()
@@ -32,15 +32,9 @@ test "only the edge that was crossed moves out" {
   expect edges(chart.frame(0s)) == expected
 }
 
-fn fit(values: [F64], options: Options = Options {}) -> (F64, F64) {
-  var chart = Viewport(options)
-  feed(edit chart, "cpu", 0, values) catch _ { panic("the values are finite") }
-  edges(chart.frame(0s))
-}
-
 test "a flat line is drawn across the middle" {
-  expect fit([0.0, 0.0]) == (-1.0, 1.0)
-  expect fit([-50.0, -50.0]) == (-55.0, -45.0)
+  expect edges(first_frame([0.0, 0.0])) == (-1.0, 1.0)
+  expect edges(first_frame([-50.0, -50.0])) == (-55.0, -45.0)
 }
 
 test "so is a line that only rounding keeps from being flat" {
@@ -50,12 +44,12 @@ test "so is a line that only rounding keeps from being flat" {
 }
 
 test "min_height keeps noise small" {
-  expect fit([49.5, 50.5], Options { min_height: 20.0 }) == (40.0, 60.0)
-  expect fit([50.0], Options { min_height: 2.0 }) == (49.0, 51.0)
-  expect fit([0.0, 100.0], Options { min_height: 20.0 }) == (-10.0, 110.0)
+  expect edges(first_frame([49.5, 50.5], Options { min_height: 20.0 })) == (40.0, 60.0)
+  expect edges(first_frame([50.0], Options { min_height: 2.0 })) == (49.0, 51.0)
+  expect edges(first_frame([0.0, 100.0], Options { min_height: 20.0 })) == (-10.0, 110.0)
 }
 
 test "the largest floats fit" {
   largest = F64.max_value()
-  expect fit([-largest, largest]) == (-largest, largest)
+  expect edges(first_frame([-largest, largest])) == (-largest, largest)
 }

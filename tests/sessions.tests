@@ -3,7 +3,7 @@
 
 import random
 import viewport { Axis, Frame, Options, Overflow, Sample, Side, Stale, TimeRange, Viewport }
-import ./helpers { edges, second }
+import ./helpers { edges, second, stored }
 
 type Name = a | b | c
 
@@ -210,11 +210,7 @@ fn Session.check_stored(self, name: Name) {
   line.extend(right.first_items(1))
   if @hidden.has(name) { line.clear() }
   expect @chart.is_shown(name.name) != @hidden.has(name) and @chart.line(name.name) == line
-
-  var scratch = copy @chart
-  scratch.show(name.name)
-  scratch.set_time_range(second(-1000), second(@clock + 1000))
-  expect scratch.line(name.name) == all
+  expect stored(@chart, name.name) == all
 }
 
 fn Session.live_edge(self) -> Moment? { @reading.map(now => now - @options.delay) }

@@ -1,14 +1,6 @@
 import random
 import viewport { Options, Spikes, Viewport }
-import ./helpers { edges, feed, rounded, second }
-
-// A chart of two samples at a time, whose range is -100 to 1100.
-fn after_a_burst() -> Viewport {
-  var chart = Viewport(Options { window: 1s, ease: 0s })
-  feed(edit chart, "cpu", 0, [0.0, 1000.0])
-  _ = chart.frame(0s)
-  chart
-}
+import ./helpers { after_a_burst, edges, feed, rounded, second }
 
 test "the range shrinks when the quiet spell ends, and no sooner" {
   var chart = after_a_burst()
@@ -97,10 +89,7 @@ type FrameMs = Int where 5 <= it <= 200
 
 test "a stream that calms down shrinks the range on time" (seed: u64, frame_ms: FrameMs) {
   spikes = each(Spikes.all)
-  var chart = Viewport(Options { window: 2s, spikes }), rng = random.new(seed)
-  chart.add("cpu", second(0), 0.0)
-  chart.add("cpu", second(0), 1000.0)
-  _ = chart.frame(0s)
+  var chart = after_a_burst(Options { window: 2s, spikes }), rng = random.new(seed)
 
   // The burst is out of view from the first of these frames on.
   step = frame_ms * 1ms
@@ -113,8 +102,8 @@ test "a stream that calms down shrinks the range on time" (seed: u64, frame_ms: 
 }
 
 test "a lively moment in each quiet spell keeps the range for good" (seed: u64) {
-  var chart = after_a_burst(), rng = random.new(seed), next_peak = 20
-  for n in 20..600 {
+  var chart = after_a_burst(), rng = random.new(seed), next_peak = 10
+  for n in 10..600 {
     // A peak is in view for a second, and the next comes within three more.
     is_peak = n == next_peak
     if is_peak { next_peak += 1 + rng.below(40) }

@@ -2,16 +2,9 @@
 
 import random
 import viewport { Frame, Options, Viewport }
-import ./helpers { edges, frame_at, second }
+import ./helpers { after_a_burst, edges, first_frame, frame_at, second }
 
 const tall = (-100.0, 1100.0)
-
-// Its first frame will have the tall range.
-fn with_a_burst(options: Options = Options { window: 2s }) -> Viewport {
-  var chart = Viewport(options)
-  for value in [0.0, 1000.0] { chart.add("cpu", second(0), value) }
-  chart
-}
 
 // Adds the values at this time, gives a reading and takes a frame of 100 ms.
 fn tick(edit chart: Viewport, ms: Int, values: [F64]) -> Frame {
@@ -28,7 +21,7 @@ test "the range shrinks though the view empties between samples" {
   (options, gap, due) =
     each((Options { window: 2s }, 5000, 8000), (Options { quiet_spell: 2m }, 90_000, 210_000))
 
-  var chart = with_a_burst(options)
+  var chart = after_a_burst(options)
   for ms in 0..=3_600_000 by 100 {
     frame = tick(edit chart, ms, if ms > 0 and ms % gap == 0 { [5.0] } else { [] })
     if ms < due { expect edges(frame) == tall }
@@ -39,7 +32,7 @@ test "the range shrinks though the view empties between samples" {
 }
 
 test "a spell that ends on an empty view fits all that it saw" {
-  var chart = with_a_burst()
+  var chart = after_a_burst(Options { window: 2s })
   for ms in 0..=60_000 by 100 {
     frame = tick(edit chart, ms, if ms == 5000 { [5.0] } else if ms == 7500 { [15.0] } else { [] })
     if ms < 8000 { expect edges(frame) == tall }
@@ -52,7 +45,7 @@ test "a spell that ends on an empty view fits all that it saw" {
 }
 
 test "an empty view begins no spell" {
-  var chart = with_a_burst()
+  var chart = after_a_burst(Options { window: 2s })
   for ms in 0..=60_000 by 100 {
     frame = tick(edit chart, ms, [])
     expect edges(frame) == tall and frame.is_settled
@@ -63,7 +56,7 @@ type Ending = lively_data | hide | remove | hold
 
 test "whatever ends a spell also ends one that's running on an empty view" {
   ending = each(Ending.all)
-  var chart = with_a_burst()
+  var chart = after_a_burst(Options { window: 2s })
   for ms in 0..=60_000 by 100 {
     if ms == 7500 {
       match ending {
@@ -87,7 +80,7 @@ test "calm data gets its range after one quiet spell, however seldom it comes" (
   var rng = random.new(seed)
   options = any_timing(edit rng)
   rarity = 1 + rng.below(200)
-  var chart = with_a_burst(options)
+  var chart = after_a_burst(options)
   _ = tick(edit chart, 0, [])
 
   // The burst is out of view by the first of these frames, and the spell begins there.
@@ -103,15 +96,13 @@ test "calm data gets its range after one quiet spell, however seldom it comes" (
 type Model { options: Options, range: (F64, F64) = tall, spell: Spell? = none }
 type Spell { length: Duration, seen: List<F64> }
 
-// Returns the range that a new chart gives these values.
-fn fit_of(values: [F64]) -> (F64, F64) {
-  var chart = Viewport()
-  for value in values { chart.add("all", second(0), value) }
-  edges(chart.frame(0s))
+// Returns the range that a new chart gives these values, with all of them in view.
+fn range_for(values: [F64]) -> (F64, F64) {
+  edges(first_frame(values, Options { window: values.size * 1s }))
 }
 
 fn Model.is_too_tall_for(self, values: [F64]) -> Bool {
-  (low, high) = fit_of(values)
+  (low, high) = range_for(values)
   high - low < (@range.1 - @range.0) * @options.shrink_below
 }
 
@@ -125,7 +116,7 @@ fn Model.check(edit self, frame: Frame, in_view: [F64], elapsed: Duration) {
     if longer.length < @options.quiet_spell {
       @spell = longer
     } else {
-      @range = fit_of(longer.seen)
+      @range = range_for(longer.seen)
     }
   }
 
@@ -138,7 +129,7 @@ fn Model.check(edit self, frame: Frame, in_view: [F64], elapsed: Duration) {
 
 test "spells follow a plain model, whatever empties the view" (seed: u64) {
   var rng = random.new(seed), model = Model { options: any_timing(edit rng) }
-  var chart = with_a_burst(model.options), now = second(0)
+  var chart = after_a_burst(model.options), now = second(0)
   _ = tick(edit chart, 0, [])
   rarity = 1 + rng.below(20)
   for _ in 0..200 {

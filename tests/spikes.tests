@@ -1,20 +1,14 @@
 import random
 import viewport { Frame, Options, Viewport }
-import ./helpers { edges, feed, second }
+import ./helpers { edges, feed, first_frame, second }
 
 const calm: List<F64> = [0.0, 0.0, 10.0, 10.0, 0.0, 0.0]
 const marking = Options { spikes: :overflow, ease: 0s }
 
-fn frame_of(values: [F64], options: Options = marking) -> Frame {
-  var chart = Viewport(options)
-  feed(edit chart, "cpu", 0, values)
-  chart.frame(0s)
-}
-
 fn peaks(frame: Frame) -> List<F64> { frame.overflow.map(marker => marker.peak.value) }
 
 test "spikes are fitted unless the caller asks" {
-  frame = frame_of(calm + [1000.0] + calm, Options {})
+  frame = first_frame(calm + [1000.0] + calm)
   expect edges(frame) == (-100.0, 1100.0) and frame.overflow.is_empty()
 }
 
@@ -23,12 +17,12 @@ test "a lone spike is overflow, wherever it is and whichever way it points" {
   var values = copy calm
   values.extend(calm)
   values.insert(each(0, 6, 12), spike)
-  frame = frame_of(values)
+  frame = first_frame(values, marking)
   expect edges(frame) == (-1.0, 11.0) and peaks(frame) == [spike]
 }
 
 test "a spike up beside a spike down is two lone spikes" {
-  expect peaks(frame_of(calm + [1000.0, -1000.0] + calm)) == [1000.0, -1000.0]
+  expect peaks(first_frame(calm + [1000.0, -1000.0] + calm, marking)) == [1000.0, -1000.0]
 }
 
 test "a jump is overflow until a second sample confirms it" {
@@ -41,15 +35,15 @@ test "a jump is overflow until a second sample confirms it" {
 }
 
 test "a lone sample within spike_distance is fitted" {
-  expect edges(frame_of(calm + [20.0] + calm)) == (-2.0, 22.0)
-  expect peaks(frame_of(calm + [20.5] + calm)) == [20.5]
-  expect peaks(frame_of(calm + [40.0] + calm, Options { ..marking, spike_distance: 3.0 }))
+  expect edges(first_frame(calm + [20.0] + calm, marking)) == (-2.0, 22.0)
+  expect peaks(first_frame(calm + [20.5] + calm, marking)) == [20.5]
+  expect peaks(first_frame(calm + [40.0] + calm, Options { ..marking, spike_distance: 3.0 }))
     .is_empty()
 }
 
 test "a short series and a steady ramp have no spikes" {
-  expect peaks(frame_of([0.0, 0.0, 1000.0, 0.0])).is_empty()
-  expect peaks(frame_of([0.0, 10.0, 20.0, 30.0, 40.0])).is_empty()
+  expect peaks(first_frame([0.0, 0.0, 1000.0, 0.0], marking)).is_empty()
+  expect peaks(first_frame([0.0, 10.0, 20.0, 30.0, 40.0], marking)).is_empty()
 }
 
 test "a spike is judged against all the shown series" {
@@ -67,27 +61,27 @@ fn wavy(far_at: [Int]) -> List<F64> {
 }
 
 test "values that keep coming back are fitted" {
-  frame = frame_of(List.filled_by(60, i => F64(i % 3 * 5)))
+  frame = first_frame(List.filled_by(60, i => F64(i % 3 * 5)), marking)
   expect edges(frame) == (-1.0, 11.0) and frame.overflow.is_empty()
 }
 
 test "three far samples are fitted if the last is at most ten places after the first" {
-  close = frame_of(wavy([2, 7, 12]))
+  close = first_frame(wavy([2, 7, 12]), marking)
   expect edges(close) == (-46.0, 986.0) and close.overflow.is_empty()
-  apart = frame_of(wavy([2, 7, 13]))
+  apart = first_frame(wavy([2, 7, 13]), marking)
   expect edges(apart) == (39.0, 51.0) and peaks(apart) == [900.0, 900.0, 900.0]
 }
 
 test "the three can be on different sides" {
   var values = wavy([2, 7, 12])
   values[each(2, 7, 12)] = -100.0
-  expect edges(frame_of(values)) == (-200.0, 1000.0)
+  expect edges(first_frame(values, marking)) == (-200.0, 1000.0)
 }
 
 test "another spike in the same series stays one" {
   var values = wavy([2, 7, 12])
   values[18] = 5000.0
-  frame = frame_of(values)
+  frame = first_frame(values, marking)
   expect edges(frame) == (-46.0, 986.0) and peaks(frame) == [5000.0]
 }
 
@@ -113,7 +107,7 @@ test "at most two of any eleven samples in a row are off the chart" (seed: u64) 
     if rng.below(rarity) == 0 { (rng.float() - 0.5) * 2000.0 } else { rng.float() }
   })
 
-  range = frame_of(values).values
+  range = first_frame(values, marking).values
   for last in 10..values.size {
     expect values[last - 10..last + 1].count(value => not range.has(value)) <= 2
   }
