@@ -1,3 +1,5 @@
+// Checks how the axes move from one range to the next.
+
 import viewport { Axis, Options, Viewport }
 import ./helpers { edges, feed, second }
 
@@ -57,14 +59,4 @@ test "a new goal carries on from what's on screen" {
   chart.add("cpu", second(20), 5000.0)
   after = chart.frame(0s)
   expect after.values == before.values and after.time == before.time
-}
-
-test "a chart that's waiting to shrink isn't settled" {
-  var chart = Viewport(Options { window: 1s, ease: 0s })
-  feed(edit chart, "cpu", 0, [0.0, 10.0])
-  _ = chart.frame(0s)
-  feed(edit chart, "cpu", 2, [1000.0, 1010.0])
-  expect not chart.frame(0s).is_settled
-  frame = chart.frame(3s)
-  expect edges(frame) == (999.0, 1011.0) and frame.is_settled
 }

@@ -1,3 +1,5 @@
+// Checks how the view follows the samples while the chart is off the clock.
+
 import viewport { Options, Viewport }
 import ./helpers { feed, second, values_of }
 
@@ -9,29 +11,12 @@ test "the view ends at the newest sample of any series" {
   expect frame.time.from == second(94) and frame.time.to == second(104)
 }
 
-test "a late sample takes its place in the line, and doesn't pull the view back" {
-  var chart = Viewport()
-  for (time, value) in [(5, 1.0), (9, 2.0), (5, 3.0), (2, 4.0)] {
-    chart.add("cpu", second(time), value)
-  }
-
-  expect chart.frame(0s).time.to == second(9)
-  expect values_of(chart.line("cpu")) == [4.0, 1.0, 3.0, 2.0]
-}
-
 test "a line starts one sample before the view" {
   var chart = Viewport(Options { window: 2s })
   feed(edit chart, "cpu", 0, [0.0, 1.0, 2.0, 3.0, 4.0, 5.0])
   _ = chart.frame(0s)
   expect values_of(chart.line("cpu")) == [2.0, 3.0, 4.0, 5.0]
   expect chart.line("unknown").is_empty()
-}
-
-test "a value that can't be drawn is refused" {
-  var chart = Viewport()
-  value = each(F64.nan(), F64.infinity(), -F64.infinity())
-  expect chart.add("cpu", second(1), value) fails :not_finite
-  expect chart.line("cpu").is_empty()
 }
 
 // No frame of such a stream is settled, so the claims about frames that have arrived say nothing.

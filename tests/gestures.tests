@@ -1,3 +1,5 @@
+// Checks pans, zooms, holds and ranges that are set by hand.
+
 import viewport { Axis, Frame, Options, Spikes, Viewport }
 import ./helpers { edges, feed, second }
 

@@ -28,6 +28,13 @@ pub fn first_frame(values: [F64], options: Options = Options {}) -> Frame {
   chart.frame(0s)
 }
 
+// Each second from 0 to 9 has its own number as its value, and the view starts at 7s.
+pub fn ten_seconds() -> Viewport {
+  var chart = chart_of(List.filled_by(10, i => F64(i)), Options { window: 2s, ease: 0s })
+  _ = chart.frame(0s)
+  chart
+}
+
 // It has 0 and 1000 at 0s, and has taken a frame, whose range is -100 to 1100.
 pub fn after_a_burst(options: Options = Options { window: 1s, ease: 0s }) -> Viewport {
   var chart = Viewport(options)

@@ -1,3 +1,5 @@
+// Checks hiding and showing series.
+
 import viewport { Options, Viewport }
 import ./helpers { edges, feed, rounded, second }
 

@@ -1,3 +1,5 @@
+// Checks how the vertical range fits the data, and makes room for more.
+
 import viewport { Options, Viewport }
 import ./helpers { edges, feed, first_frame, second }
 

@@ -571,17 +571,3 @@ test "the rules hold for a stream that's full of far samples" (seed: u64, distan
     if n % 4 == 0 { session.run(:draw(1000)) }
   }
 }
-
-test "no edge moves in until a quiet spell after the last expansion" (seed: u64) {
-  var chart = Viewport(Options { window: 2s, ease: 0s }), rng = random.new(seed)
-  var last = chart.frame(0s).values, calm_for = 0s, loudness = 1.0
-  for n in 0..400 {
-    if rng.below(50) == 0 { loudness = (rng.float() * 8.0).exp() }
-    chart.add("cpu", Moment.from_ms(n * 100), (rng.float() - 0.3) * loudness)
-    values = chart.frame(100ms).values
-    calm_for += 100ms
-    if n > 0 and (values.low > last.low or values.high < last.high) { expect calm_for >= 3s }
-    if values != last { calm_for = 0s }
-    last = values
-  }
-}

@@ -1,3 +1,5 @@
+// Checks which samples are spikes, and that they take no room.
+
 import random
 import viewport { Frame, Options, Viewport }
 import ./helpers { edges, feed, first_frame, second }

@@ -1,3 +1,5 @@
+// Checks the count of samples that the view has yet to reach.
+
 import viewport { Frame, Options, Viewport }
 import ./helpers { feed, second }
 

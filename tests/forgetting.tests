@@ -1,10 +1,48 @@
-// Checks what `forget_before` frees when the view has fallen behind the stream.
+// Checks what `forget_before`, `forget_after` and `remove` drop, and what they keep.
 
 import random
-import viewport { Options, Viewport }
+import viewport { Options, Sample, Viewport }
 import ./helpers {
   feed, feed_wavy, frame_at, on_the_clock, rounded, second, seconds_of, span, stale, stored,
+  ten_seconds, values_of,
 }
+
+test "old samples are forgotten, whether or not they're hidden" {
+  var chart = ten_seconds()
+  if each(false, true) { chart.hide("cpu") }
+  chart.forget_before(second(5))
+  expect values_of(stored(chart)) == [5.0, 6.0, 7.0, 8.0, 9.0]
+}
+
+test "what someone is studying isn't forgotten" {
+  var chart = ten_seconds()
+  chart.set_time_range(second(3), second(4))
+  before = chart.frame(0s)
+  chart.forget_before(second(8))
+  expect values_of(chart.line("cpu")) == [2.0, 3.0, 4.0, 5.0]
+  expect chart.frame(0s) == before and stored(chart)[0].value == 2.0
+}
+
+test "an unseen sample that forgetting keeps still counts" {
+  var chart = ten_seconds()
+  feed(edit chart, "cpu", 10, [10.0, 11.0, 12.0, 13.0])
+
+  // No frame shows this range. Its line would start at 11s, so that sample is kept.
+  chart.set_time_range(second(12), second(13))
+  chart.forget_before(second(12))
+  chart.set_time_range(second(8), second(9))
+  expect values_of(stored(chart)) == [11.0, 12.0, 13.0] and chart.frame(0s).unseen == 3
+}
+
+test "of unseen samples with the same time, only the one that's kept counts" {
+  var chart = ten_seconds()
+  for value in [20.0, 21.0, 22.0] { chart.add("cpu", second(6), value) }
+  chart.forget_before(second(7))
+  chart.set_time_range(second(0), second(1))
+  expect values_of(stored(chart)) == [22.0, 7.0, 8.0, 9.0] and chart.frame(0s).unseen == 1
+}
+
+// The next tests run a long stream, which leaves the view behind.
 
 // Adds a sample at each second from the first to the last.
 fn stream(edit chart: Viewport, name: Str, first: Int, last: Int) {
@@ -106,6 +144,8 @@ test "a hidden series' samples don't change what a shown one keeps" {
   expect left_after(9990, chart) == (38, 99)
 }
 
+// In the next tests, the chart is on the clock.
+
 // Its last frame showed 40s to 100s. Since then, "b" has come and gone, and "a" has run on.
 fn undrawn_until_10_000() -> Viewport {
   var chart = on_the_clock()
@@ -174,4 +214,48 @@ test "rewinding the clock doesn't bring back what was forgotten" {
   frame = frame_at(edit chart, 100s, 250ms)
   expect span(frame) == (40s, 100s) and rounded(frame) == (0.9, 1.1) and frame.stale.is_empty()
   expect chart.line("cpu").map(sample => sample.time) == [second(139)]
+}
+
+// The rest are about `forget_after` and `remove`.
+
+test "the view comes back from a timestamp far in the future" {
+  var chart = ten_seconds()
+  chart.add("cpu", second(4_000_000_000), 8.0)
+  expect chart.frame(0s).time.to == second(4_000_000_000)
+  chart.forget_after(second(9))
+  expect chart.frame(0s).time.to == second(9) and stored(chart).size == 10
+}
+
+test "a rewind reaches hidden series too" {
+  var chart = ten_seconds()
+  chart.hide("cpu")
+  chart.forget_after(second(2))
+  expect values_of(stored(chart)) == [0.0, 1.0, 2.0]
+}
+
+test "a hidden series that's been emptied is still hidden, and takes new samples" {
+  var chart = Viewport()
+  feed(edit chart, "a", 0, [40.0, 50.0])
+  chart.add("b", second(5), 900.0)
+  chart.hide("b")
+  _ = chart.frame(250ms)
+  chart.forget_after(second(2))
+  chart.forget_before(second(2))
+
+  chart.add("b", second(3), 60.0)
+  hidden = chart.frame(250ms)
+  expect not chart.is_shown("b") and span(hidden).1 == 1s and rounded(hidden) == (39.0, 51.0)
+  chart.show("b")
+  shown = chart.frame(250ms)
+  expect span(shown).1 == 3s and rounded(shown) == (39.0, 62.1)
+  expect chart.line("b") == [Sample { time: second(3), value: 60.0 }]
+}
+
+test "a removed series leaves nothing behind" {
+  var chart = ten_seconds()
+  before = chart.frame(0s)
+  chart.add("disk", second(10), 1000.0)
+  _ = chart.frame(0s)
+  chart.remove("disk")
+  expect chart.frame(0s) == before and chart.is_shown("disk") and chart.line("disk").is_empty()
 }

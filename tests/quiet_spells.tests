@@ -1,10 +1,147 @@
-// Checks the quiet spell when the view empties between samples.
+// Checks when the vertical range shrinks, and to what.
 
 import random
-import viewport { Frame, Options, Viewport }
-import ./helpers { after_a_burst, edges, first_frame, frame_at, second }
+import viewport { Frame, Options, Spikes, Viewport }
+import ./helpers { after_a_burst, edges, feed, first_frame, frame_at, rounded, second }
 
+// The range that `after_a_burst` leaves.
 const tall = (-100.0, 1100.0)
+
+test "the range shrinks when the quiet spell ends, and no sooner" {
+  var chart = after_a_burst()
+  feed(edit chart, "cpu", 2, [0.0, 10.0])
+
+  // The time before the frame that first sees the calm isn't known to have been quiet.
+  expect edges(chart.frame(1h)) == tall
+  expect edges(chart.frame(3s - 1us)) == tall
+  expect edges(chart.frame(1us)) == (-1.0, 11.0)
+}
+
+test "data that uses much of the range starts the spell again" {
+  var chart = after_a_burst()
+  feed(edit chart, "cpu", 2, [0.0, 10.0])
+  _ = chart.frame(0s)
+  _ = chart.frame(2s)
+  feed(edit chart, "cpu", 4, [900.0])
+  _ = chart.frame(0s)
+  feed(edit chart, "cpu", 5, [0.0, 10.0])
+  _ = chart.frame(0s)
+  expect edges(chart.frame(2s)) == tall
+  expect edges(chart.frame(1s)) == (-1.0, 11.0)
+}
+
+test "a jump to another level starts the spell again" {
+  var chart = after_a_burst()
+  feed(edit chart, "cpu", 2, [0.0, 10.0])
+  _ = chart.frame(0s)
+  feed(edit chart, "cpu", 4, [900.0, 910.0])
+  expect edges(chart.frame(3s)) == tall
+  expect edges(chart.frame(3s)) == (899.0, 911.0)
+}
+
+test "making room starts the spell again" {
+  var chart = Viewport(Options { window: 1s })
+  feed(edit chart, "cpu", 0, [0.0, 100.0])
+  expect rounded(chart.frame(250ms)) == (-10.0, 110.0)
+  feed(edit chart, "cpu", 10, [100.0, 101.0])
+  for elapsed in [250ms, 2s] { expect rounded(chart.frame(elapsed)) == (-10.0, 110.0) }
+
+  chart.add("cpu", second(12), 120.0)
+  for elapsed in [250ms, 2999ms] { expect rounded(chart.frame(elapsed)) == (-10.0, 133.0) }
+
+  starting = chart.frame(1ms)
+  expect starting.values.low > -10.0 and starting.values.high < 133.0 and not starting.is_settled
+  shrunk = chart.frame(250ms)
+  expect rounded(shrunk) == (99.1, 121.9) and shrunk.is_settled
+}
+
+test "the range shrinks to all that the spell saw" {
+  var chart = after_a_burst()
+  feed(edit chart, "cpu", 2, [0.0, 100.0])
+  _ = chart.frame(0s)
+  feed(edit chart, "cpu", 4, [0.0, 10.0])
+  expect edges(chart.frame(3s)) == (-10.0, 110.0)
+}
+
+test "a range that's more than half used never shrinks" {
+  var chart = after_a_burst()
+  feed(edit chart, "cpu", 2, [0.0, 501.0])
+  for _ in 0..3 { expect edges(chart.frame(1h)) == tall }
+}
+
+test "a noisy wave soon stops moving the range" {
+  var chart = Viewport(Options { window: 20s }), moves = 0, last = (0.0, 0.0)
+  for n in 0..2000 {
+    chart.add("cpu", second(n), (F64(n) / 3.0).sin() * 50.0 + F64(n * 7919 % 13))
+    now = edges(chart.frame(1s))
+    if n > 100 and now != last { moves += 1 }
+    last = now
+  }
+
+  expect moves <= 1
+}
+
+test "a steady climb isn't left as a sliver at the top" {
+  var chart = Viewport(Options { window: 10s })
+  for n in 0..5000 {
+    chart.add("total", Moment.from_ms(n * 100), F64(n))
+    (low, high) = edges(chart.frame(100ms))
+    expect high - low < 500.0  // The samples in view are 100 apart.
+  }
+}
+
+type FrameMs = Int where 5 <= it <= 200
+
+test "a stream that calms down shrinks the range on time" (seed: u64, frame_ms: FrameMs) {
+  spikes = each(Spikes.all)
+  var chart = after_a_burst(Options { window: 2s, spikes }), rng = random.new(seed)
+
+  // The burst is out of view from the first of these frames on.
+  step = frame_ms * 1ms
+  for n in 0..4000 / frame_ms {
+    chart.add("cpu", second(10) + step * n, 1.0 + rng.float() * 10.0)
+    (low, high) = edges(chart.frame(step))
+    if step * n < 3s { expect (low, high) == tall }
+    if step * n >= 3s + 250ms + step { expect high - low < 15.0 }
+  }
+}
+
+test "a lively moment in each quiet spell keeps the range for good" (seed: u64) {
+  var chart = after_a_burst(), rng = random.new(seed), next_peak = 10
+  for n in 10..600 {
+    // A peak is in view for a second, and the next comes within three more.
+    is_peak = n == next_peak
+    if is_peak { next_peak += 1 + rng.below(40) }
+    chart.add("cpu", Moment.from_ms(n * 100), if is_peak { 520.0 } else { rng.float() })
+    expect edges(chart.frame(100ms)) == tall
+  }
+}
+
+test "a chart that's waiting to shrink isn't settled" {
+  var chart = Viewport(Options { window: 1s, ease: 0s })
+  feed(edit chart, "cpu", 0, [0.0, 10.0])
+  _ = chart.frame(0s)
+  feed(edit chart, "cpu", 2, [1000.0, 1010.0])
+  expect not chart.frame(0s).is_settled
+  frame = chart.frame(3s)
+  expect edges(frame) == (999.0, 1011.0) and frame.is_settled
+}
+
+test "no edge moves in until a quiet spell after the last expansion" (seed: u64) {
+  var chart = Viewport(Options { window: 2s, ease: 0s }), rng = random.new(seed)
+  var last = chart.frame(0s).values, calm_for = 0s, loudness = 1.0
+  for n in 0..400 {
+    if rng.below(50) == 0 { loudness = (rng.float() * 8.0).exp() }
+    chart.add("cpu", Moment.from_ms(n * 100), (rng.float() - 0.3) * loudness)
+    values = chart.frame(100ms).values
+    calm_for += 100ms
+    if n > 0 and (values.low > last.low or values.high < last.high) { expect calm_for >= 3s }
+    if values != last { calm_for = 0s }
+    last = values
+  }
+}
+
+// In the tests from here on, the view empties between samples.
 
 // Adds the values at this time, gives a reading and takes a frame of 100 ms.
 fn tick(edit chart: Viewport, ms: Int, values: [F64]) -> Frame {
