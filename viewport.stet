@@ -8,16 +8,20 @@ must only panic explicitly
 
 part src/terms, src/proofs/viewport
 
+import ./src/all_series { count_unseen, mark_all_seen, newest_time }
 import ./src/extent { Extent, extent_within, is_in_view }
-import ./src/forgetting { forget_all_before, is_behind, live_start_of, start_of_kept }
+import ./src/finite
+import ./src/forgetting {
+  forget_all_after, forget_all_before, is_behind, live_start_of, start_of_kept,
+}
 import ./src/mode
 import ./src/options
 import ./src/overflow { accounts_for, fits, overflow_within }
-import ./src/scale { has_room, is_lively, is_snug, runs_on }
-import ./src/series {
-  Series, beyond, count_at, count_unseen, drops_only_before, forget_all_after, has_time,
-  is_newest_until, keeps_one_before, mark_all_seen, newest_time, until,
+import ./src/sample_list {
+  beyond, count_at, drops_only_before, is_newest_until, keeps_one_before, until,
 }
+import ./src/scale { has_room, is_lively, is_snug, runs_on }
+import ./src/series { Series }
 import ./src/spikes { extent_without_spikes, is_ordinary, leaves_out_few, only_spikes_overflow }
 import ./src/stale { stale_at }
 import ./src/time_axis { TimeAxis }
@@ -28,7 +32,7 @@ import ./src/value_range
 pub type Mode = mode.Mode
 pub type Options = options.Options
 pub type Overflow = overflow.Overflow
-pub type Sample = series.Sample
+pub type Sample = sample_list.Sample
 pub type Side = overflow.Side
 pub type Spikes = options.Spikes
 pub type Stale = stale.Stale
@@ -37,7 +41,7 @@ pub type ValueRange = value_range.ValueRange
 
 // Numbers and durations with limits.
 pub type Amount = options.Amount
-pub type Finite = series.Finite
+pub type Finite = finite.Finite
 pub type Margin = options.Margin
 pub type Period = options.Period
 pub type Share = options.Share

@@ -1,7 +1,9 @@
 // How much vertical room some samples need.
 
+import ./finite { Finite }
 import ./options { Options }
-import ./series { Finite, Sample, Series }
+import ./sample_list { Sample }
+import ./series { Series }
 import ./time_range { TimeRange }
 import ./value_range { ValueRange, least_height_at }
 

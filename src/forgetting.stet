@@ -4,7 +4,8 @@
 // that ends at the live edge. Off it, it ends at the newest sample which would be shown if the
 // series at hand were.
 
-import ./series { Sample, Series, count_at, drops_only_before, keeps_one_before }
+import ./sample_list { Sample, count_at, drops_only_before, keeps_one_before, until }
+import ./series { Series }
 import ./time_axis { TimeAxis }
 import ./time_range { TimeRange }
 
@@ -96,4 +97,16 @@ fn forget_before(
 
   // A view that's held may start later than the live window, which still mustn't lose a sample.
   series.forget_before(min(cutoff, live.from), view_start)
+}
+
+pub fn forget_all_after(edit all: Map<Text, Series>, cutoff: Moment) {
+  claim every name: Text {
+    all.has(name) == (old all).has(name)
+      and if all.get(name) is some(now) and (old all).get(name) is some(before) {
+        identical(now.samples(), until(before.samples(), cutoff))
+          and identical(now.unseen(), until(before.unseen(), cutoff))
+      }
+  }
+
+  for _, edit series in all { series.forget_after(cutoff) }
 }

@@ -1,4 +1,4 @@
-import ./series { Finite }
+import ./finite { Finite }
 import ./time_range { Width }
 import ./value_range { ValueRange }
 

@@ -1,6 +1,7 @@
 // Finds the samples that are in the time span but off the top or bottom of the chart.
 
-import ./series { Sample, Series, is_in_order }
+import ./sample_list { Sample, is_in_order }
+import ./series { Series }
 import ./time_range { TimeRange }
 import ./value_range { ValueRange }
 

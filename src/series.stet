@@ -1,12 +1,12 @@
 // One line of the chart.
 
-part proofs/series
-
 import ./buffer { Buffer }
+import ./sample_list {
+  Sample, beyond, beyond_is_the_tail, count_at, count_before, count_in_tail, count_until,
+  drops_only_before, has_time, is_in_order, is_newest_until, keeps_one_before, searches_in_tail,
+  until, until_is_the_head,
+}
 import ./time_range { TimeRange }
-
-pub type Finite = F64 where it.is_finite()
-pub data Sample { time: Moment, value: Finite }
 
 pub type Series {
   stored: Buffer<Sample> = Buffer(),
@@ -24,49 +24,6 @@ pub type Series {
       if has_time(@samples(), sample.time) { has_time(@unseen(), sample.time) }
     }
   }
-
-pub spec fn has_time(samples: [Sample], time: Moment) -> Bool {
-  any sample in samples { sample.time == time }
-}
-
-// Whether `since` is the time of the latest sample that's at or before `now`.
-pub spec fn is_newest_until(samples: [Sample], since: Moment, now: Moment) -> Bool {
-  since <= now
-    and has_time(samples, since)
-    and every sample in samples { sample.time <= since or sample.time > now }
-}
-
-pub spec fn count_at(samples: [Sample], time: Moment) -> Int {
-  samples.count(sample => sample.time == time)
-}
-
-pub spec fn is_in_order(samples: [Sample]) -> Bool {
-  every j in 0..samples.size {
-    every i in 0..j { samples[i].time <= samples[j].time }
-  }
-}
-
-pub spec fn beyond(samples: [Sample], edge: Moment) -> [Sample] {
-  samples.filter(sample => sample.time > edge)
-}
-
-pub spec fn until(samples: [Sample], edge: Moment) -> [Sample] {
-  samples.filter(sample => sample.time <= edge)
-}
-
-// Whether `after` is what's left of `before` once some samples before the limit have been dropped
-// from its start.
-pub spec fn drops_only_before(before: [Sample], after: [Sample], limit: Moment) -> Bool {
-  dropped = before.size - after.size
-  dropped >= 0
-    and identical(after, before[dropped..])
-    and every i in 0..dropped { before[i].time < limit }
-}
-
-// Whether `after` still starts before this time, unless nothing was dropped.
-pub spec fn keeps_one_before(before: [Sample], after: [Sample], time: Moment) -> Bool {
-  after.size == before.size or (after.first() is some(first) and first.time < time)
-}
 
 pub fn Series.new() -> Series { Series {} }
 
@@ -233,58 +190,6 @@ pub fn Series.newest_until(self, time: Moment) -> Moment? {
   @samples()[..count_until(@samples(), time)].last()?.time
 }
 
-// Returns the time of the latest sample in any of these series.
-pub fn newest_time(all: Map<Text, Series>) -> Moment? {
-  claim every _, series in all {
-    every sample in series.samples() { result is some(newest) and sample.time <= newest }
-  }
-
-  claim if result is some(newest) {
-    any _, series in all { has_time(series.samples(), newest) }
-  }
-
-  all.filter_map((_, series) => series.samples().last()?.time).max()
-}
-
-pub fn forget_all_after(edit all: Map<Text, Series>, cutoff: Moment) {
-  claim every name: Text {
-    all.has(name) == (old all).has(name)
-      and if all.get(name) is some(now) and (old all).get(name) is some(before) {
-        identical(now.samples(), until(before.samples(), cutoff))
-          and identical(now.unseen(), until(before.unseen(), cutoff))
-      }
-  }
-
-  for _, edit series in all { series.forget_after(cutoff) }
-}
-
-pub fn mark_all_seen(edit all: Map<Text, Series>, edge: Moment) {
-  claim every name: Text {
-    all.has(name) == (old all).has(name)
-      and if all.get(name) is some(now) and (old all).get(name) is some(before) {
-        identical(now.samples(), before.samples())
-          and identical(now.unseen(), beyond(before.unseen(), edge))
-      }
-  }
-
-  claim every _, series in all { series.is_marked(edge) }
-  claim if every _, series in old all { series.is_marked(edge) } { identical(all, old all) }
-  claim newest_time(all) == newest_time(old all)
-
-  for _, edit series in all { series.mark_seen(edge) }
-}
-
-pub fn count_unseen(all: Map<Text, Series>) -> Int {
-  claim result == all.values().sum(series => series.unseen().size)
-
-  var total = 0
-  for _, series in all {
-    total = total.checked_add(series.unseen().size) else panic("the samples all fit in memory")
-  }
-
-  total
-}
-
 fn merge(edit samples: Buffer<Sample>, batch: [Sample]) {
   proved require is_in_order(samples.items())
 
@@ -300,30 +205,4 @@ fn merge(edit samples: Buffer<Sample>, batch: [Sample]) {
   tail.extend(batch)
   tail.sort_by(sample => sample.time)
   samples.append(tail)
-}
-
-fn count_before(samples: [Sample], time: Moment) -> Size {
-  proved require is_in_order(samples)
-
-  claim result <= samples.size
-  claim every i, sample in samples { (i < result) == (sample.time < time) }
-
-  worth_searching(samples, time).partition_point(sample => sample.time < time)
-}
-
-fn count_until(samples: [Sample], time: Moment) -> Size {
-  proved require is_in_order(samples)
-
-  claim result <= samples.size
-  claim every i, sample in samples { (i < result) == (sample.time <= time) }
-
-  // A stream's samples nearly always belong at the end.
-  if samples.last() is some(last) and last.time <= time { return samples.size }
-  worth_searching(samples, time).partition_point(sample => sample.time <= time)
-}
-
-// A chart that forgets often looks for a time that's among its first few samples, however many it
-// keeps.
-fn worth_searching(samples: [Sample], time: Moment) -> [Sample] {
-  if samples.size > 3 and samples[3].time > time { samples[..3] } else { samples }
 }

@@ -5,7 +5,9 @@
 // spike, unless it's one of three such samples that are close enough together to be a pattern.
 
 import ./extent { Extent, has_value, include, is_in_view }
-import ./series { Finite, Sample, Series }
+import ./finite { Finite }
+import ./sample_list { Sample }
+import ./series { Series }
 import ./time_range { TimeRange }
 import ./value_range { ValueRange }
 

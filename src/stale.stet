@@ -1,7 +1,8 @@
 // Finds the series whose feeds have gone quiet.
 
 import ./options { Period }
-import ./series { Series, is_newest_until }
+import ./sample_list { is_newest_until }
+import ./series { Series }
 
 // `since` is the time of the series' newest sample at or before the clock.
 pub data Stale { series: Text, since: Moment }

@@ -1,7 +1,7 @@
 // Ranges on the vertical axis. Any finite F64 can be an edge, so the distance between two edges may
 // overflow, and the arithmetic here works on half of it.
 
-import ./series { Finite }
+import ./finite { Finite }
 
 // A range is at least this tall relative to its edges, which leaves thousands of floats inside it
 // to draw with, and lets a small zoom or pan have an effect. Only a floor and a ceiling that are

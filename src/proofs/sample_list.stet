@@ -1,9 +1,9 @@
 // Lemmas about samples that are in order of time.
 
-part of series
+part of sample_list
 
 // The samples that have one time are side by side, so two searches count them.
-proof fn count_in_tail(samples: [Sample], cut: Int, time: Moment) {
+pub proof fn count_in_tail(samples: [Sample], cut: Int, time: Moment) {
   require is_in_order(samples) and 0 <= cut <= samples.size <= 1 << 48
 
   spec first = count_before(samples, time)
@@ -14,7 +14,7 @@ proof fn count_in_tail(samples: [Sample], cut: Int, time: Moment) {
 }
 
 // Dropping samples from before a time moves the searches for it back by as many places.
-proof fn searches_in_tail(samples: [Sample], tail: [Sample], cut: Int, time: Moment) {
+pub proof fn searches_in_tail(samples: [Sample], tail: [Sample], cut: Int, time: Moment) {
   require is_in_order(samples) and is_in_order(tail) and 0 <= cut < samples.size <= 1 << 48
   require identical(tail, samples[cut..]) and samples[cut].time < time
 
@@ -22,14 +22,14 @@ proof fn searches_in_tail(samples: [Sample], tail: [Sample], cut: Int, time: Mom
   claim count_until(tail, time) == count_until(samples, time) - cut > 0
 }
 
-proof fn beyond_is_the_tail(samples: [Sample], at: Int, edge: Moment) {
+pub proof fn beyond_is_the_tail(samples: [Sample], at: Int, edge: Moment) {
   require 0 <= at <= samples.size
   require every i, sample in samples { (i < at) == (sample.time <= edge) }
 
   claim identical(beyond(samples, edge), samples[at..])
 }
 
-proof fn until_is_the_head(samples: [Sample], at: Int, edge: Moment) {
+pub proof fn until_is_the_head(samples: [Sample], at: Int, edge: Moment) {
   require 0 <= at <= samples.size
   require every i, sample in samples { (i < at) == (sample.time <= edge) }
 
