@@ -12,7 +12,7 @@ import ./src/all_series { count_unseen, mark_all_seen, newest_time }
 import ./src/extent { Extent, extent_within, is_in_view }
 import ./src/finite
 import ./src/forgetting {
-  forget_all_after, forget_all_before, is_behind, live_start_of, start_of_kept,
+  Timeline, forget_all_after, forget_all_before, is_behind, live_start_of, start_of_kept,
 }
 import ./src/mode
 import ./src/options
@@ -295,9 +295,14 @@ pub fn Viewport.forget_before(edit self, cutoff: Moment) {
   // What's been dropped or seen doesn't go on taking up memory.
   claim every name: Text { @is_lean(name) }
 
-  newest = newest_time(@shown)
-  forget_all_before(edit @shown, cutoff, @time_axis, @live_edge(), newest)
-  forget_all_before(edit @hidden, cutoff, @time_axis, @live_edge(), newest)
+  timeline = Timeline {
+    axis: @time_axis,
+    live_edge: @live_edge(),
+    newest_shown: newest_time(@shown),
+  }
+
+  forget_all_before(edit @shown, cutoff, timeline)
+  forget_all_before(edit @hidden, cutoff, timeline)
 }
 
 // Drops the samples after a time, to rewind a replay or to undo a timestamp that was far too late.

@@ -94,7 +94,7 @@ pub fn Buffer.drop_first(edit self, count: Size) {
 
 // Frees the spare slots if there are enough to be worth it. However often it's called, it moves
 // only about ten items for each one that has been dropped: 8 to the front, and 2 to a new list.
-pub fn Buffer.trim(edit self) {
+pub inline fn Buffer.trim(edit self) {
   claim identical(@items(), (old self).items())
   claim 2 * @spare() <= @size()
 

@@ -55,46 +55,47 @@ pub fn Series.add_all(edit self, batch: [Sample]) {
   merge(edit @backlog, batch)
 }
 
-// Drops the samples before the cutoff, apart from those that `across` needs for a view that starts
-// at view_start or later.
-pub fn Series.forget_before(edit self, cutoff: Moment, view_start: Moment) {
-  claim every sample in (old self).samples() {
-    if sample.time >= min(cutoff, view_start) {
-      any kept in @samples() { identical(kept, sample) }
-    }
-  }
-
-  claim drops_only_before((old self).samples(), @samples(), min(cutoff, view_start))
-  claim drops_only_before((old self).unseen(), @unseen(), min(cutoff, view_start))
+// Drops the samples before the cutoff, apart from those that `across` needs for a span that starts
+// at `drawn_from` or later.
+pub fn Series.drop_before(edit self, cutoff: Moment, drawn_from: Moment) {
+  claim drops_only_before((old self).samples(), @samples(), min(cutoff, drawn_from))
+  claim drops_only_before((old self).unseen(), @unseen(), min(cutoff, drawn_from))
   claim every time: Moment {
     count_at(@unseen(), time)
       == min(count_at((old self).unseen(), time), count_at(@samples(), time))
   }
 
   claim every span: TimeRange {
-    if span.from >= view_start { identical(@across(span), (old self).across(span)) }
+    if span.from >= drawn_from { identical(@across(span), (old self).across(span)) }
   }
 
-  claim keeps_one_before((old self).samples(), @samples(), view_start)
-  claim every i in 1..@samples().size { @samples()[i].time >= min(cutoff, view_start) }
-  claim @is_lean()
+  claim keeps_one_before((old self).samples(), @samples(), drawn_from)
+  claim every i in 1..@samples().size { @samples()[i].time >= min(cutoff, drawn_from) }
 
-  older = count_before(@samples(), min(cutoff, view_start))
-  line_starts_later = @samples().get(older) is some(next) and next.time < view_start
-  cut = if line_starts_later { older } else { max(older - 1, 0) }
+  cut = count_to_drop(@samples(), cutoff, drawn_from)
   if cut > 0 {
     @backlog.drop_first(unseen_before_cut(@unseen(), @samples(), cut))
     @stored.drop_first(cut)
     prove every span: TimeRange {
-      if span.from >= view_start { identical(@across(span), (old self).across(span)) }
+      if span.from >= drawn_from { identical(@across(span), (old self).across(span)) }
     } by {
       searches_in_tail((old self).samples(), @samples(), cut, span.from)
       searches_in_tail((old self).samples(), @samples(), cut, span.to)
     }
   }
+}
 
-  @stored.trim()
-  @backlog.trim()
+// Returns how many of the oldest samples `drop_before` can do without.
+fn count_to_drop(samples: [Sample], cutoff: Moment, drawn_from: Moment) -> Size {
+  proved require is_in_order(samples)
+
+  // A sample can only go if it's before both times.
+  old_enough = count_before(samples, min(cutoff, drawn_from))
+
+  // A line starts at the last sample before its span, so one from before `drawn_from` has to stay.
+  // If the next sample isn't such a one, the newest of these stays.
+  next_can_start_a_line = samples.get(old_enough) is some(next) and next.time < drawn_from
+  if next_can_start_a_line { old_enough } else { max(old_enough - 1, 0) }
 }
 
 // Returns how many of the unseen samples are among the first `cut` samples.
@@ -129,7 +130,7 @@ fn unseen_before_cut(unseen: [Sample], samples: [Sample], cut: Size) -> Size {
   lost
 }
 
-pub fn Series.forget_after(edit self, cutoff: Moment) {
+pub fn Series.drop_after(edit self, cutoff: Moment) {
   claim identical(@samples(), until((old self).samples(), cutoff))
   claim identical(@unseen(), until((old self).unseen(), cutoff))
 
@@ -137,6 +138,20 @@ pub fn Series.forget_after(edit self, cutoff: Moment) {
   proof until_is_the_head(@unseen(), count_until(@unseen(), cutoff), cutoff)
   @backlog.truncate(count_until(@unseen(), cutoff))
   @stored.truncate(count_until(@samples(), cutoff))
+}
+
+// Frees the memory of samples that have been dropped or seen, which is all of it if none are left.
+// This and `Buffer.trim` are inline because most calls find nothing to do.
+pub inline fn Series.trim(edit self) {
+  claim identical(@samples(), (old self).samples()) and identical(@unseen(), (old self).unseen())
+  claim @is_lean()
+
+  if @samples().is_empty() {
+    self = Series()
+  } else {
+    @stored.trim()
+    @backlog.trim()
+  }
 }
 
 // Whether `mark_seen` has nothing left to do.

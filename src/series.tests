@@ -9,7 +9,11 @@ test "a series that's never drawn levels off at under three times what it keeps"
   var series = Series()
   for n in 0..5000 {
     series.add(at(n))
-    if n % 10 == 0 { series.forget_before(at(n - 240).time, at(n).time) }
+    if n % 10 == 0 {
+      series.drop_before(at(n - 240).time, at(n).time)
+      series.trim()
+    }
+
     expect series.slots_used() <= 3 * 240
   }
 }
