@@ -225,7 +225,7 @@ pub fn a_held_axis_stays_where_it_was(
 }
 
 // The frame's own claims say that the same is true once the easing time has passed.
-pub fn time_that_is_handed_back_follows_the_newest_sample(
+pub fn time_that_is_handed_back_goes_to_the_live_window(
   edit chart: Viewport,
   calls: [Call],
   elapsed: Period,

@@ -12,9 +12,10 @@ spec fn Spell.with_view(self, in_view: Extent?) -> Extent {
   if in_view is some(needed) { @needed.joined(needed) } else { @needed }
 }
 
-// The goal is none until there has been some data.
-pub type Scale { pub readonly goal: ValueRange? = none, pub readonly quiet: Spell? = none }
-  claim if @quiet is some(spell) { @goal is some(goal) and spell.needed.is_inside(goal) }
+// The target is none until there's data in view to fit. Holding the axis or hiding a series starts
+// a new Scale, so then it's none again.
+pub type Scale { pub readonly target: ValueRange? = none, pub readonly quiet: Spell? = none }
+  claim if @quiet is some(spell) { @target is some(target) and spell.needed.is_inside(target) }
 
 pub fn Scale.new() -> Scale { Scale {} }
 
@@ -38,12 +39,12 @@ pub spec fn has_room(range: ValueRange, in_view: Extent?) -> Bool {
   if in_view is some(needed) { needed.is_inside(range) }
 }
 
-// Whether the goal is within the limits, if there is one, and is too tall for all that a spell has
-// seen.
+// Whether the target is within the limits, if there is one, and is too tall for all that a spell
+// has seen.
 pub spec fn Scale.suits(self, options: Options) -> Bool {
-  if @goal is some(goal) {
-    options.limits().covers(goal)
-      and if @quiet is some(spell) { is_dwarfed(spell.needed, goal, options) }
+  if @target is some(target) {
+    options.limits().covers(target)
+      and if @quiet is some(spell) { is_dwarfed(spell.needed, target, options) }
   }
 }
 
@@ -52,21 +53,21 @@ pub spec fn Scale.suits(self, options: Options) -> Bool {
 pub spec fn runs_on(before: Scale, after: Scale, elapsed: Period, options: Options) -> Bool {
   spell = before.quiet else return identical(after, before)
   if spell.length + elapsed < options.quiet_spell {
-    identical(after.goal, before.goal)
+    identical(after.target, before.target)
       and after.quiet is some(later)
       and later.length == spell.length + elapsed
       and identical(later.needed, spell.needed)
   } else {
-    identical(after.goal, spell.needed.fitted(options)) and after.quiet is none
+    identical(after.target, spell.needed.fitted(options)) and after.quiet is none
   }
 }
 
 // Whether the scale has already answered this data, with room or with a spell.
-pub spec fn Scale.has_seen(self, in_view: Extent?, options: Options) -> Bool {
+pub spec fn Scale.has_answered(self, in_view: Extent?, options: Options) -> Bool {
   needed = in_view else return true
-  @goal is some(goal)
-    and needed.is_inside(goal)
-    and (@quiet is not none or not is_dwarfed(needed, goal, options))
+  @target is some(target)
+    and needed.is_inside(target)
+    and (@quiet is not none or not is_dwarfed(needed, target, options))
 }
 
 // The most microseconds until the last spell ends, if the data stays the same. One that remembers
@@ -84,55 +85,55 @@ pub fn Scale.update(edit self, in_view: Extent?, elapsed: Period, options: Optio
   claim @suits(options)
 
   // There's room for the data at once.
-  claim if in_view is some(needed) { @goal is some(goal) and needed.is_inside(goal) }
+  claim if in_view is some(needed) { @target is some(target) and needed.is_inside(target) }
 
   // Room is only given up at the end of a quiet spell, and never when the data has left the range.
-  claim if old @goal is some(before) {
-    @goal is some(goal)
-      and (goal.covers(before)
+  claim if old @target is some(before) {
+    @target is some(target)
+      and (target.covers(before)
         or (old @quiet is some(spell)
           and spell.length + elapsed >= options.quiet_spell
           and has_room(before, in_view)))
   }
 
   // Short of a shrink, a range that has room for the data stays as it is.
-  claim if old @goal is some(before)
+  claim if old @target is some(before)
       and (old self).quiet_for() + elapsed < options.quiet_spell
       and has_room(before, in_view) {
-    identical(@goal, old @goal)
+    identical(@target, old @target)
   }
 
   // A spell grows only as time passes, and only while the range stays as it is.
   claim if @quiet is some(spell) and spell.length > 0s {
     old @quiet is some(earlier)
       and spell.length == earlier.length + elapsed
-      and identical(@goal, old @goal)
+      and identical(@target, old @target)
   }
 
   claim if @quiet is some(spell) and in_view is some(needed) { spell.needed.covers(needed) }
 
   // Only data that needs the room ends a spell without a shrink.
   claim if old @quiet is some(earlier)
-      and old @goal is some(before)
+      and old @target is some(before)
       and has_room(before, in_view)
       and is_dwarfed(earlier.with_view(in_view), before, options) {
     if earlier.length + elapsed < options.quiet_spell {
       @quiet is some(spell) and spell.length == earlier.length + elapsed
     } else {
-      identical(@goal, earlier.with_view(in_view).fitted(options))
+      identical(@target, earlier.with_view(in_view).fitted(options))
     }
   }
 
   claim if in_view is none { runs_on(old self, self, elapsed, options) }
 
   // A range that dwarfs the data is always on its way to shrinking.
-  claim if in_view is some(needed) and @goal is some(goal) and @quiet is none {
-    is_snug(needed, goal, options)
+  claim if in_view is some(needed) and @target is some(target) and @quiet is none {
+    is_snug(needed, target, options)
   }
 
   // While the data stays the same, each update is a step toward the last shrink.
-  claim @has_seen(in_view, options)
-  claim if (old self).has_seen(in_view, options) {
+  claim @has_answered(in_view, options)
+  claim if (old self).has_answered(in_view, options) {
     @wait(in_view, elapsed, options)
         <= max((old self).wait(in_view, elapsed, options) - elapsed.micros(), 0)
       and if old @quiet is none { identical(self, old self) }
@@ -140,18 +141,20 @@ pub fn Scale.update(edit self, in_view: Extent?, elapsed: Period, options: Optio
 
   // A spell remembers all that was in view, and a shrink leaves room for it.
   claim if old @quiet is some(earlier) {
-    (@goal is some(goal) and earlier.needed.is_inside(goal))
+    (@target is some(target) and earlier.needed.is_inside(target))
       and if @quiet is some(spell) and spell.length > 0s { spell.needed.covers(earlier.needed) }
   }
 
   // Lively data keeps its room, and ends the spell.
   claim if in_view is some(needed)
-      and old @goal is some(before)
+      and old @target is some(before)
       and is_lively(needed, before, options) {
-    @goal is some(goal) and goal.covers(before)
+    @target is some(target) and target.covers(before)
   }
 
-  claim if in_view is some(needed) and @goal is some(goal) and is_lively(needed, goal, options) {
+  claim if in_view is some(needed)
+      and @target is some(target)
+      and is_lively(needed, target, options) {
     @quiet_for() == 0s
   }
 
@@ -159,24 +162,24 @@ pub fn Scale.update(edit self, in_view: Extent?, elapsed: Period, options: Optio
 
   // An empty view adds nothing to what a spell has seen, and doesn't end it.
   needed = in_view else spell_so_far?.needed else return
-  var goal = @goal else needed.fitted(options)
-  if not needed.is_inside(goal) {
-    goal = needed.stretching(goal, options)
+  var target = @target else needed.fitted(options)
+  if not needed.is_inside(target) {
+    target = needed.stretching(target, options)
   } else if spell_so_far is some(earlier) {
     spell = Spell { length: earlier.length + elapsed, needed: earlier.needed.joined(needed) }
     prove if identical(earlier.needed, needed) { identical(spell.needed, needed) }
-    if is_dwarfed(spell.needed, goal, options) {
+    if is_dwarfed(spell.needed, target, options) {
       if spell.length < options.quiet_spell {
         @quiet = spell
         return
       }
 
-      goal = spell.needed.fitted(options)
+      target = spell.needed.fitted(options)
     }
   }
 
-  @goal = goal
-  if is_dwarfed(needed, goal, options) { @quiet = Spell { length: 0s, needed } }
+  @target = target
+  if is_dwarfed(needed, target, options) { @quiet = Spell { length: 0s, needed } }
 }
 
 fn is_dwarfed(needed: Extent, range: ValueRange, options: Options) -> Bool {

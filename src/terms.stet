@@ -185,7 +185,7 @@ pub spec fn Viewport.is_within_limits(self) -> Bool { @options.limits().covers(@
 
 // The vertical range that the chart is easing to, or has reached. There's none while that axis is
 // held, or is waiting for data to fit afresh.
-pub spec fn Viewport.target(self) -> ValueRange? { @value_axis.scale.goal }
+pub spec fn Viewport.target(self) -> ValueRange? { @value_axis.scale.target }
 
 // How long the vertical range still needs to reach its target.
 pub spec fn Viewport.arrives_in(self) -> Period { @value_axis.glide.left }
@@ -261,8 +261,8 @@ pub spec fn keeps_room(before: Viewport, after: Viewport) -> Bool {
 
 // Whether the axes and the series are as a frame leaves them.
 pub spec fn Viewport.is_drawn(self) -> Bool {
-  @time_axis.has_seen(@live_edge(), newest_time(@shown))
-    and @value_axis.has_seen(room_needed(@shown, @time_axis.goal, @options), @options)
+  @time_axis.is_heading_for(@live_edge(), newest_time(@shown))
+    and @value_axis.has_answered(room_needed(@shown, @time_axis.goal, @options), @options)
     and every _, line in @shown { line.is_marked(@time_axis.range.to) }
 }
 

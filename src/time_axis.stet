@@ -28,7 +28,7 @@ pub fn TimeAxis.new(window: Width) -> TimeAxis {
 }
 
 // Whether the axis is already heading for where this edge or newest sample would send it.
-pub spec fn TimeAxis.has_seen(self, live_edge: Moment?, newest: Moment?) -> Bool {
+pub spec fn TimeAxis.is_heading_for(self, live_edge: Moment?, newest: Moment?) -> Bool {
   @mode is :inspecting or @goal == TimeRange.ending_at(live_edge else newest else @goal.to, @window)
 }
 
@@ -43,8 +43,8 @@ pub fn TimeAxis.advance(
   claim @glide.left <= max(max(old @glide.left, ease) - elapsed, 0s) or @mode is :inspecting
   claim if @glide.is_done() { @range == @goal }
   claim @is_placed == (old @is_placed or (@mode is :following and newest is not none))
-  claim @has_seen(live_edge, newest)
-  claim if (old self).has_seen(live_edge, newest) {
+  claim @is_heading_for(live_edge, newest)
+  claim if (old self).is_heading_for(live_edge, newest) {
     @goal == old @goal
       and @glide.left == max(old @glide.left - elapsed, 0s)
       and if (old @glide).is_done() { @range == old @range }

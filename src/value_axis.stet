@@ -15,9 +15,9 @@ pub type ValueAxis {
   // False while the range is only a placeholder, which isn't worth easing from.
   pub readonly is_placed: Bool = false,
 }
-  claim (@mode is :following and @is_placed) or @scale.goal is none
-  claim if @scale.goal is some(goal) {
-    not @glide.is_done() or @range == goal
+  claim (@mode is :following and @is_placed) or @scale.target is none
+  claim if @scale.target is some(target) {
+    not @glide.is_done() or @range == target
   } else {
     @glide.is_done()
   }
@@ -31,8 +31,8 @@ pub fn ValueAxis.new(limits: ValueRange) -> ValueAxis {
   ValueAxis { range: ValueRange.covering(0.0, 1.0).cut_to(limits, least), scale: Scale() }
 }
 
-pub spec fn ValueAxis.has_seen(self, in_view: Extent?, options: Options) -> Bool {
-  @mode is :inspecting or @scale.has_seen(in_view, options)
+pub spec fn ValueAxis.has_answered(self, in_view: Extent?, options: Options) -> Bool {
+  @mode is :inspecting or @scale.has_answered(in_view, options)
 }
 
 // The most microseconds until the axis is settled, if the data stays the same.
@@ -52,7 +52,7 @@ pub fn ValueAxis.advance(edit self, in_view: Extent?, elapsed: Period, options: 
     needed.is_inside(@range)
   }
 
-  claim if @scale.goal is not none or (@mode is :following and in_view is not none) {
+  claim if @scale.target is not none or (@mode is :following and in_view is not none) {
     @glide.left <= max(max(old @glide.left, options.ease) - elapsed, 0s)
   }
 
@@ -68,48 +68,49 @@ pub fn ValueAxis.advance(edit self, in_view: Extent?, elapsed: Period, options: 
 
   // The Scale's rules about the quiet spell hold for the axis too.
   claim @scale.quiet_for() <= (old @scale).quiet_for() + elapsed
-  claim if (old @scale).goal is some(before)
+  claim if (old @scale).target is some(before)
       and ((old @scale).quiet_for() + elapsed < options.quiet_spell
         or (in_view is some(needed) and is_lively(needed, before, options))) {
-    @scale.goal is some(goal) and goal.covers(before)
+    @scale.target is some(target) and target.covers(before)
   }
 
-  claim if @scale.goal is some(goal)
-      and ((old @scale).goal != goal
-        or (in_view is some(needed) and is_lively(needed, goal, options))) {
+  claim if @scale.target is some(target)
+      and ((old @scale).target != target
+        or (in_view is some(needed) and is_lively(needed, target, options))) {
     @scale.quiet_for() == 0s
   }
 
   claim if in_view is none { runs_on(old @scale, @scale, elapsed, options) }
 
   // While there's room and no shrink is due, the move carries on, and isn't started again.
-  claim if (old @scale).goal is some(before)
+  claim if (old @scale).target is some(before)
       and (old @scale).quiet_for() + elapsed < options.quiet_spell
       and has_room(before, in_view) {
-    @scale.goal == (old @scale).goal and @glide.left == max(old @glide.left - elapsed, 0s)
+    @scale.target == (old @scale).target and @glide.left == max(old @glide.left - elapsed, 0s)
   }
 
-  // The easing never hides what's both on screen and in the goal.
-  claim if @scale.goal is some(goal) {
-    @range.low <= max(old @range.low, goal.low) and @range.high >= min(old @range.high, goal.high)
+  // The easing never hides what's both on screen and in the target.
+  claim if @scale.target is some(target) {
+    @range.low <= max(old @range.low, target.low)
+      and @range.high >= min(old @range.high, target.high)
   }
 
-  claim @has_seen(in_view, options)
-  claim if (old self).has_seen(in_view, options) and old @glide.left <= options.ease {
+  claim @has_answered(in_view, options)
+  claim if (old self).has_answered(in_view, options) and old @glide.left <= options.ease {
     @wait(in_view, elapsed, options)
       <= max((old self).wait(in_view, elapsed, options) - elapsed.micros(), 0)
   }
 
   if @mode is :inspecting { return }
-  before = @scale.goal
+  before = @scale.target
   @scale.update(in_view, elapsed, options)
-  goal = @scale.goal else return
-  if before != goal and @is_placed { @glide.left = options.ease }
+  target = @scale.target else return
+  if before != target and @is_placed { @glide.left = options.ease }
   @is_placed = true
 
   // Rounding, or making a thin range taller, mustn't take an edge past a limit on the way. One that
   // the person left beyond a limit eases back from there.
-  @range = @range.toward(goal, @glide.step(elapsed)).cut_to(options.limits().joined(@range))
+  @range = @range.toward(target, @glide.step(elapsed)).cut_to(options.limits().joined(@range))
 }
 
 // Holds a range that's worked out from the one on screen, so a placeholder is still a placeholder.

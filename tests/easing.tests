@@ -53,7 +53,7 @@ test "a sample is overflow until the range has reached it" {
   expect chart.frame(190ms).overflow.is_empty()
 }
 
-test "a new goal carries on from what's on screen" {
+test "a new target carries on from what's on screen" {
   var chart = about_to_move()
   before = chart.frame(50ms)
   chart.add("cpu", second(20), 5000.0)

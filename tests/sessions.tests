@@ -43,9 +43,9 @@ type Session {
   // The axes that have followed some data or been given a range, so that they're off the
   // placeholder.
   placed: Set<Axis> = Set(),
-  // Sample times are offsets from this, which moves on a second with each one.
-  clock: Int = 0,
-  // The chart's own clock.
+  // The times in steps are offsets from this, which moves on a second with each sample.
+  base_second: Int = 0,
+  // The time on the chart's clock.
   reading: Moment? = none,
   // The reading at the last frame, if time has been following on the clock ever since.
   carried_from: Moment? = none,
@@ -64,32 +64,33 @@ fn Session.new(options: Options) -> Session {
   Session { options, chart, twin, last, heading: last.time }
 }
 
-fn apply(edit chart: Viewport, step: Step, clock: Int) {
+fn apply(edit chart: Viewport, step: Step, base_second: Int) {
   match step {
-    :add(name, offset, value) => chart.add(name.name, second(clock + offset), value)
-    :add_all(name, offsets) => chart.add_all(name.name, batch_of(offsets, clock))
-    :forget_before(offset) => chart.forget_before(second(clock + offset))
-    :forget_after(offset) => chart.forget_after(second(clock + offset))
+    :add(name, offset, value) => chart.add(name.name, second(base_second + offset), value)
+    :add_all(name, offsets) => chart.add_all(name.name, batch_of(offsets, base_second))
+    :forget_before(offset) => chart.forget_before(second(base_second + offset))
+    :forget_after(offset) => chart.forget_after(second(base_second + offset))
     :remove(name) => chart.remove(name.name)
     :toggle(name) => chart.toggle(name.name)
     :hide(name) => chart.hide(name.name)
     :show(name) => chart.show(name.name)
     :pan(axis, fraction) => chart.pan(axis, fraction)
     :zoom(axis, factor, anchor) => chart.zoom(axis, factor, anchor)
-    :set_time_range(from, to) => chart.set_time_range(second(clock + from), second(clock + to))
+    :set_time_range(from, to) =>
+      chart.set_time_range(second(base_second + from), second(base_second + to))
     :set_value_range(low, high) => chart.set_value_range(F64(low), F64(high))
     :set_window(size) => chart.set_window(window_of(size))
     :hold(axis) => chart.hold(axis)
     :follow(axis) => chart.follow(axis)
-    :set_clock(offset) => chart.set_clock(second(clock + offset))
+    :set_clock(offset) => chart.set_clock(second(base_second + offset))
     :clear_clock => chart.clear_clock()
     :draw(_) => {}
   }
 }
 
 // The values differ, so that the order of samples with the same time shows.
-fn batch_of(offsets: [i8], clock: Int) -> List<(Moment, F64)> {
-  List.filled_by(offsets.size, i => (second(clock + offsets[i]), F64(i)))
+fn batch_of(offsets: [i8], base_second: Int) -> List<(Moment, F64)> {
+  List.filled_by(offsets.size, i => (second(base_second + offsets[i]), F64(i)))
 }
 
 fn window_of(size: u8) -> Duration { (Int(size) + 1) * 1s }
@@ -105,27 +106,29 @@ fn is_valid(step: Step) -> Bool {
 
 fn Session.run(edit self, step: Step) {
   if not is_valid(step) {
-    expect apply(edit @chart, step, @clock) fails _
+    expect apply(edit @chart, step, @base_second) fails _
     return
   }
 
-  apply(edit @chart, step, @clock)
-  apply(edit @twin, step, @clock)
-  @twin.add("ghost", second(@clock + 500), F64(@clock) * 1e6)
+  apply(edit @chart, step, @base_second)
+  apply(edit @twin, step, @base_second)
+  @twin.add("ghost", second(@base_second + 500), F64(@base_second) * 1e6)
   match step {
     :add(name, offset, value) => {
-      @points.push(Point { name, time: second(@clock + offset), value })
-      @clock += 1
+      @points.push(Point { name, time: second(@base_second + offset), value })
+      @base_second += 1
     }
     :add_all(name, offsets) => {
-      for (time, value) in batch_of(offsets, @clock) { @points.push(Point { name, time, value }) }
+      for (time, value) in batch_of(offsets, @base_second) {
+        @points.push(Point { name, time, value })
+      }
     }
     :forget_before(offset) => {
       stale = @stale()
-      @points = Name.all.flat_map(name => @kept_from(name, second(@clock + offset)))
+      @points = Name.all.flat_map(name => @kept_from(name, second(@base_second + offset)))
       expect @stale() == stale
     }
-    :forget_after(offset) => @points.retain(it => it.time <= second(@clock + offset))
+    :forget_after(offset) => @points.retain(it => it.time <= second(@base_second + offset))
     :remove(name) => {
       @points.retain(it => it.name != name)
       @hidden.swap_remove(name)
@@ -138,7 +141,8 @@ fn Session.run(edit self, step: Step) {
     :set_time_range(from, to) => {
       @moved_by_hand(:time)
       @placed.add(:time)
-      expect @last.time.from == second(@clock + from) and @last.time.to == second(@clock + to)
+      expect @last.time.from == second(@base_second + from)
+        and @last.time.to == second(@base_second + to)
     }
     :set_value_range(low, high) => {
       @moved_by_hand(:value)
@@ -149,7 +153,7 @@ fn Session.run(edit self, step: Step) {
     :hold(axis) => @held.add(axis)
     :follow(axis) => _ = @held.swap_remove(axis)
     :set_clock(offset) => {
-      now = second(@clock + offset)
+      now = second(@base_second + offset)
       if not (@reading is some(latest) and now < latest) { @reading = now }
     }
     :clear_clock => @reading = none
@@ -547,7 +551,7 @@ test "the rules hold through a long session that's mostly on the clock" (seed: u
 test "the rules hold while history is paged in and forgotten" (seed: u64, setup: Setup) {
   var session = Session(setup.options()), rng = random.new(seed)
   for _ in 0..80 {
-    oldest = session.points_of(:a).first().map(it => it.time.seconds() - session.clock) else 0
+    oldest = session.points_of(:a).first().map(it => it.time.seconds() - session.base_second) else 0
     page = List.filled_by(rng.below(6), _ => i8(max(oldest - 1 - rng.below(3), -128)))
     session.run(match rng.below(10) {
       0..=2 => :add_all(:a, page)
