@@ -20,7 +20,7 @@ import ./src/overflow { accounts_for, fits, overflow_within }
 import ./src/sample_list {
   beyond, count_at, drops_only_before, is_newest_until, keeps_one_before, until,
 }
-import ./src/scale { has_room, is_lively, is_snug, runs_on }
+import ./src/scale { extent_is_inside, extent_is_lively, extent_is_snug, runs_on }
 import ./src/series { Series }
 import ./src/spikes { extent_without_spikes, is_ordinary, leaves_out_few, only_spikes_overflow }
 import ./src/stale { stale_at }
@@ -503,14 +503,14 @@ pub fn Viewport.frame(edit self, elapsed: Period) -> Frame {
   // This spares the proof of the quiet spell a long search.
   prove every range: ValueRange {
     if @is_lively(range) {
-      in_view is some(needed) and is_lively(needed, range, @options)
+      in_view is some(needed) and extent_is_lively(needed, range, @options)
     }
   } by {
     lively_samples_make_a_lively_extent(self, range)
   }
 
   prove every range: ValueRange {
-    if @has_room(range) { has_room(range, in_view) }
+    if @has_room(range) { extent_is_inside(in_view, range) }
   } by {
     room_for_the_samples_is_room_for_the_extent(self, range)
   }
@@ -538,7 +538,9 @@ pub fn Viewport.frame(edit self, elapsed: Period) -> Frame {
   }
 
   prove every range: ValueRange {
-    if has_room(range, in_view) { leaves_out_few(@shown, @time_axis.goal, @reach_of(range)) }
+    if extent_is_inside(in_view, range) {
+      leaves_out_few(@shown, @time_axis.goal, @reach_of(range))
+    }
   } by {
     few_are_left_out(self, range)
   }
@@ -562,7 +564,7 @@ pub fn Viewport.frame(edit self, elapsed: Period) -> Frame {
 
 // Spikes are judged by the real values, and only then does what's left count as within the limits.
 fn room_needed(shown: Map<Text, Series>, span: TimeRange, settings: Options) -> Extent? {
-  claim has_room(settings.limits(), result)
+  claim extent_is_inside(result, settings.limits())
 
   real_extent(shown, span, settings)?.clamped(settings.limits())
 }

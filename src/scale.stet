@@ -22,7 +22,7 @@ pub fn Scale.new() -> Scale { Scale {} }
 pub spec fn Scale.quiet_for(self) -> Period { @quiet?.length else 0s }
 
 // Whether two of the values are far enough apart to keep the range, even with no margins.
-pub spec fn is_lively(needed: Extent, range: ValueRange, options: Options) -> Bool {
+pub spec fn extent_is_lively(needed: Extent, range: ValueRange, options: Options) -> Bool {
   any low: F64 {
     any high: F64 {
       needed.has(low) and needed.has(high) and range.is_filled(low, high, options.shrink_below)
@@ -31,11 +31,12 @@ pub spec fn is_lively(needed: Extent, range: ValueRange, options: Options) -> Bo
 }
 
 // Whether the data and its margins need at least `shrink_below` of the range's height.
-pub spec fn is_snug(needed: Extent, range: ValueRange, options: Options) -> Bool {
+pub spec fn extent_is_snug(needed: Extent, range: ValueRange, options: Options) -> Bool {
   range.is_filled(needed.fitted(options).low, needed.fitted(options).high, options.shrink_below)
 }
 
-pub spec fn has_room(range: ValueRange, in_view: Extent?) -> Bool {
+// Whether the range has room for all that's in view, which may be nothing.
+pub spec fn extent_is_inside(in_view: Extent?, range: ValueRange) -> Bool {
   if in_view is some(needed) { needed.is_inside(range) }
 }
 
@@ -80,7 +81,7 @@ pub spec fn Scale.wait(self, in_view: Extent?, step: Period, options: Options) -
 }
 
 pub fn Scale.update(edit self, in_view: Extent?, elapsed: Period, options: Options) {
-  proved require @suits(options) and has_room(options.limits(), in_view)
+  proved require @suits(options) and extent_is_inside(in_view, options.limits())
 
   claim @suits(options)
 
@@ -93,13 +94,13 @@ pub fn Scale.update(edit self, in_view: Extent?, elapsed: Period, options: Optio
       and (target.covers(before)
         or (old @quiet is some(spell)
           and spell.length + elapsed >= options.quiet_spell
-          and has_room(before, in_view)))
+          and extent_is_inside(in_view, before)))
   }
 
   // Short of a shrink, a range that has room for the data stays as it is.
   claim if old @target is some(before)
       and (old self).quiet_for() + elapsed < options.quiet_spell
-      and has_room(before, in_view) {
+      and extent_is_inside(in_view, before) {
     identical(@target, old @target)
   }
 
@@ -115,7 +116,7 @@ pub fn Scale.update(edit self, in_view: Extent?, elapsed: Period, options: Optio
   // Only data that needs the room ends a spell without a shrink.
   claim if old @quiet is some(earlier)
       and old @target is some(before)
-      and has_room(before, in_view)
+      and extent_is_inside(in_view, before)
       and is_dwarfed(earlier.with_view(in_view), before, options) {
     if earlier.length + elapsed < options.quiet_spell {
       @quiet is some(spell) and spell.length == earlier.length + elapsed
@@ -128,7 +129,7 @@ pub fn Scale.update(edit self, in_view: Extent?, elapsed: Period, options: Optio
 
   // A range that dwarfs the data is always on its way to shrinking.
   claim if in_view is some(needed) and @target is some(target) and @quiet is none {
-    is_snug(needed, target, options)
+    extent_is_snug(needed, target, options)
   }
 
   // While the data stays the same, each update is a step toward the last shrink.
@@ -148,13 +149,13 @@ pub fn Scale.update(edit self, in_view: Extent?, elapsed: Period, options: Optio
   // Lively data keeps its room, and ends the spell.
   claim if in_view is some(needed)
       and old @target is some(before)
-      and is_lively(needed, before, options) {
+      and extent_is_lively(needed, before, options) {
     @target is some(target) and target.covers(before)
   }
 
   claim if in_view is some(needed)
       and @target is some(target)
-      and is_lively(needed, target, options) {
+      and extent_is_lively(needed, target, options) {
     @quiet_for() == 0s
   }
 
@@ -185,7 +186,7 @@ pub fn Scale.update(edit self, in_view: Extent?, elapsed: Period, options: Optio
 fn is_dwarfed(needed: Extent, range: ValueRange, options: Options) -> Bool {
   proved require needed.is_inside(options.limits())
 
-  claim if is_lively(needed, range, options) { not result }
+  claim if extent_is_lively(needed, range, options) { not result }
   claim if identical(range, needed.fitted(options)) { not result }
 
   // Without this, the second claim is a long search through the arithmetic of `fitted`.

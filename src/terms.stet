@@ -245,7 +245,7 @@ pub spec fn Viewport.is_snug(self, range: ValueRange) -> Bool {
     @needs_room_for(needed.low)
       and @needs_room_for(needed.high)
       and (every value: F64 { not @needs_room_for(value) or needed.has(value) })
-      and is_snug(needed.clamped(@options.limits()), range, @options)
+      and extent_is_snug(needed.clamped(@options.limits()), range, @options)
   }
 }
 

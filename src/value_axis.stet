@@ -4,7 +4,7 @@ import ./extent { Extent }
 import ./glide { Glide }
 import ./mode { Mode }
 import ./options { Options, Period }
-import ./scale { Scale, has_room, is_lively, is_snug, runs_on }
+import ./scale { Scale, extent_is_inside, extent_is_lively, extent_is_snug, runs_on }
 import ./value_range { ValueRange }
 
 pub type ValueAxis {
@@ -42,7 +42,7 @@ pub spec fn ValueAxis.wait(self, in_view: Extent?, step: Period, options: Option
 }
 
 pub fn ValueAxis.advance(edit self, in_view: Extent?, elapsed: Period, options: Options) {
-  proved require @scale.suits(options) and has_room(options.limits(), in_view)
+  proved require @scale.suits(options) and extent_is_inside(in_view, options.limits())
 
   claim @scale.suits(options)
   claim if options.limits().covers(old @range) { options.limits().covers(@range) }
@@ -58,7 +58,7 @@ pub fn ValueAxis.advance(edit self, in_view: Extent?, elapsed: Period, options: 
 
   // It doesn't settle on a range that's too tall.
   claim if @mode is :following and in_view is some(needed) and @is_settled() {
-    is_snug(needed, @range, options)
+    extent_is_snug(needed, @range, options)
   }
 
   claim @is_placed == (old @is_placed or (@mode is :following and in_view is not none))
@@ -70,13 +70,13 @@ pub fn ValueAxis.advance(edit self, in_view: Extent?, elapsed: Period, options: 
   claim @scale.quiet_for() <= (old @scale).quiet_for() + elapsed
   claim if (old @scale).target is some(before)
       and ((old @scale).quiet_for() + elapsed < options.quiet_spell
-        or (in_view is some(needed) and is_lively(needed, before, options))) {
+        or (in_view is some(needed) and extent_is_lively(needed, before, options))) {
     @scale.target is some(target) and target.covers(before)
   }
 
   claim if @scale.target is some(target)
       and ((old @scale).target != target
-        or (in_view is some(needed) and is_lively(needed, target, options))) {
+        or (in_view is some(needed) and extent_is_lively(needed, target, options))) {
     @scale.quiet_for() == 0s
   }
 
@@ -85,7 +85,7 @@ pub fn ValueAxis.advance(edit self, in_view: Extent?, elapsed: Period, options: 
   // While there's room and no shrink is due, the move carries on, and isn't started again.
   claim if (old @scale).target is some(before)
       and (old @scale).quiet_for() + elapsed < options.quiet_spell
-      and has_room(before, in_view) {
+      and extent_is_inside(in_view, before) {
     @scale.target == (old @scale).target and @glide.left == max(old @glide.left - elapsed, 0s)
   }
 

@@ -4,11 +4,11 @@
 part of viewport
 
 proof fn the_real_extent_is_in_reach(chart: Viewport, range: ValueRange) {
-  require has_room(range, room_needed(chart.shown, chart.time_axis.goal, chart.options))
+  require extent_is_inside(room_needed(chart.shown, chart.time_axis.goal, chart.options), range)
 
-  claim has_room(
-    chart.reach_of(range),
+  claim extent_is_inside(
     real_extent(chart.shown, chart.time_axis.goal, chart.options),
+    chart.reach_of(range),
   )
 }
 
@@ -23,7 +23,7 @@ proof fn only_spikes_are_left_out(chart: Viewport, range: ValueRange) {
 }
 
 proof fn few_are_left_out(chart: Viewport, range: ValueRange) {
-  require has_room(range, room_needed(chart.shown, chart.time_axis.goal, chart.options))
+  require extent_is_inside(room_needed(chart.shown, chart.time_axis.goal, chart.options), range)
 
   claim leaves_out_few(chart.shown, chart.time_axis.goal, chart.reach_of(range))
 
@@ -32,7 +32,7 @@ proof fn few_are_left_out(chart: Viewport, range: ValueRange) {
 
 proof fn is_snug_around_the_samples(chart: Viewport, range: ValueRange) {
   require if room_needed(chart.shown, chart.time_axis.goal, chart.options) is some(needed) {
-    is_snug(needed, range, chart.options)
+    extent_is_snug(needed, range, chart.options)
   }
 
   claim chart.is_snug(range)
@@ -42,7 +42,7 @@ proof fn lively_samples_make_a_lively_extent(chart: Viewport, range: ValueRange)
   require chart.is_lively(range)
 
   claim room_needed(chart.shown, chart.time_axis.goal, chart.options) is some(needed)
-    and is_lively(needed, range, chart.options)
+    and extent_is_lively(needed, range, chart.options)
 
   // Without this, it's a long search.
   prove every value: F64 {
@@ -58,7 +58,7 @@ proof fn lively_samples_make_a_lively_extent(chart: Viewport, range: ValueRange)
 proof fn room_for_the_samples_is_room_for_the_extent(chart: Viewport, range: ValueRange) {
   require chart.has_room(range)
 
-  claim has_room(range, room_needed(chart.shown, chart.time_axis.goal, chart.options))
+  claim extent_is_inside(room_needed(chart.shown, chart.time_axis.goal, chart.options), range)
 }
 
 proof fn room_for_the_extent_is_room_for_a_sample(chart: Viewport, value: F64) {
