@@ -16,13 +16,15 @@ import ./src/forgetting {
 }
 import ./src/mode
 import ./src/options
-import ./src/overflow { accounts_for, fits, overflow_within }
+import ./src/overflow { accounts_for, overflow_within }
 import ./src/sample_list {
   beyond, count_at, drops_only_before, is_newest_until, keeps_one_before, until,
 }
 import ./src/scale { extent_is_inside, extent_is_lively, extent_is_snug, runs_on }
 import ./src/series { Series }
-import ./src/spikes { extent_without_spikes, is_ordinary, leaves_out_few, only_spikes_overflow }
+import ./src/spikes {
+  extent_without_spikes, few_are_beyond, has_spike_at, is_ordinary, only_lone_are_beyond,
+}
 import ./src/stale { stale_at }
 import ./src/time_axis { TimeAxis }
 import ./src/time_range
@@ -421,7 +423,7 @@ pub fn Viewport.frame(edit self, elapsed: Period) -> Frame {
 
   // Whatever counts as a spike, the target leaves out at most two of any eleven samples in a row,
   // besides those beyond a limit that it has reached.
-  claim if @target() is some(target) { leaves_out_few(@shown, @time_axis.goal, @reach_of(target)) }
+  claim if @target() is some(target) { @leaves_out_few(target) }
 
   // Room is only given up when a quiet spell has lasted its time, and never while the data's
   // lively.
@@ -538,11 +540,9 @@ pub fn Viewport.frame(edit self, elapsed: Period) -> Frame {
   }
 
   prove every range: ValueRange {
-    if extent_is_inside(in_view, range) {
-      leaves_out_few(@shown, @time_axis.goal, @reach_of(range))
-    }
+    if extent_is_inside(in_view, range) { @leaves_out_few(range) }
   } by {
-    few_are_left_out(self, range)
+    only_spikes_are_left_out(self, range)
   }
 
   // A settled one has a range that isn't too tall.

@@ -34,7 +34,7 @@ pub spec fn accounts_for(
   }
 }
 
-pub spec fn fits(all: Map<Text, Series>, span: TimeRange, range: ValueRange) -> Bool {
+spec fn fits(all: Map<Text, Series>, span: TimeRange, range: ValueRange) -> Bool {
   every _, series in all {
     every sample in series.within(span) { range.has(sample.value) }
   }

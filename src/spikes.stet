@@ -9,7 +9,6 @@ import ./finite { Finite }
 import ./sample_list { Sample }
 import ./series { Series }
 import ./time_range { TimeRange }
-import ./value_range { ValueRange }
 
 // With fewer samples than this in view, a series has no bulk to tell a spike from.
 const fewest_to_judge = 5
@@ -17,26 +16,20 @@ const fewest_to_judge = 5
 // Three far samples are a pattern if the last is at most this many places after the first.
 const longest_pattern = 10
 
-// Whether each sample in the span that's outside the range is both lone and far from the rest.
-pub spec fn only_spikes_overflow(
+// Whether the sample at this place, among those that a series has in the span, is a spike.
+pub spec fn has_spike_at(
+  at: Int,
+  series: Series,
   all: Map<Text, Series>,
   span: TimeRange,
-  range: ValueRange,
   distance: F64,
 ) -> Bool {
-  every _, series in all {
-    only_lone_are_beyond(series.within(span), range.low, range.high)
-      and every at, sample in series.within(span) {
-        range.has(sample.value)
-          or (bulk_within(all, span) is some(bulk)
-            and is_spike(series.within(span), at, bulk, distance))
-      }
-  }
+  bulk_within(all, span) is some(bulk) and is_spike(series.within(span), at, bulk, distance)
 }
 
 // Whether the only samples beyond these edges are lone ones. That takes a series with five in view,
 // and no other beyond the same edge within two places.
-spec fn only_lone_are_beyond(samples: [Sample], low: F64, high: F64) -> Bool {
+pub spec fn only_lone_are_beyond(samples: [Sample], low: F64, high: F64) -> Bool {
   if samples.size < 5 {
     return every sample in samples { low <= sample.value <= high }
   }
@@ -49,13 +42,8 @@ spec fn only_lone_are_beyond(samples: [Sample], low: F64, high: F64) -> Bool {
   }
 }
 
-// Whether at most two of any eleven samples in a row that a series has in the span are outside the
-// range.
-pub spec fn leaves_out_few(all: Map<Text, Series>, span: TimeRange, range: ValueRange) -> Bool {
-  every _, series in all { few_are_beyond(series.within(span), range.low, range.high) }
-}
-
-spec fn few_are_beyond(samples: [Sample], low: F64, high: F64) -> Bool {
+// Whether at most two of any eleven samples in a row are beyond these edges.
+pub spec fn few_are_beyond(samples: [Sample], low: F64, high: F64) -> Bool {
   every k in 0..samples.size {
     every j in 0..k {
       every i in max(k - 10, 0)..j {

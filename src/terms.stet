@@ -211,14 +211,27 @@ spec fn Viewport.counted(self, value: F64) -> F64 {
   value.clamp(@options.limits().low, @options.limits().high)
 }
 
-// The real values that count as inside a range, which go on past any limit that it has reached.
-spec fn Viewport.reach_of(self, range: ValueRange) -> ValueRange { range.opened(@options.limits()) }
+spec fn Viewport.all_counted(self, samples: [Sample]) -> [Sample] {
+  samples.map(sample => Sample { time: sample.time, value: @counted(sample.value) })
+}
 
 // Whether every shown sample in the span counts as inside the range, or is a lone spike.
 spec fn Viewport.has_all_but_spikes(self, span: TimeRange, range: ValueRange) -> Bool {
-  match @options.spikes {
-    :fit => fits(@shown, span, @reach_of(range))
-    :overflow => only_spikes_overflow(@shown, span, @reach_of(range), @options.spike_distance)
+  every _, line in @shown {
+    only_lone_are_beyond(@all_counted(line.within(span)), range.low, range.high)
+      and every at, sample in line.within(span) {
+        range.has(@counted(sample.value))
+          or (@options.spikes is :overflow
+            and has_spike_at(at, line, @shown, span, @options.spike_distance))
+      }
+  }
+}
+
+// Whether at most two of any eleven samples in a row count as outside the range, in the times that
+// the view is heading for.
+spec fn Viewport.leaves_out_few(self, range: ValueRange) -> Bool {
+  every _, line in @shown {
+    few_are_beyond(@all_counted(line.within(@time_axis.goal)), range.low, range.high)
   }
 }
 

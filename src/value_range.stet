@@ -78,8 +78,8 @@ pub fn ValueRange.joined(self, other: ValueRange) -> ValueRange {
   ValueRange { low: min(@low, other.low), high: max(@high, other.high) }
 }
 
-// The values that this range has room for, if one beyond a limit counts as being at that limit. So
-// an edge that has reached its limit is opened as far as it can go.
+// Returns the range with each edge that has reached its limit opened as far as it can go. It's a
+// step in the proofs about spikes, and the claims that callers see don't use it.
 pub spec fn ValueRange.opened(self, limits: ValueRange) -> ValueRange {
   ValueRange {
     low: if @low <= limits.low { -F64.max_value() } else { @low },

@@ -3,31 +3,64 @@
 
 part of viewport
 
-proof fn the_real_extent_is_in_reach(chart: Viewport, range: ValueRange) {
-  require extent_is_inside(room_needed(chart.shown, chart.time_axis.goal, chart.options), range)
+// Spikes are judged by the real values, so the next lemmas go by way of the real values that a
+// range has room for.
+proof fn counting_keeps_samples_inside(chart: Viewport, samples: [Sample], range: ValueRange) {
+  require range.low <= chart.options.limits().high and range.high >= chart.options.limits().low
 
-  claim extent_is_inside(
-    real_extent(chart.shown, chart.time_axis.goal, chart.options),
-    chart.reach_of(range),
-  )
+  spec real = range.opened(chart.options.limits())
+
+  claim every sample in samples {
+    if real.has(sample.value) { range.has(chart.counted(sample.value)) }
+  }
+
+  claim if only_lone_are_beyond(samples, real.low, real.high) {
+    only_lone_are_beyond(chart.all_counted(samples), range.low, range.high)
+  }
+
+  claim if few_are_beyond(samples, real.low, real.high) {
+    few_are_beyond(chart.all_counted(samples), range.low, range.high)
+  }
+
+  prove every at, sample in samples {
+    (if sample.value >= real.low { chart.all_counted(samples)[at].value >= range.low })
+      and (if sample.value <= real.high { chart.all_counted(samples)[at].value <= range.high })
+  }
 }
 
 proof fn only_spikes_are_left_out(chart: Viewport, range: ValueRange) {
-  require if room_needed(chart.shown, chart.time_axis.goal, chart.options) is some(needed) {
-    needed.is_inside(range)
-  }
-
-  claim chart.has_all_but_spikes(chart.time_axis.goal, range)
-
-  the_real_extent_is_in_reach(chart, range)
-}
-
-proof fn few_are_left_out(chart: Viewport, range: ValueRange) {
   require extent_is_inside(room_needed(chart.shown, chart.time_axis.goal, chart.options), range)
 
-  claim leaves_out_few(chart.shown, chart.time_axis.goal, chart.reach_of(range))
+  claim chart.has_all_but_spikes(chart.time_axis.goal, range)
+  claim chart.leaves_out_few(range)
 
-  the_real_extent_is_in_reach(chart, range)
+  spec span = chart.time_axis.goal
+  spec real = range.opened(chart.options.limits())
+  prove extent_is_inside(real_extent(chart.shown, span, chart.options), real)
+  prove every _, line in chart.shown {
+    only_lone_are_beyond(line.within(span), real.low, real.high)
+  }
+
+  prove every _, line in chart.shown {
+    every at, sample in line.within(span) {
+      real.has(sample.value)
+        or (chart.options.spikes is :overflow
+          and has_spike_at(at, line, chart.shown, span, chart.options.spike_distance))
+    }
+  }
+
+  prove every _, line in chart.shown { few_are_beyond(line.within(span), real.low, real.high) }
+  if room_needed(chart.shown, span, chart.options) is not none {
+    prove every _, line in chart.shown {
+      only_lone_are_beyond(chart.all_counted(line.within(span)), range.low, range.high)
+        and few_are_beyond(chart.all_counted(line.within(span)), range.low, range.high)
+        and every sample in line.within(span) {
+          if real.has(sample.value) { range.has(chart.counted(sample.value)) }
+        }
+    } by {
+      counting_keeps_samples_inside(chart, line.within(span), range)
+    }
+  }
 }
 
 proof fn is_snug_around_the_samples(chart: Viewport, range: ValueRange) {
