@@ -6,7 +6,7 @@ pub module
 
 must only panic explicitly
 
-part src/terms, src/proofs/viewport
+part src/terms, src/frame_promises, src/proofs/viewport
 
 import ./src/all_series { count_unseen, mark_all_seen, newest_time }
 import ./src/extent { Extent, extent_within, is_in_view }
@@ -351,147 +351,35 @@ pub fn Viewport.clear_clock(edit self) {
 fn Viewport.live_edge(self) -> Moment? { (try @clock) - @options.delay }
 
 // Brings the axes up to date, and returns what to draw. `elapsed` is the time since the last frame.
+// Its claims are spelled out in src/frame_promises.stet, in this order.
 pub fn Viewport.frame(edit self, elapsed: Period) -> Frame {
-  claim every name, line in @shown {
-    accounts_for(result.overflow, name, line.samples(), result.time, result.values)
-  }
+  // Both axes.
+  claim loses_no_sample(self, result)
+  claim shows_the_axes(self, result)
+  claim ends_its_moves(self, result, elapsed)
+  claim replaces_placeholders(old self, self, result)
 
-  // Once the easing has had its time, only spikes, limits or a range set by hand can leave anything
-  // out.
-  claim if result.value_mode is :following and (elapsed >= @options.ease or result.is_settled) {
-    @has_all_but_spikes(result.time, result.values)
-  }
+  // Time.
+  claim reaches_the_live_window(self, result)
+  claim stays_at_the_live_edge(old self, self, result)
+  claim keeps_in_step(old self, self, result, elapsed)
 
-  claim if result.value_mode is :following and (elapsed >= @options.ease or result.is_settled) {
-    if @options.spikes is :fit and @options.floor is none and @options.ceiling is none {
-      result.overflow.is_empty()
-    }
-  }
+  // Room for the data, and the limits.
+  claim makes_room(self, result)
+  claim reaches_the_target(self, result)
+  claim fits_the_data(self, result, elapsed)
+  claim respects_the_limits(self, result)
 
-  // By then, a time axis that's following ends at the live edge or, off the clock, at the newest
-  // shown sample.
-  claim if result.time_mode is :following and (elapsed >= @options.ease or result.is_settled) {
-    @is_at_newest(result.time)
-  }
+  // The quiet spell, and settling.
+  claim waits_to_shrink(old self, self, elapsed)
+  claim times_the_spell(old self, self, elapsed)
+  claim runs_on_while_empty(old self, self, elapsed)
+  claim settles_only_when_snug(self, result)
+  claim nears_settling(old self, self, result, elapsed)
 
-  // A following view that has reached the live edge stays exactly there.
-  claim if result.time_mode is :following and @has_live_window() and @is_at_live_edge(result.time) {
-    @is_live()
-  }
-
-  claim if (old self).is_live() and @has_live_window() {
-    @is_at_live_edge(result.time) or result.time.is_earliest()
-  }
-
-  // Neither the clock's advance nor a sample starts a move, or puts off its end.
-  claim @is_in_step() == (result.time_mode is :following and @clock is not none)
-  claim if (old self).is_in_step() {
-    @time_arrives_in() == max((old self).time_arrives_in() - elapsed, 0s)
-  }
-
-  claim @time_arrives_in() <= @options.ease
-  claim if result.time_mode is :following and @time_arrives_in() == 0s {
-    @is_at_newest(result.time)
-  }
-
-  // A placeholder lasts until its axis first follows some data.
-  claim @has_placeholder(:time)
-    == ((old self).has_placeholder(:time)
-      and (result.time_mode is :inspecting or newest_time(old @shown) is none))
-  claim @has_placeholder(:value) == ((old self).has_placeholder(:value) and @target() is none)
-  claim every axis: Axis {
-    if (old self).is_empty() and (old self).has_placeholder(axis) { @has_placeholder(axis) }
-  }
-
-  // The target has room for new data at once.
-  claim every value: F64 {
-    if result.value_mode is :following and @needs_room_for(value) {
-      @target() is some(target) and target.has(@counted(value))
-    }
-  }
-
-  // Wherever a move starts, it ends within the limits.
-  claim if @target() is not none
-      and (result.is_settled or elapsed >= @options.ease or @arrives_in() == 0s) {
-    @is_within_limits()
-  }
-
-  claim if @is_within_limits() and @options.leaves_height() {
-    (if @options.floor is some(floor) { result.values.low >= floor })
-      and (if @options.ceiling is some(ceiling) { result.values.high <= ceiling })
-  }
-
-  // Whatever counts as a spike, the target leaves out at most two of any eleven samples in a row,
-  // besides those beyond a limit that it has reached.
-  claim if @target() is some(target) { @leaves_out_few(target) }
-
-  // Room is only given up when a quiet spell has lasted its time, and never while the data's
-  // lively.
-  claim if (old self).quiet_for() + elapsed < @options.quiet_spell
-      or ((old self).target() is some(target) and @is_lively(target)) {
-    keeps_room(old self, self)
-  }
-
-  // Short of a shrink, data that fits the target doesn't move it, or put off its arrival.
-  claim if (old self).target() is some(target)
-      and (old self).quiet_for() + elapsed < @options.quiet_spell
-      and @has_room(target) {
-    @target() == target and @arrives_in() == max((old self).arrives_in() - elapsed, 0s)
-  }
-
-  // The spell grows only as time passes, and starts again with lively data or a new target.
-  claim @quiet_for() <= (old self).quiet_for() + elapsed
-  claim if @target() is some(target) and (@is_lively(target) or (old self).target() != target) {
-    @quiet_for() == 0s
-  }
-
-  // An empty view neither begins a spell nor ends one, and no frame is settled while one is
-  // running.
-  claim if @has_nothing_in_view() {
-    runs_on(old @value_axis.scale, @value_axis.scale, elapsed, @options)
-  }
-
-  claim if result.is_settled { @quiet_for() == 0s and @value_axis.scale.quiet is none }
-  claim if @target() is some(target)
-      and (result.is_settled or elapsed >= @options.ease or @arrives_in() == 0s) {
-    result.values == target
-  }
-
-  claim @arrives_in() <= @options.ease
-
-  // The chart doesn't settle on a range that's too tall.
-  claim if result.is_settled and result.value_mode is :following { @is_snug(result.values) }
-
-  // With no other calls between them, each frame is a step toward settling.
-  claim @is_drawn() and if elapsed > 0s { result.is_settled == (@wait(elapsed) == 0) }
-  claim if (old self).is_drawn() {
-    @wait(elapsed) <= max((old self).wait(elapsed) - elapsed.micros(), 0)
-  }
-
-  // A sample stays unseen just when it's beyond the right edge that's returned.
-  claim every name: Text {
-    identical(@unseen_of(name), beyond((old self).unseen_of(name), result.time.to))
-  }
-
-  claim result.unseen == match result.time_mode {
-    :following => 0
-    :inspecting => @shown.values().sum(line => line.unseen().size)
-  }
-
-  // The list has just the stale series, once each and in order of name.
-  claim every entry in result.stale { @is_stale_since(entry.series, entry.since) }
-  claim every name: Text {
-    every since: Moment {
-      if @is_stale_since(name, since) {
-        any entry in result.stale { entry.series == name and entry.since == since }
-      }
-    }
-  }
-
-  claim every i in 1..result.stale.size { result.stale[i - 1].series < result.stale[i].series }
-
-  claim result.time == @time_axis.range and result.values == @value_axis.range
-  claim result.time_mode == @time_axis.mode and result.value_mode == @value_axis.mode
+  // Unseen samples and stale series.
+  claim counts_the_unseen(old self, self, result)
+  claim lists_the_stale(self, result)
 
   @time_axis.advance(@live_edge(), newest_time(@shown), elapsed, @options.ease)
   time = @time_axis.range
@@ -500,55 +388,9 @@ pub fn Viewport.frame(edit self, elapsed: Period) -> Frame {
 
   // Scaling for where the view is heading makes room for a sample as it scrolls in, and ignores
   // whatever flies past on a long move.
-  in_view = room_needed(@shown, @time_axis.goal, @options)
-
-  // This spares the proof of the quiet spell a long search.
-  prove every range: ValueRange {
-    if @is_lively(range) {
-      in_view is some(needed) and extent_is_lively(needed, range, @options)
-    }
-  } by {
-    lively_samples_make_a_lively_extent(self, range)
-  }
-
-  prove every range: ValueRange {
-    if @has_room(range) { extent_is_inside(in_view, range) }
-  } by {
-    room_for_the_samples_is_room_for_the_extent(self, range)
-  }
-
-  prove every value: F64 {
-    if @needs_room_for(value) { in_view is some(needed) and needed.has(@counted(value)) }
-  } by {
-    room_for_the_extent_is_room_for_a_sample(self, value)
-  }
-
-  prove if (old self).is_empty() { newest_time(@shown) is none and in_view is none } by {
-    an_empty_chart_has_nothing_to_follow(self)
-  }
-
-  @value_axis.advance(in_view, elapsed, @options)
-
+  @value_axis.advance(room_needed(@shown, @time_axis.goal, @options), elapsed, @options)
   values = @value_axis.range
-
-  // A frame that has arrived has room for all but spikes.
-  prove if (elapsed >= @options.ease or (@time_axis.is_settled() and @value_axis.is_settled()))
-      and @value_axis.mode is :following {
-    time == @time_axis.goal and @has_all_but_spikes(time, values)
-  } by {
-    only_spikes_are_left_out(self, values)
-  }
-
-  prove every range: ValueRange {
-    if extent_is_inside(in_view, range) { @leaves_out_few(range) }
-  } by {
-    only_spikes_are_left_out(self, range)
-  }
-
-  // A settled one has a range that isn't too tall.
-  prove if @value_axis.is_settled() and @value_axis.mode is :following { @is_snug(values) } by {
-    is_snug_around_the_samples(self, values)
-  }
+  proof the_extent_stands_for_the_samples(self)
 
   Frame {
     time,

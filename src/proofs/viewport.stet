@@ -3,6 +3,51 @@
 
 part of viewport
 
+// All that `frame` needs from the lemmas below.
+proof fn the_extent_stands_for_the_samples(chart: Viewport) {
+  spec in_view = room_needed(chart.shown, chart.time_axis.goal, chart.options)
+
+  claim every range: ValueRange {
+    if chart.is_lively(range) {
+      in_view is some(needed) and extent_is_lively(needed, range, chart.options)
+    }
+  } by {
+    lively_samples_make_a_lively_extent(chart, range)
+  }
+
+  claim every range: ValueRange {
+    if chart.has_room(range) { extent_is_inside(in_view, range) }
+  } by {
+    room_for_the_samples_is_room_for_the_extent(chart, range)
+  }
+
+  claim every value: F64 {
+    if chart.needs_room_for(value) { in_view is some(needed) and needed.has(chart.counted(value)) }
+  } by {
+    room_for_the_extent_is_room_for_a_sample(chart, value)
+  }
+
+  claim every range: ValueRange {
+    if extent_is_inside(in_view, range) {
+      chart.has_all_but_spikes(chart.time_axis.goal, range) and chart.leaves_out_few(range)
+    }
+  } by {
+    only_spikes_are_left_out(chart, range)
+  }
+
+  claim if (if in_view is some(needed) {
+    extent_is_snug(needed, chart.value_axis.range, chart.options)
+  }) {
+    chart.is_snug(chart.value_axis.range)
+  } by {
+    is_snug_around_the_samples(chart, chart.value_axis.range)
+  }
+
+  claim if chart.is_empty() { newest_time(chart.shown) is none and in_view is none } by {
+    an_empty_chart_has_nothing_to_follow(chart)
+  }
+}
+
 // Spikes are judged by the real values, so the next lemmas go by way of the real values that a
 // range has room for.
 proof fn counting_keeps_samples_inside(chart: Viewport, samples: [Sample], range: ValueRange) {
