@@ -1,6 +1,5 @@
 #!/bin/sh
-# Uses the package as its users do: from the copy that `stet add` makes in a new project, with the
-# ordinary commands, and with no earlier proof results to draw on.
+# Builds and runs a user's programs, from the copy that `stet add` makes in a new project.
 
 set -eu
 
@@ -49,21 +48,3 @@ passes build
 status=0
 tmp/main one two > "$scratch/log" 2>&1 || status=$?
 [ "$status" = 101 ] || fail "a floor above the ceiling ended with status $status"
-
-begin "A program can rely on a settled frame being snug."
-cat > src/main.stet <<'END'
-import charts/viewport { Frame, Viewport }
-
-fn draw(edit chart: Viewport) -> Frame {
-  claim if result.is_settled and result.value_mode is :following { chart.is_snug(result.values) }
-
-  chart.frame(16ms)
-}
-
-fn main() {
-  var chart = Viewport()
-  Console.print("{draw(edit chart).is_settled}")
-}
-END
-passes prove
-passes release

@@ -1,13 +1,12 @@
 #!/bin/sh
 # Proves the laws in a user's project.
-# This is apart from install.sh so that each takes under a minute.
 
 set -eu
 
 . test/setup.inc
 
 # Between them the laws make every call, so this proves the package's claims as a user's own
-# `stet prove` does, without the longer search that `add` and `prove deps` fall back on.
+# `stet prove` does, without the longer search that `prove deps` falls back on.
 begin "A program can state every law in proved.stet with the public terms, and rely on it."
 {
   echo 'import charts/viewport {'

@@ -1,6 +1,5 @@
 #!/bin/sh
-# Proves the whole package in a user's project. This is apart from install.sh so that each takes
-# under a minute.
+# Proves the whole package in a user's project.
 
 set -eu
 

@@ -1,4 +1,5 @@
-# The scripts here begin with this. It adds the package to a new project with no proof results.
+# Each script that acts as a user begins with this. It adds the package to a new project with no
+# proof results. They're separate scripts so that each takes under a minute.
 
 package=$PWD
 scratch=$(mktemp -d)

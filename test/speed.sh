@@ -1,10 +1,10 @@
 #!/bin/sh
-# Runs bench/speed.stet, optimized as a user's program would be.
+# Runs the checks in speed/, optimized as a user's program would be.
 
 set -eu
 
 scratch=$(mktemp -d)
 trap 'rm -rf "$scratch"' EXIT
 
-stet build bench/speed.stet -o "$scratch/speed"
+stet build test/speed/main.stet -o "$scratch/speed"
 "$scratch/speed"

@@ -1,12 +1,11 @@
 #!/bin/sh
-# Proves and releases a user's program that relies on a held axis.
-# This is apart from install.sh so that each takes under a minute.
+# Proves and releases a user's program whose claims rely on the package's.
 
 set -eu
 
 . test/setup.inc
 
-begin "A program can rely on new data leaving a held axis alone."
+begin "A program can rely on new data leaving a held axis alone, and on a settled frame being snug."
 cat > src/main.stet <<'END'
 import charts/viewport { Frame, Viewport }
 
@@ -19,8 +18,15 @@ fn study(edit chart: Viewport, time: Moment, value: F64) -> (Frame, Frame) {
   (first, chart.frame(16ms))
 }
 
+fn draw(edit chart: Viewport) -> Frame {
+  claim if result.is_settled and result.value_mode is :following { chart.is_snug(result.values) }
+
+  chart.frame(16ms)
+}
+
 fn main() {
   var chart = Viewport()
+  Console.print("{draw(edit chart).is_settled}")
   (first, second) = study(edit chart, Moment.from_seconds(100), 1.0)
   Console.print("{first.time == second.time}")
 }
