@@ -5,34 +5,23 @@ set -eu
 
 . test/setup.inc
 
-# Builds and runs the README's nth example.
-run_example() {
-  awk -v n="$1" '/^```/ { inside = /stet/ && ++seen == n; next } inside' "$package/README.md" \
-    > src/main.stet
-  passes build
-  tmp/main > "$scratch/printed"
+# Prints the README's nth block of this kind.
+block() {
+  awk -v kind="$1" -v n="$2" '/^```/ { inside = $0 == "```" kind && ++seen == n; next } inside' \
+    "$package/README.md"
 }
 
-begin "The README's examples run."
+# Builds and runs the README's nth example, which has to print what the README says.
+run_example() {
+  block stet "$1" > src/main.stet
+  passes build
+  tmp/main > "$scratch/printed"
+  block text "$1" | diff - "$scratch/printed"
+}
+
+begin "The README's examples run as shown."
 run_example 1
-diff - "$scratch/printed" <<'END'
-39 to 51
-above 900
-0.83 0.08
-0.87 0.25
-0.90 0.92
-0.93 71.75
-0.97 0.50
-1.00 0.08
-1 new
-END
 run_example 2
-diff - "$scratch/printed" <<'END'
-1s behind
-disk is stale
-1s behind
-disk is stale
-END
 
 begin "A floor above the ceiling panics."
 cat > src/main.stet <<'END'
