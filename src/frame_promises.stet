@@ -15,6 +15,7 @@ spec fn loses_no_sample(after: Viewport, frame: Frame) -> Bool {
   }
 }
 
+// The frame has the ranges and the modes that the chart is left with.
 spec fn shows_the_axes(after: Viewport, frame: Frame) -> Bool {
   frame.time == after.time_axis.range
     and frame.values == after.value_axis.range
@@ -75,6 +76,7 @@ spec fn makes_room(after: Viewport, frame: Frame) -> Bool {
   }) and if after.target() is some(target) { after.leaves_out_few(target) }
 }
 
+// Once its move is over, the vertical range is the target.
 spec fn reaches_the_target(after: Viewport, frame: Frame) -> Bool {
   if after.target() is some(target) and after.arrives_in() == 0s { frame.values == target }
 }

@@ -93,7 +93,7 @@ fn count_to_drop(samples: [Sample], cutoff: Moment, drawn_from: Moment) -> Size 
   old_enough = count_before(samples, min(cutoff, drawn_from))
 
   // A line starts at the last sample before its span, so one from before `drawn_from` has to stay.
-  // If the next sample isn't such a one, the newest of these stays.
+  // That can be the next sample if it's early enough. Otherwise it's the newest of the old ones.
   next_can_start_a_line = samples.get(old_enough) is some(next) and next.time < drawn_from
   if next_can_start_a_line { old_enough } else { max(old_enough - 1, 0) }
 }

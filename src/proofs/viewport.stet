@@ -6,6 +6,7 @@ part of viewport
 // All that `frame` needs from the lemmas below.
 proof fn the_extent_stands_for_the_samples(chart: Viewport) {
   spec in_view = room_needed(chart.shown, chart.time_axis.goal, chart.options)
+  spec on_screen = chart.value_axis.range
 
   claim every range: ValueRange {
     if chart.is_lively(range) {
@@ -35,12 +36,11 @@ proof fn the_extent_stands_for_the_samples(chart: Viewport) {
     only_spikes_are_left_out(chart, range)
   }
 
-  claim if (if in_view is some(needed) {
-    extent_is_snug(needed, chart.value_axis.range, chart.options)
-  }) {
-    chart.is_snug(chart.value_axis.range)
+  claim if in_view is none
+      or (in_view is some(needed) and extent_is_snug(needed, on_screen, chart.options)) {
+    chart.is_snug(on_screen)
   } by {
-    is_snug_around_the_samples(chart, chart.value_axis.range)
+    is_snug_around_the_samples(chart, on_screen)
   }
 
   claim if chart.is_empty() { newest_time(chart.shown) is none and in_view is none } by {
