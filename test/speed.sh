@@ -1,10 +1,10 @@
 #!/bin/sh
-# Runs the checks in speed/, optimized as a user's program would be.
+# Runs the checks in tests/speed, optimized as a user's program would be.
 
 set -eu
 
 scratch=$(mktemp -d)
 trap 'rm -rf "$scratch"' EXIT
 
-stet build test/speed/main.stet -o "$scratch/speed"
+stet build tests/speed/main.stet -o "$scratch/speed"
 "$scratch/speed"
